@@ -1,0 +1,1 @@
+// Untangles overlapping whale clicks into separate trains.
