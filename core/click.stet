@@ -1,0 +1,18 @@
+// What the host's detector says about a click.
+
+// A moment on the host's clock, in microseconds from any start, such as 1970 or the first sample.
+pub type Time = Int where 0 <= it <= 1_000_000_000_000_000_000
+
+// A level in decibels. Only differences matter, so any fixed reference will do.
+pub type Decibels = F64 where -1000.0 <= it <= 1000.0
+
+// The microseconds between a sound's arrivals at the two hydrophones.
+pub type Difference = F64 where -1_000_000.0 <= it <= 1_000_000.0
+
+// One detected click.
+pub data Click {
+  time_us: Time,
+  strength_db: Decibels,
+  // Its arrival at the rear hydrophone, less its arrival at the front one.
+  difference_us: Difference,
+}

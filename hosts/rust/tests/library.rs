@@ -1,0 +1,31 @@
+//! Calls the library as a crew's own program would.
+use stet_clicktrains::{stet, Click, OutOfOrder, Separator, Settings};
+
+fn separator() -> Separator {
+    Separator::new(&Settings::with_defaults()).unwrap()
+}
+
+fn click_at(time_us: i64) -> Click {
+    Click { time_us, strength_db: 120.0, difference_us: 1000.0 }
+}
+
+#[test]
+fn a_click_out_of_order_is_a_failure_of_its_own_type() {
+    let result = separator().push(&[click_at(9), click_at(8)]);
+    assert!(matches!(result, Err(stet::Error::Failed(OutOfOrder { time_us: 8, latest_us: 9 }))));
+}
+
+#[test]
+fn a_bad_number_is_refused_and_the_separator_carries_on() {
+    let mut separator = separator();
+    separator.push(&[click_at(1)]).unwrap();
+    for bad in [
+        click_at(-1),
+        click_at(i64::MAX),
+        Click { strength_db: f64::NAN, ..click_at(3) },
+        Click { difference_us: f64::INFINITY, ..click_at(3) },
+    ] {
+        assert!(matches!(separator.push(&[click_at(2), bad]), Err(stet::Error::Call(_))));
+    }
+    assert_eq!(separator.finish().unwrap().labels.len(), 1);
+}
