@@ -1,9 +1,11 @@
 // Untangles overlapping whale clicks into separate trains.
 
-import ./core/click { Click, Time }
+import ./core/click { Click, Heard, Time }
+import ./core/hearing { Hearing }
 import ./core/settings { Settings }
 
-pub type Verdict = unassigned
+// An echo holds the number of the click that it trails.
+pub type Verdict = echo(Size) | unassigned
 
 // The final word on one click.
 pub data Label {
@@ -32,11 +34,13 @@ OutOfOrder is Shown {
 pub type Separator {
   settings: Settings,
   now: Time = 0,
-  waiting: Deque<Click> = Deque(),
-  settled_count: Size = 0,
+  hearing: Hearing,
+  waiting: Deque<Heard> = Deque(),
 }
 
-export fn Separator.new(settings: Settings) -> Separator { Separator { settings } }
+export fn Separator.new(settings: Settings) -> Separator {
+  Separator { settings, hearing: Hearing.new(settings) }
+}
 
 // Takes the next clicks, in order of time, and settles those that have now waited long enough. If
 // any is out of order, it takes none of them.
@@ -46,7 +50,7 @@ export fn Separator.push(edit self, clicks: [Click]) -> Report fails OutOfOrder 
   var report = Report {}
   for click in clicks {
     @move_clock(click.time_us, edit report)
-    @waiting.push_back(click)
+    @waiting.push_back(@hearing.hear(click))
   }
 
   report
@@ -78,13 +82,14 @@ fn check_order(clicks: [Click], now: Time) {
 
 fn Separator.move_clock(edit self, now: Time, edit report: Report) {
   @now = now
-  while @waiting.first() is some(oldest) and now - oldest.time_us > @settings.settle_delay_us {
+  while @waiting.first() is some(oldest)
+      and now - oldest.click.time_us > @settings.settle_delay_us {
     @settle_oldest(edit report)
   }
 }
 
 fn Separator.settle_oldest(edit self, edit report: Report) {
-  click = @waiting.pop_front() else panic("a click is waiting")
-  report.labels.push(Label { number: @settled_count, click, verdict: :unassigned })
-  @settled_count += 1
+  heard = @waiting.pop_front() else panic("a click is waiting")
+  verdict: Verdict = if heard.echo_of is some(source) { :echo(source) } else { :unassigned }
+  report.labels.push(Label { number: heard.number, click: heard.click, verdict })
 }

@@ -19,3 +19,10 @@ test "a batch with a click out of order is refused whole" {
   _ = separator.push([click_at(5)])
   expect separator.finish().labels.map(label => label.click.time_us) == [5, 5]
 }
+
+test "an echo is traced to its click, even one from an earlier batch" {
+  var separator = Separator.new(Settings {})
+  _ = separator.push([click_at(0)])
+  _ = separator.push([Click { ..click_at(20_000), strength_db: 112.0 }])
+  expect separator.finish().labels.map(label => label.verdict) == [:unassigned, :echo(0)]
+}

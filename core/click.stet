@@ -16,3 +16,11 @@ pub data Click {
   // Its arrival at the rear hydrophone, less its arrival at the front one.
   difference_us: Difference,
 }
+
+// A click, with what the clicks just before it say about it.
+pub data Heard {
+  number: Size,
+  click: Click,
+  // The number of an earlier click that this one may be an echo of.
+  echo_of: Size? = none,
+}
