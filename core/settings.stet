@@ -8,8 +8,27 @@ pub type Span = Int where 1 <= it <= 3_600_000_000
 // A size, a speed or a spread.
 pub type Amount = F64 where 0.000_001 <= it <= 1_000_000.0
 
+pub type MissCount = Int where 0 <= it <= 100
+
 // The defaults suit the regular clicks of diving sperm whales, heard from a small boat.
 pub data Settings {
+  // The distance between the two hydrophones.
+  spacing_m: Amount,
+  sound_speed_m_per_s: Amount = 1500.0,
+  // The standard deviation of the error in an arrival difference, with the swell's share.
+  difference_jitter_us: Amount = 20.0,
+  // How much a bearing's rate of turn typically changes in a second. Raise it if the boat swerves.
+  turn_jitter_degrees_per_s: Amount = 0.3,
+  // Clicks that are closer together than this are never in the same train.
+  min_interval_us: Span = 250_000,
+  // The slowest rhythm that a train can have.
+  max_interval_us: Span = 2_500_000,
+  // How many clicks in a row a train can miss and carry on.
+  max_missed: MissCount = 3,
+  // The standard deviation of an interval, as a share of its length.
+  rhythm_jitter: Amount = 0.05,
+  // The standard deviation of a click's strength about its whale's recent level.
+  strength_jitter_db: Amount = 3.0,
   // The longest that an echo trails its click. That's twice the hydrophones' depth over the speed
   // of sound, so the default covers 30 meters.
   max_echo_delay_us: Span = 40_000,
@@ -20,4 +39,13 @@ pub data Settings {
   max_echo_gain_db: Decibels = 3.0,
   // How long a click waits for its verdict, so that later clicks can bear on it.
   settle_delay_us: Span = 15_000_000,
+}
+
+// The arrival difference of a sound from dead ahead.
+pub fn Settings.widest_difference_us(self) -> F64 { @spacing_m / @sound_speed_m_per_s * 1e6 }
+
+// The longest gap that a train with this interval survives. A click can be up to half an interval
+// late before it counts as missed.
+pub fn Settings.patience_us(self, interval_us: Span) -> Int {
+  (@max_missed + 1) * interval_us + interval_us / 2
 }

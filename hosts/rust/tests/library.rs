@@ -2,7 +2,7 @@
 use stet_clicktrains::{stet, Click, OutOfOrder, Separator, Settings};
 
 fn separator() -> Separator {
-    Separator::new(&Settings::with_defaults()).unwrap()
+    Separator::new(&Settings::with_defaults(3.0)).unwrap()
 }
 
 fn click_at(time_us: i64) -> Click {

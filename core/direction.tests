@@ -1,0 +1,30 @@
+const towed = Settings { spacing_m: 3.0 }
+
+fn bearing_of(difference_us: F64) -> F64 {
+  Direction.new(difference_us, towed).bearing_degrees(towed).round_to(6)
+}
+
+test "a bearing runs from 0 ahead to 180 astern" {
+  expect [2000.0, 1000.0, 0.0, -1000.0, -2000.0].map(bearing_of) == [0.0, 60.0, 90.0, 120.0, 180.0]
+  expect bearing_of(2030.0) == 0.0
+}
+
+test "a steady turn is carried on through a gap, with less certainty" {
+  var direction = Direction.new(0.0, towed)
+  for second in 1..=20 {
+    direction = direction.after(1.0, towed).corrected(30.0 * F64(second), towed)
+  }
+
+  expect direction.after(4.0, towed).difference_us.is_near(720.0, 0.1)
+  expect direction.after(4.0, towed).spread_us(towed) > direction.after(1.0, towed).spread_us(towed)
+}
+
+test "errors of measurement are smoothed" {
+  var direction = Direction.new(500.0, towed)
+  for second in 1..=20 {
+    error = if second % 2 == 0 { 20.0 } else { -20.0 }
+    direction = direction.after(1.0, towed).corrected(500.0 + error, towed)
+  }
+
+  expect direction.difference_us.is_near(500.0, 10.0)
+}

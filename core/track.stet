@@ -1,0 +1,147 @@
+// A track is a run of clicks that may be one whale's. It predicts the next click, and keeps a
+// score.
+//
+// A score is the log of how much likelier the clicks are to be one whale's than to be background.
+
+import math { tau }
+import ./click { Heard, Time }
+import ./direction { Direction }
+import ./settings { Settings, Span }
+
+// The chance that the detector misses one of a whale's clicks.
+const miss_chance = 0.1
+
+// A click doesn't fit if it's more standard deviations than this from what was predicted.
+const max_deviations = 4.0
+
+// The share of a new click in a track's running level and interval.
+const strength_gain = 0.3
+const interval_gain = 0.5
+
+// One of a track's clicks, and where the whale seemed to be then.
+pub data Member { number: Size, direction: Direction }
+
+pub type Track {
+  // The number of its first click, which names the track.
+  pub readonly first: Size,
+  // Its clicks that aren't settled yet, oldest first.
+  pub readonly members: List<Member>,
+  pub readonly score: F64,
+  last: Heard,
+  // This is none until the second click.
+  interval_us: Span?,
+  strength_db: F64,
+  direction: Direction,
+}
+
+// How a click would carry a track on.
+pub data Fit { gain: F64, interval_us: Span }
+
+// Returns none for a click that may be an echo.
+pub fn Track.start(heard: Heard, settings: Settings) -> Track? {
+  if heard.echo_of is not none { return none }
+  direction = Direction.new(heard.click.difference_us, settings)
+  Track {
+    first: heard.number,
+    members: [Member { number: heard.number, direction }],
+    score: 0.0,
+    last: heard,
+    interval_us: none,
+    strength_db: heard.click.strength_db,
+    direction,
+  }
+}
+
+// Returns none if the click can't be this track's next. `background` is the log of the density of
+// other clicks like it, per second, per decibel and per microsecond of arrival difference.
+pub fn Track.fit(self, heard: Heard, background: F64, settings: Settings) -> Fit? {
+  click = heard.click
+  gap_us = click.time_us - @last.click.time_us
+  if gap_us < settings.min_interval_us or @is_over(click.time_us, settings) { return none }
+
+  // One may be a real click that fell just behind another whale's. But a track that took more could
+  // live on another whale's echoes after its own had stopped.
+  if heard.echo_of is not none and @last.echo_of is not none { return none }
+
+  predicted = @direction.after(seconds(gap_us), settings)
+  by_direction =
+    try log_normal(click.difference_us - predicted.difference_us, predicted.spread_us(settings))
+  by_strength = try log_normal(click.strength_db - @strength_db, settings.strength_jitter_db)
+  by_rhythm = try fit_rhythm(gap_us, @interval_us, settings)
+  Fit { ..by_rhythm, gain: by_rhythm.gain + by_direction + by_strength - background }
+}
+
+// Returns this track with one more click, given what `fit` said of it.
+pub fn Track.extended(self, heard: Heard, fit: Fit, settings: Settings) -> Track {
+  click = heard.click
+  predicted = @direction.after(seconds(click.time_us - @last.click.time_us), settings)
+  direction = predicted.corrected(click.difference_us, settings)
+  Track {
+    first: @first,
+    members: @members + [Member { number: heard.number, direction }],
+    score: @score + fit.gain,
+    last: heard,
+    interval_us: fit.interval_us,
+    strength_db: @strength_db + strength_gain * (click.strength_db - @strength_db),
+    direction,
+  }
+}
+
+// Returns whether it's too late for another click.
+pub fn Track.is_over(self, now: Time, settings: Settings) -> Bool {
+  quiet_us = now - @last.click.time_us
+  if @interval_us is some(interval_us) {
+    quiet_us > settings.patience_us(interval_us)
+  } else {
+    quiet_us > settings.max_interval_us
+  }
+}
+
+// The score, less the cost of the clicks that have been missed since the last.
+pub fn Track.score_at(self, now: Time, settings: Settings) -> F64 {
+  interval_us = @interval_us else return @score
+  missed = min(missed_in(now - @last.click.time_us, interval_us), settings.max_missed + 1)
+  @score + F64(missed) * miss_chance.ln()
+}
+
+fn fit_rhythm(gap_us: Int, interval_us: Span?, settings: Settings) -> Fit? {
+  expected_us = interval_us else return fit_any_rhythm(gap_us, settings)
+  missed = missed_in(gap_us, expected_us)
+  beats = missed + 1
+  spread = settings.rhythm_jitter * seconds(expected_us) * F64(beats).sqrt()
+  by_timing = try log_normal(seconds(gap_us - beats * expected_us), spread)
+
+  change = interval_gain * F64(gap_us / beats - expected_us)
+  Fit {
+    gain: by_timing + F64(missed) * miss_chance.ln() + (1.0 - miss_chance).ln(),
+    interval_us: (F64(expected_us) + change).to_int_clamped(
+      settings.min_interval_us, settings.max_interval_us,
+    ),
+  }
+}
+
+// Takes the gap as the interval, when any in the allowed range is as likely as another.
+fn fit_any_rhythm(gap_us: Int, settings: Settings) -> Fit? {
+  if gap_us > settings.max_interval_us { return none }
+  Fit {
+    gain: -seconds(settings.max_interval_us - settings.min_interval_us).ln(),
+    interval_us: gap_us,
+  }
+}
+
+// How many clicks were due in a gap, apart from one at its end.
+fn missed_in(gap_us: Int, interval_us: Span) -> Int {
+  max((gap_us - interval_us / 2 - 1) / interval_us, 0)
+}
+
+// The log of a normal density, or none if the error is too large to believe.
+fn log_normal(error: F64, spread: F64) -> F64? {
+  deviations = error / spread
+  if deviations.abs() <= max_deviations {
+    -0.5 * deviations * deviations - (spread * tau.sqrt()).ln()
+  } else {
+    none
+  }
+}
+
+fn seconds(microseconds: Int) -> F64 { F64(microseconds) / 1e6 }

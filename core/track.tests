@@ -1,0 +1,80 @@
+import ./click { Click }
+
+const towed = Settings { spacing_m: 3.0 }
+const background = -10.0
+
+fn heard_at(time_us: Int, strength_db: F64 = 120.0, difference_us: F64 = 500.0) -> Heard {
+  Heard { number: time_us, click: Click { time_us, strength_db, difference_us } }
+}
+
+// A track of five clicks that ends at 10 seconds.
+fn steady(interval_us: Int) -> Track {
+  var track = Track.start(heard_at(10_000_000 - 4 * interval_us), towed) else panic("it's no echo")
+  for left in reverse 0..4 {
+    track = track.followed_by(heard_at(10_000_000 - left * interval_us))
+  }
+
+  track
+}
+
+fn Track.followed_by(self, heard: Heard) -> Track {
+  @extended(heard, @fit(heard, background, towed) else panic("it fits"), towed)
+}
+
+fn Track.gain(self, heard: Heard) -> F64? { @fit(heard, background, towed)?.gain }
+
+test "a click scores less when its rhythm, strength or direction is off" {
+  track = steady(1_000_000)
+  best = track.gain(heard_at(11_000_000)) else panic("it fits")
+  worse =
+    each(heard_at(11_080_000), heard_at(11_000_000, 125.0), heard_at(11_000_000, 120.0, 560.0))
+  expect track.gain(worse) is some(gain) and 0.0 < gain < best
+}
+
+test "a click of quite another strength or direction doesn't fit" {
+  expect steady(1_000_000).gain(heard_at(11_000_000, 100.0)) is none
+  expect steady(1_000_000).gain(heard_at(11_000_000, 120.0, 900.0)) is none
+}
+
+test "a click that's under the minimum interval doesn't fit, however good its rhythm" {
+  expect steady(250_000).gain(heard_at(10_250_000)) is not none
+  expect steady(250_000).gain(heard_at(10_249_999)) is none
+}
+
+test "a track survives three missed clicks, but not four" {
+  track = steady(1_000_000)
+  expect track.followed_by(heard_at(14_000_000)).interval_us == 1_000_000
+  expect track.gain(heard_at(15_000_000)) is none
+  expect not track.is_over(14_500_000, towed) and track.is_over(14_500_001, towed)
+}
+
+test "each missed click costs the same, until the track is over" {
+  track = steady(1_000_000)
+  for (now, missed) in [
+    (11_500_000, 0.0),
+    (11_500_001, 1.0),
+    (14_500_001, 4.0),
+    (99_000_000, 4.0),
+  ] {
+    expect track.score_at(now, towed).is_near(track.score + missed * miss_chance.ln(), 1e-9)
+  }
+}
+
+test "a track follows a whale that slows down" {
+  var track = steady(1_000_000), time_us = 10_000_000
+  for interval_us in 1_000_000..=2_000_000 by 40_000 {
+    time_us += interval_us
+    track = track.followed_by(heard_at(time_us))
+  }
+
+  expect track.interval_us is some(interval_us) and 1_950_000 < interval_us < 2_000_000
+}
+
+test "a possible echo can carry a track on once, but can't start one" {
+  echo = Heard { ..heard_at(11_000_000), echo_of: 0 }
+  expect Track.start(echo, towed) is none
+
+  track = steady(1_000_000).followed_by(echo)
+  expect track.gain(heard_at(12_000_000)) is not none
+  expect track.gain(Heard { ..heard_at(12_000_000), echo_of: 0 }) is none
+}
