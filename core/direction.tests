@@ -1,4 +1,4 @@
-const towed = Settings { spacing_m: 3.0 }
+import ./samples { towed }
 
 fn bearing_of(difference_us: F64) -> F64 {
   Direction.new(difference_us, towed).bearing_degrees(towed).round_to(6)

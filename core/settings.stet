@@ -10,6 +10,9 @@ pub type Amount = F64 where 0.000_001 <= it <= 1_000_000.0
 
 pub type MissCount = Int where 0 <= it <= 100
 
+// It takes three clicks to show a rhythm.
+pub type ClickCount = Int where 3 <= it <= 100
+
 // The defaults suit the regular clicks of diving sperm whales, heard from a small boat.
 pub data Settings {
   // The distance between the two hydrophones.
@@ -23,6 +26,8 @@ pub data Settings {
   min_interval_us: Span = 250_000,
   // The slowest rhythm that a train can have.
   max_interval_us: Span = 2_500_000,
+  // The fewest clicks that make a train.
+  min_clicks: ClickCount = 5,
   // How many clicks in a row a train can miss and carry on.
   max_missed: MissCount = 3,
   // The standard deviation of an interval, as a share of its length.

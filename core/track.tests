@@ -1,11 +1,4 @@
-import ./click { Click }
-
-const towed = Settings { spacing_m: 3.0 }
-const background = -10.0
-
-fn heard_at(time_us: Int, strength_db: F64 = 120.0, difference_us: F64 = 500.0) -> Heard {
-  Heard { number: time_us, click: Click { time_us, strength_db, difference_us } }
-}
+import ./samples { background, heard_at, towed }
 
 // A track of five clicks that ends at 10 seconds.
 fn steady(interval_us: Int) -> Track {

@@ -1,0 +1,52 @@
+// Looks for short rhythmic runs that could start a train. Seeds may share clicks with each other
+// and with trains, and it's the search that chooses among them.
+
+import ./click { Heard }
+import ./settings { Settings }
+import ./track { Track }
+
+// How many runs of each length may end at one click.
+const runs_per_length = 6
+
+// Every run here is shorter than a train has to be.
+pub type Seeds { settings: Settings, runs: List<Track> = [] }
+
+pub fn Seeds.new(settings: Settings) -> Seeds { Seeds { settings } }
+
+// Returns the runs that this click makes long enough for a train, best first. They hold no click
+// that may be an echo, and none that's numbered below `first_waiting`.
+pub fn Seeds.add(edit self, heard: Heard, background: F64, first_waiting: Size) -> List<Track> {
+  @runs.retain(
+    run => run.first >= first_waiting and not run.is_over(heard.click.time_us, @settings)
+  )
+  alone = Track.start(heard, @settings) else return []
+
+  var ripe = List<Track>()
+  for run in take best_extensions(@runs, heard, background, @settings) {
+    if run.members.size < @settings.min_clicks { @runs.push(run) } else { ripe.push(run) }
+  }
+
+  @runs.push(alone)
+  ripe
+}
+
+fn best_extensions(
+  runs: [Track],
+  heard: Heard,
+  background: F64,
+  settings: Settings,
+) -> List<Track> {
+  var fitting = runs.filter_map(
+    run => run.fit(heard, background, settings).map(fit => run.extended(heard, fit, settings))
+  )
+  fitting.sort_by(run => -run.score)
+
+  var count_by_length = Map<Size, Int>(), best = List<Track>()
+  for run in take fitting {
+    edit count = count_by_length.get_or_insert(run.members.size, 0)
+    count += 1
+    if count <= runs_per_length { best.push(run) }
+  }
+
+  best
+}
