@@ -13,6 +13,8 @@ pub type MissCount = Int where 0 <= it <= 100
 // It takes three clicks to show a rhythm.
 pub type ClickCount = Int where 3 <= it <= 100
 
+pub type HypothesisCount = Int where 1 <= it <= 10_000
+
 // The defaults suit the regular clicks of diving sperm whales, heard from a small boat.
 pub data Settings {
   // The distance between the two hydrophones.
@@ -44,6 +46,8 @@ pub data Settings {
   max_echo_gain_db: Decibels = 3.0,
   // How long a click waits for its verdict, so that later clicks can bear on it.
   settle_delay_us: Span = 15_000_000,
+  // How many competing assignments are kept. Time and memory grow in step with it.
+  max_hypotheses: HypothesisCount = 32,
 }
 
 // The arrival difference of a sound from dead ahead.

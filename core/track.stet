@@ -87,6 +87,13 @@ pub fn Track.extended(self, heard: Heard, fit: Fit, settings: Settings) -> Track
   }
 }
 
+// Forgets the oldest member, once that's settled.
+pub fn Track.drop_oldest(edit self) { @members.remove_range(0, 1) }
+
+pub fn Track.overlaps(self, other: Track) -> Bool {
+  other.members.any(theirs => @members.any(ours => ours.number == theirs.number))
+}
+
 // Returns whether it's too late for another click.
 pub fn Track.is_over(self, now: Time, settings: Settings) -> Bool {
   quiet_us = now - @last.click.time_us
