@@ -1,25 +1,11 @@
 // Untangles overlapping whale clicks into separate trains.
 
+import ./core/background { Background }
 import ./core/click { Click, Heard, Time }
 import ./core/hearing { Hearing }
+import ./core/ledger { Ledger, Report }
+import ./core/search { Search }
 import ./core/settings { Settings }
-
-// An echo holds the number of the click that it trails.
-pub type Verdict = echo(Size) | unassigned
-
-// The final word on one click.
-pub data Label {
-  // Clicks are numbered from 0, in the order that they were pushed.
-  number: Size,
-  click: Click,
-  verdict: Verdict,
-}
-
-// What a call has settled.
-pub data Report {
-  // The clicks that got their verdicts in this call, in order.
-  labels: List<Label> = [],
-}
 
 // A time was earlier than one that the separator had already been given.
 pub data OutOfOrder { time_us: Time, latest_us: Time }
@@ -35,11 +21,20 @@ pub type Separator {
   settings: Settings,
   now: Time = 0,
   hearing: Hearing,
+  background: Background,
+  search: Search,
   waiting: Deque<Heard> = Deque(),
+  ledger: Ledger,
 }
 
 export fn Separator.new(settings: Settings) -> Separator {
-  Separator { settings, hearing: Hearing.new(settings) }
+  Separator {
+    settings,
+    hearing: Hearing.new(settings),
+    background: Background.new(settings),
+    search: Search.new(settings),
+    ledger: Ledger.new(settings),
+  }
 }
 
 // Takes the next clicks, in order of time, and settles those that have now waited long enough. If
@@ -47,30 +42,30 @@ export fn Separator.new(settings: Settings) -> Separator {
 export fn Separator.push(edit self, clicks: [Click]) -> Report fails OutOfOrder {
   check_order(clicks, @now)
 
-  var report = Report {}
   for click in clicks {
-    @move_clock(click.time_us, edit report)
-    @waiting.push_back(@hearing.hear(click))
+    @move_clock(click.time_us)
+    heard = @hearing.hear(click)
+    @search.add(heard, @background.add(heard))
+    @waiting.push_back(heard)
   }
 
-  report
+  @ledger.report()
 }
 
 // Says that every click before `now_us` has been pushed. Call it while the sea is quiet, so that
-// the last clicks are settled.
+// the last clicks are settled and their trains are seen to fall silent.
 export fn Separator.advance(edit self, now_us: Time) -> Report fails OutOfOrder {
   if now_us < @now { fail OutOfOrder { time_us: now_us, latest_us: @now } }
 
-  var report = Report {}
-  @move_clock(now_us, edit report)
-  report
+  @move_clock(now_us)
+  @ledger.report()
 }
 
-// Ends the listening, and settles every click that's still waiting.
+// Ends the listening, and settles every click that's still waiting. A train that might have gone on
+// is reported as clicking, and not as silent.
 export fn Separator.finish(take self) -> Report {
-  var report = Report {}
-  while not @waiting.is_empty() { @settle_oldest(edit report) }
-  report
+  while not @waiting.is_empty() { @settle_oldest() }
+  @ledger.report()
 }
 
 fn check_order(clicks: [Click], now: Time) {
@@ -80,16 +75,19 @@ fn check_order(clicks: [Click], now: Time) {
   }
 }
 
-fn Separator.move_clock(edit self, now: Time, edit report: Report) {
+fn Separator.move_clock(edit self, now: Time) {
   @now = now
   while @waiting.first() is some(oldest)
       and now - oldest.click.time_us > @settings.settle_delay_us {
-    @settle_oldest(edit report)
+    @settle_oldest()
   }
 }
 
-fn Separator.settle_oldest(edit self, edit report: Report) {
+fn Separator.settle_oldest(edit self) {
   heard = @waiting.pop_front() else panic("a click is waiting")
-  verdict: Verdict = if heard.echo_of is some(source) { :echo(source) } else { :unassigned }
-  report.labels.push(Label { number: heard.number, click: heard.click, verdict })
+
+  // It's judged as of the moment when its wait ran out, so that the verdict doesn't depend on how
+  // the host batches its calls.
+  judged_at = min(heard.click.time_us + @settings.settle_delay_us + 1, @now)
+  @ledger.record(heard, @search.settle(heard.number, judged_at))
 }

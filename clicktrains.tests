@@ -1,3 +1,5 @@
+import ./core/ledger { Label, Train }
+
 fn click_at(time_us: Time) -> Click { Click { time_us, strength_db: 120.0, difference_us: 0.0 } }
 
 test "a click is settled once it has waited for the delay" {
@@ -25,4 +27,47 @@ test "an echo is traced to its click, even one from an earlier batch" {
   _ = separator.push([click_at(0)])
   _ = separator.push([Click { ..click_at(20_000), strength_db: 112.0 }])
   expect separator.finish().labels.map(label => label.verdict) == [:unassigned, :echo(0)]
+}
+
+test "a whale's train is reported as clicking, and then once as silent" {
+  var separator = Separator.new(Settings { spacing_m: 3.0 })
+  _ = separator.push(List.filled_by(10, n => click_at(n * 1_000_000)))
+
+  early = separator.advance(17_500_000)
+  train = Train {
+    id: 0,
+    first_click_us: 0,
+    last_click_us: 2_000_000,
+    click_count: 3,
+    bearing_degrees: 90.0,
+  }
+
+  expect early.labels.all(label => label.verdict == :in_train(0, 90.0))
+  expect early.clicking == [train] and early.silent.is_empty()
+
+  late = separator.advance(60_000_000)
+  expect late.silent == [Train { ..train, last_click_us: 9_000_000, click_count: 10 }]
+  expect late.clicking.is_empty()
+  expect separator.finish() == Report { labels: [], silent: [], clicking: [] }
+}
+
+test "a train that's cut off by the end of listening isn't called silent" {
+  var separator = Separator.new(Settings { spacing_m: 3.0 })
+  _ = separator.push(List.filled_by(10, n => click_at(n * 1_000_000)))
+  report = separator.finish()
+  expect report.silent.is_empty() and report.clicking.map(train => train.click_count) == [10]
+}
+
+// Returns the size of each train, for a whale that clicks every second but misses some in a row.
+fn sizes_after_missing(missed: Size) -> List<Size> {
+  var separator = Separator.new(Settings { spacing_m: 3.0 })
+  clicks = List.filled_by(20, n => click_at((if n < 10 { n } else { n + missed }) * 1_000_000))
+  early = separator.push(clicks)
+  (early.silent + separator.advance(99_000_000).silent).map(train => train.click_count)
+}
+
+test sizes_after_missing {
+  1 => [20]
+  3 => [20]
+  4 => [10, 10]
 }
