@@ -5,7 +5,7 @@ import ./core/click { Click, Heard, Time }
 import ./core/hearing { Hearing }
 import ./core/ledger { Ledger, Report }
 import ./core/search { Search }
-import ./core/settings { Settings }
+import ./core/settings { BadSettings, Settings }
 
 // A time was earlier than one that the separator had already been given.
 pub data OutOfOrder { time_us: Time, latest_us: Time }
@@ -27,7 +27,8 @@ pub type Separator {
   ledger: Ledger,
 }
 
-export fn Separator.new(settings: Settings) -> Separator {
+export fn Separator.new(settings: Settings) -> Separator fails BadSettings {
+  settings.check()
   Separator {
     settings,
     hearing: Hearing.new(settings),

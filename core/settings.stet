@@ -58,3 +58,25 @@ pub fn Settings.widest_difference_us(self) -> F64 { @spacing_m / @sound_speed_m_
 pub fn Settings.patience_us(self, interval_us: Span) -> Int {
   (@max_missed + 1) * interval_us + interval_us / 2
 }
+
+pub type BadSettings =
+  // The minimum interval isn't below the maximum.
+  | no_interval_range
+  // The settle delay is too short for the slowest train to show itself, or to be seen to end.
+  | delay_too_short(needed_us: Int)
+
+BadSettings is Shown {
+  fn text(self) -> Text {
+    match self {
+      :no_interval_range => "min_interval_us has to be below max_interval_us"
+      :delay_too_short(needed_us) => "settle_delay_us has to be at least {needed_us}"
+    }
+  }
+}
+
+pub fn Settings.check(self) fails BadSettings {
+  if @min_interval_us >= @max_interval_us { fail :no_interval_range }
+
+  needed_us = max((@min_clicks - 1) * @max_interval_us, @patience_us(@max_interval_us))
+  if @settle_delay_us < needed_us { fail :delay_too_short(needed_us) }
+}

@@ -1,5 +1,5 @@
 //! Calls the library as a crew's own program would.
-use stet_clicktrains::{stet, Click, OutOfOrder, Separator, Settings};
+use stet_clicktrains::{stet, BadSettings, Click, OutOfOrder, Separator, Settings};
 
 fn separator() -> Separator {
     Separator::new(&Settings::with_defaults(3.0)).unwrap()
@@ -28,4 +28,12 @@ fn a_bad_number_is_refused_and_the_separator_carries_on() {
         assert!(matches!(separator.push(&[click_at(2), bad]), Err(stet::Error::Call(_))));
     }
     assert_eq!(separator.finish().unwrap().labels.len(), 1);
+}
+
+#[test]
+fn settings_that_contradict_each_other_are_refused() {
+    let hasty = Settings { settle_delay_us: 1_000_000, ..Settings::with_defaults(3.0) };
+    let Err(stet::Error::Failed(problem)) = Separator::new(&hasty) else { panic!("it was accepted") };
+    assert_eq!(problem, BadSettings::DelayTooShort { needed_us: 11_250_000 });
+    assert_eq!(problem.to_string(), "settle_delay_us has to be at least 11250000");
 }

@@ -1,0 +1,17 @@
+import ./samples { towed }
+
+test "the intervals have to span a range" {
+  towed.check()
+  expect Settings {
+    ..towed,
+    min_interval_us: each(2_500_000, 2_500_001),
+  }.check() fails :no_interval_range
+}
+
+test "the delay has to cover the slowest train's longest gap, and its first clicks" {
+  Settings { ..towed, settle_delay_us: 11_250_000 }.check()
+  expect Settings { ..towed, settle_delay_us: 11_249_999 }.check() fails :delay_too_short(
+    11_250_000
+  )
+  expect Settings { ..towed, min_clicks: 8 }.check() fails :delay_too_short(17_500_000)
+}
