@@ -1,0 +1,88 @@
+// Whole scenes, judged against the truth. Each is played with several fixed seeds.
+
+import ./sea { Noise, Whale, listen, sounds }
+
+const seed_count = 4
+const lone = Whale { bearing: 60.0, interval: 1.0 }
+
+// Expects one train for each whale, with at least this agreement.
+fn expect_separated(least: F64, whales: [Whale], noises: [Noise] = []) {
+  outcome = listen(sounds(each(0..seed_count), whales, noises))
+  expect outcome.trains.size == whales.size
+  for whale in 0..whales.size { expect outcome.agreement(whale) >= least }
+}
+
+test "a whale and its echoes make one train" {
+  outcome = listen(sounds(each(0..seed_count), [Whale { ..lone, echo_chance: 1.0 }]))
+  expect outcome.trains.size == 1 and outcome.agreement(0) >= 0.97
+  expect outcome.echoes_found() >= 0.97
+}
+
+test "a slow, a fast or an often missed whale makes one train, in light noise" {
+  whale = each(
+    Whale { ..lone, interval: 2.2 },
+    Whale { ..lone, interval: 0.3 },
+    Whale { ..lone, miss_chance: 0.3 },
+  )
+  expect_separated(0.9, [whale], [Noise { per_second: 1.0 }])
+}
+
+test "whales that differ only in rhythm are separated" {
+  expect_separated(0.8, [lone, Whale { ..lone, interval: 0.7 }])
+}
+
+test "whales that differ only in strength are separated" {
+  outcome = listen(sounds(each(0..seed_count), [lone, Whale { ..lone, strength: 118.0 }]))
+  expect outcome.trains.size == 2 and outcome.agreement(0) >= 0.9
+
+  // While the weaker whale clicks just behind the stronger, it can't be told from an echo, and it's
+  // set aside. But it's never taken for the stronger whale.
+  expect outcome.agreement(1) >= 0.7
+  expect outcome.trains.all(train => outcome.whales_in(train).size == 1)
+}
+
+test "whales that differ only in direction are separated" {
+  expect_separated(0.95, [lone, Whale { ..lone, bearing: 68.0 }])
+}
+
+test "whales whose bearings cross keep their own trains" {
+  expect_separated(0.85, [
+    Whale { ..lone, turn_per_second: 0.5 },
+    Whale { bearing: 90.0, interval: 1.2, turn_per_second: -0.5 },
+  ])
+}
+
+test "six whales in noise are counted as six" {
+  whales = List.filled_by(6, n => Whale {
+    bearing: 30.0 + 22.0 * F64(n),
+    interval: 0.5 + 0.25 * F64(n),
+    strength: 120.0 + 3.0 * F64(n),
+    turn_per_second: 0.1,
+  })
+
+  expect_separated(0.9, whales, [Noise { per_second: 2.0 }])
+}
+
+test "a train's bearing follows its whale through a turn" {
+  outcome = listen(sounds(each(0..seed_count), [Whale { ..lone, turn_per_second: 1.0 }]))
+  expect outcome.agreement(0) >= 0.97
+  for label in outcome.labels {
+    if label.verdict is :in_train(_, bearing) {
+      expect bearing.is_near(outcome.sounds[label.number].bearing, 2.0)
+    }
+  }
+}
+
+test "each train falls silent when its whale does" {
+  whales = [
+    Whale { ..lone, until: 20.0 },
+    Whale { bearing: 120.0, interval: 0.8, from: 10.0, until: 35.0 },
+    Whale { bearing: 90.0, interval: 1.3 },
+  ]
+  outcome = listen(sounds(each(0..seed_count), whales))
+  expect outcome.trains.size == 3
+  for whale in 0..3 {
+    last = outcome.sounds.last_where(sound => sound.cause == :whale(whale))
+    expect outcome.trains[whale].last_click_us == last?.click.time_us
+  }
+}

@@ -1,0 +1,122 @@
+// A simulated sea, where it's known what made each click. It's heard on hydrophones 3 meters apart.
+
+import random
+import /clicktrains { Separator }
+import /core/click { Click }
+import /core/ledger { Label, Report, Train }
+import /core/settings { Settings }
+
+// Times are in seconds here.
+pub data Whale {
+  bearing: F64,
+  interval: F64,
+  strength: F64 = 130.0,
+  turn_per_second: F64 = 0.0,
+  from: F64 = 0.0,
+  until: F64 = 60.0,
+  miss_chance: F64 = 0.05,
+  echo_chance: F64 = 0.7,
+  echo_delay: F64 = 0.015,
+}
+
+// Clicks at random times, such as those of snapping shrimp, or of a loose shackle on one bearing.
+pub data Noise { per_second: F64, bearing: F64? = none, until: F64 = 60.0 }
+
+pub type Cause = whale(Size) | echo | noise
+
+pub data Sound { cause: Cause, click: Click, bearing: F64 }
+
+pub fn sounds(seed: Int, whales: [Whale], noises: [Noise] = []) -> List<Sound> {
+  var rng = random.new(seed), all = List<Sound>()
+  for index, whale in whales { all.append(whale.sounds(index, edit rng)) }
+  for noise in noises { all.append(noise.sounds(edit rng)) }
+  all.sorted_by(each => each.click.time_us)
+}
+
+fn Whale.sounds(self, index: Size, edit rng: random.Rng) -> List<Sound> {
+  var all = List<Sound>(), time = @from + @interval * rng.float(), pace = 1.0, missed = 0
+  while time < @until {
+    bearing = @bearing + @turn_per_second * time
+    strength = @strength + 2.0 * rng.normal()
+
+    // The scenes expect whole trains, so a whale never misses more than "a few" in a row.
+    missed = if missed < 3 and rng.chance(@miss_chance) { missed + 1 } else { 0 }
+    if missed == 0 {
+      all.push(sound(:whale(index), time, strength, bearing, edit rng))
+      if rng.chance(@echo_chance) {
+        all.push(
+          sound(:echo, time + @echo_delay, strength - 6.0 + 2.0 * rng.normal(), bearing, edit rng)
+        )
+      }
+    }
+
+    // The pace wanders, and each click is a little early or late besides.
+    pace += 0.05 * (1.0 - pace) + 0.015 * rng.normal()
+    time += @interval * (pace + 0.025 * rng.normal())
+  }
+
+  all
+}
+
+fn Noise.sounds(self, edit rng: random.Rng) -> List<Sound> {
+  var all = List<Sound>(), time = 0.0
+  loop {
+    time -= (1.0 - rng.float()).ln() / @per_second
+    if time >= @until { return all }
+    anywhere = (2.0 * rng.float() - 1.0).acos().to_degrees()
+    all.push(sound(:noise, time, 122.0 + 6.0 * rng.normal(), @bearing else anywhere, edit rng))
+  }
+}
+
+fn sound(cause: Cause, time: F64, strength_db: F64, bearing: F64, edit rng: random.Rng) -> Sound {
+  time_us = (time * 1e6).to_int() else panic("a scene is short")
+  difference_us = 2000.0 * bearing.to_radians().cos() + 15.0 * rng.normal()
+  Sound { cause, bearing, click: Click { time_us, strength_db, difference_us } }
+}
+
+// What the library made of a scene, beside the truth.
+pub data Outcome { sounds: List<Sound>, labels: List<Label>, trains: List<Train> }
+
+pub fn listen(sounds: [Sound], settings: Settings = Settings { spacing_m: 3.0 }) -> Outcome {
+  var separator = Separator.new(settings)
+  early = separator.push(sounds.map(each => each.click))
+  late = separator.finish()
+  trains = early.silent + late.silent + late.clicking
+  Outcome { sounds, labels: early.labels + late.labels, trains }
+}
+
+// For the train that has most of a whale's clicks, returns the clicks that the two have in common,
+// as a share of those that either has.
+pub fn Outcome.agreement(self, whale: Size) -> F64 {
+  own_count = @sounds.count(each => each.cause == :whale(whale))
+  shares = @trains.map(train => {
+    common = @labels.count(
+      label => label.verdict is :in_train(id, _)
+        and id == train.id
+        and @sounds[label.number].cause == :whale(whale)
+    )
+    F64(common) / F64(own_count + train.click_count - common)
+  })
+
+  shares.max_by(share => share) else 0.0
+}
+
+// The share of the echoes that were marked as echoes.
+pub fn Outcome.echoes_found(self) -> F64 {
+  echoes = @labels.filter(label => @sounds[label.number].cause is :echo)
+  F64(echoes.count(label => label.verdict is :echo(_))) / F64(echoes.size)
+}
+
+// The whales that made any of a train's clicks.
+pub fn Outcome.whales_in(self, train: Train) -> Set<Size> {
+  var whales = Set<Size>()
+  for label in @labels {
+    if label.verdict is :in_train(id, _)
+        and id == train.id
+        and @sounds[label.number].cause is :whale(whale) {
+      whales.add(whale)
+    }
+  }
+
+  whales
+}
