@@ -46,3 +46,17 @@ test "a second bounce is traced to the direct click, while that's in reach" {
 
   expect heard.map(each => each.echo_of) == [none, 0, 0, 2]
 }
+
+// Returns whether the last of some evenly spaced clicks from one direction is crowded.
+fn ends_crowded(count: Size, interval_us: Int) -> Bool {
+  hear_all(List.filled_by(count, n => (n * interval_us, 120.0, 500.0)))[count - 1].is_crowded
+}
+
+test ends_crowded {
+  4, 100_000  => false
+  5, 100_000  => true
+  20, 249_999 => true
+  20, 250_000 => false
+  12, 20_000  => false
+  13, 20_000  => true
+}

@@ -39,6 +39,7 @@ fn best_extensions(
   var fitting = runs.filter_map(
     run => run.fit(heard, background, settings).map(fit => run.extended(heard, fit, settings))
   )
+  fitting.retain(run => not is_in_burst(run, settings))
   fitting.sort_by(run => -run.score)
 
   var count_by_length = Map<Size, Int>(), best = List<Track>()
@@ -49,4 +50,10 @@ fn best_extensions(
   }
 
   best
+}
+
+// Every third click of a burst makes a good rhythm too, so one creak would be counted as many
+// whales.
+fn is_in_burst(run: Track, settings: Settings) -> Bool {
+  3 * run.members.count(member => member.is_crowded) > settings.min_clicks
 }

@@ -19,7 +19,7 @@ const strength_gain = 0.3
 const interval_gain = 0.5
 
 // One of a track's clicks, and where the whale seemed to be then.
-pub data Member { number: Size, direction: Direction }
+pub data Member { number: Size, is_crowded: Bool, direction: Direction }
 
 pub type Track {
   // The number of its first click, which names the track.
@@ -43,7 +43,7 @@ pub fn Track.start(heard: Heard, settings: Settings) -> Track? {
   direction = Direction.new(heard.click.difference_us, settings)
   Track {
     first: heard.number,
-    members: [Member { number: heard.number, direction }],
+    members: [Member { number: heard.number, is_crowded: heard.is_crowded, direction }],
     score: 0.0,
     last: heard,
     interval_us: none,
@@ -78,7 +78,7 @@ pub fn Track.extended(self, heard: Heard, fit: Fit, settings: Settings) -> Track
   direction = predicted.corrected(click.difference_us, settings)
   Track {
     first: @first,
-    members: @members + [Member { number: heard.number, direction }],
+    members: @members + [Member { number: heard.number, is_crowded: heard.is_crowded, direction }],
     score: @score + fit.gain,
     last: heard,
     interval_us: fit.interval_us,

@@ -86,3 +86,8 @@ test "each train falls silent when its whale does" {
     expect outcome.trains[whale].last_click_us == last?.click.time_us
   }
 }
+
+test "a creak isn't split into many trains" {
+  creak = Whale { ..lone, interval: each(0.02, 0.05, 0.1, 0.18), until: 12.0 }
+  expect listen(sounds(each(0..seed_count), [creak])).trains.is_empty()
+}
