@@ -47,6 +47,7 @@ export fn Separator.push(edit self, clicks: [Click]) -> Report fails OutOfOrder 
     @move_clock(click.time_us)
     heard = @hearing.hear(click)
     @search.add(heard, @background.add(heard))
+    @background.forget(@search.explained())
     @waiting.push_back(heard)
   }
 

@@ -1,34 +1,100 @@
 // Estimates how thickly clicks fall that belong to no train. A track has to beat that to score.
 
+import math { tau }
 import ./click { Heard, Time }
+import ./hearing { is_alike }
 import ./settings { Settings }
 
 // The rate of clicks is measured over this long, which is short enough to notice a burst of noise.
 const rate_window_us = 5_000_000
 
-// Background clicks are taken to be spread over this range of strengths.
+// Scattered clicks are taken to be spread over this range of strengths.
 const strength_range_db = 30.0
 
 // The chance that a click's echo is detected.
 const echo_chance = 0.5
 
-pub type Background { settings: Settings, recent: Deque<Time> = Deque() }
+// Clusters of like clicks are remembered for this long.
+const cluster_window_us = 15_000_000
+
+// A click is clustered if it follows another like it this closely. A whale that clicks faster than
+// this can be picked out by its rhythm alone, but a slower one would be hidden by its own clicks.
+const cluster_gap_us = 1_000_000
+
+// A click that's more jitters away than this adds next to nothing to a density.
+const max_jitters = 5.0
+
+data Recent { heard: Heard, is_clustered: Bool }
+
+pub type Background {
+  settings: Settings,
+  times: Deque<Time> = Deque(),
+  // The clicks that nothing explains so far.
+  recent: Deque<Recent> = Deque(),
+}
 
 pub fn Background.new(settings: Settings) -> Background { Background { settings } }
 
 // Counts a click, and returns the log of the density of background like it, in `Track.fit`'s units.
 pub fn Background.add(edit self, heard: Heard) -> F64 {
   now = heard.click.time_us
-  @recent.push_back(now)
-  while @recent.first() is some(time) and now - time > rate_window_us { @recent.pop_front() }
+  @times.push_back(now)
+  while @times.first() is some(time) and now - time > rate_window_us { @times.pop_front() }
+  while @recent.first() is some(oldest) and now - oldest.heard.click.time_us > cluster_window_us {
+    @recent.pop_front()
+  }
 
-  per_second = F64(@recent.size) / (F64(rate_window_us) / 1e6)
-  scattered = per_second / (2.0 * @settings.widest_difference_us() * strength_range_db)
-  echoed = if heard.echo_of is none { 0.0 } else { echo_density(@settings) }
-  (scattered + echoed).ln()
+  echoed = if heard.echo_of is none { 0.0 } else { @echo_density() }
+  density = @scattered_density() + @clustered_density(heard) + echoed
+  if heard.echo_of is none {
+    @recent.push_back(Recent { heard, is_clustered: @is_clustered(heard) })
+  }
+
+  density.ln()
 }
 
-fn echo_density(settings: Settings) -> F64 {
-  seconds = F64(settings.max_echo_delay_us) / 1e6
-  echo_chance / (seconds * settings.max_echo_shift_us * strength_range_db)
+// Forgets clicks that seem to be a whale's, so that they don't hide a second whale behind it.
+pub fn Background.forget(edit self, numbers: Set<Size>) {
+  @recent.retain(each => not numbers.has(each.heard.number))
 }
+
+fn Background.scattered_density(self) -> F64 {
+  per_second = F64(@times.size) / seconds(rate_window_us)
+  per_second / (2.0 * @settings.widest_difference_us() * strength_range_db)
+}
+
+fn Background.echo_density(self) -> F64 {
+  echo_chance
+    / (seconds(@settings.max_echo_delay_us) * @settings.max_echo_shift_us * strength_range_db)
+}
+
+// Noise from one source, such as a loose shackle, keeps to a direction just as a whale does. So
+// where clicks have been falling thickly, a track has to earn its score by rhythm.
+fn Background.clustered_density(self, heard: Heard) -> F64 {
+  var weight = 0.0, age_us = cluster_window_us / 2
+  for each in @recent {
+    if not each.is_clustered { continue }
+    in_direction =
+      (heard.click.difference_us - each.heard.click.difference_us) / @settings.difference_jitter_us
+    in_strength =
+      (heard.click.strength_db - each.heard.click.strength_db) / @settings.strength_jitter_db
+    distance_squared = in_direction * in_direction + in_strength * in_strength
+    if distance_squared > max_jitters * max_jitters { continue }
+    weight += (-0.5 * distance_squared).exp()
+    age_us = max(age_us, heard.click.time_us - each.heard.click.time_us)
+  }
+
+  // The rate is taken over the cluster's own age, so that a noise that has just begun isn't
+  // underrated.
+  area = tau * @settings.difference_jitter_us * @settings.strength_jitter_db
+  weight / (area * seconds(age_us))
+}
+
+fn Background.is_clustered(self, heard: Heard) -> Bool {
+  @recent.any(
+    each => heard.click.time_us - each.heard.click.time_us < cluster_gap_us
+      and is_alike(heard.click, each.heard.click, @settings)
+  )
+}
+
+fn seconds(microseconds: Int) -> F64 { F64(microseconds) / 1e6 }

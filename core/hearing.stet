@@ -57,7 +57,7 @@ fn is_crowded(click: Click, recent: [Heard], settings: Settings) -> Bool {
 
 fn burst_span_us(settings: Settings) -> Int { burst_clicks * settings.min_interval_us }
 
-fn is_alike(click: Click, earlier: Click, settings: Settings) -> Bool {
+pub fn is_alike(click: Click, earlier: Click, settings: Settings) -> Bool {
   shift(click, earlier) <= alike_jitters * settings.difference_jitter_us
     and (click.strength_db - earlier.strength_db).abs()
       <= alike_jitters * settings.strength_jitter_db

@@ -9,7 +9,7 @@ import ./settings { Settings }
 import ./track { Track }
 
 // What a track has to score before it's a better explanation than chance.
-const birth_cost = 6.0
+const birth_cost = 9.0
 
 // Hypotheses whose live tracks end in the same few clicks have much the same future, so only the
 // best of them is kept. Otherwise small variations on the past would crowd out the real rivals.
@@ -30,6 +30,7 @@ pub data Place {
 pub type Search {
   settings: Settings,
   seeds: Seeds,
+  // These are in order of their scores at the latest click, best first.
   hypotheses: List<Hypothesis> = [Hypothesis {}],
   first_waiting: Size = 0,
 }
@@ -40,6 +41,16 @@ pub fn Search.add(edit self, heard: Heard, background: F64) {
   seeds = @seeds.add(heard, background, @first_waiting).map(seed => Frozen.of(seed))
   branches = @hypotheses.flat_map(each => each.branches(heard, background, seeds, @settings))
   @hypotheses = strongest(branches, heard.click.time_us, @settings)
+}
+
+// The numbers of the waiting clicks that are in the leading hypothesis's tracks.
+pub fn Search.explained(self) -> Set<Size> {
+  var numbers = Set<Size>()
+  for track in @hypotheses[0].tracks {
+    for member in track.members { numbers.add(member.number) }
+  }
+
+  numbers
 }
 
 // Settles the oldest waiting click by what's known at `now`, and returns its place if it has one.

@@ -12,6 +12,10 @@ fn expect_separated(least: F64, whales: [Whale], noises: [Noise] = []) {
   for whale in 0..whales.size { expect outcome.agreement(whale) >= least }
 }
 
+fn expect_no_train(noises: [Noise]) {
+  expect listen(sounds(each(0..seed_count), [], noises)).trains.is_empty()
+}
+
 test "a whale and its echoes make one train" {
   outcome = listen(sounds(each(0..seed_count), [Whale { ..lone, echo_chance: 1.0 }]))
   expect outcome.trains.size == 1 and outcome.agreement(0) >= 0.97
@@ -90,4 +94,22 @@ test "each train falls silent when its whale does" {
 test "a creak isn't split into many trains" {
   creak = Whale { ..lone, interval: each(0.02, 0.05, 0.1, 0.18), until: 12.0 }
   expect listen(sounds(each(0..seed_count), [creak])).trains.is_empty()
+}
+
+test "scattered noise makes no train" { expect_no_train([Noise { per_second: each(1.0, 10.0) }]) }
+
+test "noise from one bearing makes no train" {
+  expect_no_train([Noise { per_second: each(1.0, 3.0, 10.0), bearing: 20.0 }])
+}
+
+test "a whale is found on a noisy bearing" {
+  expect_separated(0.85, [lone], [Noise { per_second: 2.0, bearing: lone.bearing }])
+}
+
+test "a slow, faint whale is found behind two others" {
+  expect_separated(0.7, [
+    lone,
+    Whale { ..lone, interval: 0.7, strength: 124.0 },
+    Whale { ..lone, interval: 1.4, strength: 118.0 },
+  ])
 }
