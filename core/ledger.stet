@@ -111,6 +111,6 @@ fn Ledger.add_to_train(edit self, heard: Heard, place: Place) -> Train {
   }
 
   latest = @open[index].train
-  if place.is_last { @silent.push(@open.remove(index).train) }
+  if place.sequel is :silence { @silent.push(@open.remove(index).train) }
   latest
 }

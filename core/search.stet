@@ -18,13 +18,15 @@ const clicks_compared = 3
 // No two of its tracks share a click, and a click that's in none of them is background.
 type Hypothesis { tracks: List<Frozen<Track>> = [] }
 
+// What follows a click in its track. A track is only cut off when the listening ends.
+pub type Sequel = more_clicks | silence | cut_off
+
 // Where a settled click belongs.
 pub data Place {
   // The number of its track's first click.
   first: Size,
   direction: Direction,
-  // Whether the track fell silent after this click.
-  is_last: Bool,
+  sequel: Sequel,
 }
 
 pub type Search {
@@ -137,7 +139,13 @@ fn Hypothesis.place_of(self, number: Size, now: Time, settings: Settings) -> Pla
   Place {
     first: track.first,
     direction: track.members[0].direction,
-    is_last: track.members.size == 1 and track.is_over(now, settings),
+    sequel: if track.members.size > 1 {
+      :more_clicks
+    } else if track.is_over(now, settings) {
+      :silence
+    } else {
+      :cut_off
+    },
   }
 }
 
@@ -150,4 +158,5 @@ fn Hypothesis.forget(edit self, number: Size) {
   }
 }
 
-fn agree(a: Place?, b: Place?) -> Bool { a?.first == b?.first and a?.is_last == b?.is_last }
+// They have to agree on the sequel too, since a track's score goes with it when it's forgotten.
+fn agree(a: Place?, b: Place?) -> Bool { a?.first == b?.first and a?.sequel == b?.sequel }

@@ -29,13 +29,14 @@ test "a click that seemed to be the next is given up when a better one follows" 
   expect firsts(every_second(6) + [early, heard_at(6_000_000)])[6..] == [none, 0]
 }
 
-test "only the last click of a track that's over is its last" {
+test "a track's last click is followed by silence only once the track is over" {
   clicks = every_second(6)
   now = each(9_500_000, 9_500_001)
   var search = search_of(clicks)
   for heard in clicks {
-    is_last = heard.number == 5_000_000 and now > 9_500_000
-    expect search.settle(heard.number, now)?.is_last == is_last
+    ending: Sequel = if now > 9_500_000 { :silence } else { :cut_off }
+    sequel: Sequel = if heard.number == 5_000_000 { ending } else { :more_clicks }
+    expect search.settle(heard.number, now)?.sequel == sequel
   }
 
   expect search.hypotheses.all(hypothesis => hypothesis.tracks.is_empty())

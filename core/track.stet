@@ -11,6 +11,11 @@ import ./settings { Settings, Span }
 // The chance that the detector misses one of a whale's clicks.
 const miss_chance = 0.1
 
+// The chance that a whale suddenly changes its pace. A track has to hold a pace for some clicks
+// before it can change, or it could follow clicks that have no rhythm at all.
+const pace_change_chance = 0.01
+const clicks_before_change = 5
+
 // A click doesn't fit if it's more standard deviations than this from what was predicted.
 const max_deviations = 4.0
 
@@ -30,12 +35,13 @@ pub type Track {
   last: Heard,
   // This is none until the second click.
   interval_us: Span?,
+  clicks_at_pace: Size,
   strength_db: F64,
   direction: Direction,
 }
 
 // How a click would carry a track on.
-pub data Fit { gain: F64, interval_us: Span }
+pub data Fit { gain: F64, interval_us: Span, is_new_pace: Bool }
 
 // Returns none for a click that may be an echo.
 pub fn Track.start(heard: Heard, settings: Settings) -> Track? {
@@ -47,6 +53,7 @@ pub fn Track.start(heard: Heard, settings: Settings) -> Track? {
     score: 0.0,
     last: heard,
     interval_us: none,
+    clicks_at_pace: 1,
     strength_db: heard.click.strength_db,
     direction,
   }
@@ -67,7 +74,7 @@ pub fn Track.fit(self, heard: Heard, background: F64, settings: Settings) -> Fit
   by_direction =
     try log_normal(click.difference_us - predicted.difference_us, predicted.spread_us(settings))
   by_strength = try log_normal(click.strength_db - @strength_db, settings.strength_jitter_db)
-  by_rhythm = try fit_rhythm(gap_us, @interval_us, settings)
+  by_rhythm = try @fit_rhythm(gap_us, settings)
   Fit { ..by_rhythm, gain: by_rhythm.gain + by_direction + by_strength - background }
 }
 
@@ -82,6 +89,7 @@ pub fn Track.extended(self, heard: Heard, fit: Fit, settings: Settings) -> Track
     score: @score + fit.gain,
     last: heard,
     interval_us: fit.interval_us,
+    clicks_at_pace: if fit.is_new_pace { 2 } else { @clicks_at_pace + 1 },
     strength_db: @strength_db + strength_gain * (click.strength_db - @strength_db),
     direction,
   }
@@ -111,8 +119,14 @@ pub fn Track.score_at(self, now: Time, settings: Settings) -> F64 {
   @score + F64(missed) * miss_chance.ln()
 }
 
-fn fit_rhythm(gap_us: Int, interval_us: Span?, settings: Settings) -> Fit? {
-  expected_us = interval_us else return fit_any_rhythm(gap_us, settings)
+fn Track.fit_rhythm(self, gap_us: Int, settings: Settings) -> Fit? {
+  interval_us = @interval_us else return fit_new_pace(gap_us, 1.0, settings)
+  same = fit_same_pace(gap_us, interval_us, settings)
+  if same is not none or @clicks_at_pace < clicks_before_change { return same }
+  fit_new_pace(gap_us, pace_change_chance, settings)
+}
+
+fn fit_same_pace(gap_us: Int, expected_us: Span, settings: Settings) -> Fit? {
   missed = missed_in(gap_us, expected_us)
   beats = missed + 1
   spread = settings.rhythm_jitter * seconds(expected_us) * F64(beats).sqrt()
@@ -124,15 +138,17 @@ fn fit_rhythm(gap_us: Int, interval_us: Span?, settings: Settings) -> Fit? {
     interval_us: (F64(expected_us) + change).to_int_clamped(
       settings.min_interval_us, settings.max_interval_us,
     ),
+    is_new_pace: false,
   }
 }
 
 // Takes the gap as the interval, when any in the allowed range is as likely as another.
-fn fit_any_rhythm(gap_us: Int, settings: Settings) -> Fit? {
+fn fit_new_pace(gap_us: Int, chance: F64, settings: Settings) -> Fit? {
   if gap_us > settings.max_interval_us { return none }
   Fit {
-    gain: -seconds(settings.max_interval_us - settings.min_interval_us).ln(),
+    gain: chance.ln() - seconds(settings.max_interval_us - settings.min_interval_us).ln(),
     interval_us: gap_us,
+    is_new_pace: true,
   }
 }
 

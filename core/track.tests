@@ -71,3 +71,10 @@ test "a possible echo can carry a track on once, but can't start one" {
   expect track.gain(heard_at(12_000_000)) is not none
   expect track.gain(Heard { ..heard_at(12_000_000), echo_of: 0 }) is none
 }
+
+test "a track can change its pace, but not twice running" {
+  track = steady(1_000_000).followed_by(heard_at(10_600_000))
+  expect track.interval_us == 600_000
+  expect track.gain(heard_at(11_200_000)) is not none
+  expect track.gain(heard_at(11_500_000)) is none
+}

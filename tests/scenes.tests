@@ -113,3 +113,8 @@ test "a slow, faint whale is found behind two others" {
     Whale { ..lone, interval: 1.4, strength: 118.0 },
   ])
 }
+
+test "a whale that suddenly changes its pace is still one train" {
+  whale = Whale { ..lone, later_interval: each(0.5, 0.7, 1.4) }
+  expect_separated(0.9, [whale], [Noise { per_second: 1.0 }])
+}

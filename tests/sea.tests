@@ -10,6 +10,8 @@ import /core/settings { Settings }
 pub data Whale {
   bearing: F64,
   interval: F64,
+  // If this is given, the whale changes to it suddenly, at 30 seconds.
+  later_interval: F64? = none,
   strength: F64 = 130.0,
   turn_per_second: F64 = 0.0,
   from: F64 = 0.0,
@@ -52,7 +54,8 @@ fn Whale.sounds(self, index: Size, edit rng: random.Rng) -> List<Sound> {
 
     // The pace wanders, and each click is a little early or late besides.
     pace += 0.05 * (1.0 - pace) + 0.015 * rng.normal()
-    time += @interval * (pace + 0.025 * rng.normal())
+    interval = if time < 30.0 { @interval } else { @later_interval else @interval }
+    time += interval * (pace + 0.025 * rng.normal())
   }
 
   all
