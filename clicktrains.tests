@@ -71,3 +71,15 @@ test sizes_after_missing {
   3 => [20]
   4 => [10, 10]
 }
+
+// Returns the bearing of each train that ten steady clicks make.
+fn bearings_at(difference_us: F64) -> List<F64> {
+  var separator = Separator.new(Settings { spacing_m: 3.0 })
+  _ = separator.push(List.filled_by(10, n => Click { ..click_at(n * 1_000_000), difference_us }))
+  separator.finish().clicking.map(train => train.bearing_degrees)
+}
+
+test "a difference can be a little wider than the spacing allows, but not much" {
+  expect bearings_at(2080.0) == [0.0] and bearings_at(-2080.0) == [180.0]
+  expect bearings_at(each(2081.0, -2081.0)).is_empty()
+}

@@ -43,9 +43,9 @@ pub type Track {
 // How a click would carry a track on.
 pub data Fit { gain: F64, interval_us: Span, is_new_pace: Bool }
 
-// Returns none for a click that may be an echo.
+// Returns none for a click that may be an echo, or that came from no direction.
 pub fn Track.start(heard: Heard, settings: Settings) -> Track? {
-  if heard.echo_of is not none { return none }
+  if heard.echo_of is not none or not has_direction(heard, settings) { return none }
   direction = Direction.new(heard.click.difference_us, settings)
   Track {
     first: heard.number,
@@ -65,6 +65,7 @@ pub fn Track.fit(self, heard: Heard, background: F64, settings: Settings) -> Fit
   click = heard.click
   gap_us = click.time_us - @last.click.time_us
   if gap_us < settings.min_interval_us or @is_over(click.time_us, settings) { return none }
+  if not has_direction(heard, settings) { return none }
 
   // One may be a real click that fell just behind another whale's. But a track that took more could
   // live on another whale's echoes after its own had stopped.
@@ -117,6 +118,12 @@ pub fn Track.score_at(self, now: Time, settings: Settings) -> F64 {
   interval_us = @interval_us else return @score
   missed = min(missed_in(now - @last.click.time_us, interval_us), settings.max_missed + 1)
   @score + F64(missed) * miss_chance.ln()
+}
+
+// A difference that's wider than the spacing allows is the detector's mistake, and has no bearing.
+fn has_direction(heard: Heard, settings: Settings) -> Bool {
+  error_us = heard.click.difference_us.abs() - settings.widest_difference_us()
+  error_us <= max_deviations * settings.difference_jitter_us
 }
 
 fn Track.fit_rhythm(self, gap_us: Int, settings: Settings) -> Fit? {
