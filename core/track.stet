@@ -100,7 +100,11 @@ pub fn Track.extended(self, heard: Heard, fit: Fit, settings: Settings) -> Track
 pub fn Track.drop_oldest(edit self) { @members.remove_range(0, 1) }
 
 pub fn Track.overlaps(self, other: Track) -> Bool {
-  other.members.any(theirs => @members.any(ours => ours.number == theirs.number))
+  other.members.any(member => @holds(member.number))
+}
+
+fn Track.holds(self, number: Size) -> Bool {
+  @members.get(@members.partition_point(member => member.number < number))?.number == number
 }
 
 // Returns whether it's too late for another click.

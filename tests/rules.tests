@@ -1,0 +1,164 @@
+// Checks the rules in NOTES.md on generated calls, from the outside and by brute force.
+
+import /clicktrains { Separator }
+import /core/click { Click }
+import /core/ledger { Label, Report, Train }
+import /core/settings { Settings }
+import ./sea { Noise, Whale, sounds }
+
+// There are few values of each kind, so that runs collide, and gaps often fall right on a limit.
+table Gap       | us: Int {
+  tie           | 0
+  echo_limit    | 40_000
+  under_minimum | 249_999
+  minimum       | 250_000
+  usual         | 500_000
+  slow          | 2_500_000
+}
+
+table Source | strength_db: F64 | difference_us: F64 {
+  near       | 130.0            | 500.0
+  behind_it  | 122.0            | 500.0
+  beside_it  | 130.0            | 560.0
+  astern     | 125.0            | -2000.0
+}
+
+type Count = Int where 1 <= it <= 12
+
+// Evenly spaced clicks, which begin some time after the previous run began.
+data Run { offset: Gap, gap: Gap, count: Count, source: Source }
+
+// This is enough runs to collide in every way, and few enough to be quick.
+type Runs = List<Run> where it.size <= 24
+
+data Tuning { min_clicks: Int, max_missed: Int, max_hypotheses: Int }
+  where 3 <= min_clicks <= 5 and 0 <= max_missed <= 4 and 1 <= max_hypotheses <= 8
+
+fn clicks_of(runs: [Run]) -> List<Click> {
+  var clicks = List<Click>(), start = 0
+  for run in runs {
+    start += run.offset.us
+    for n in 0..run.count {
+      clicks.push(Click {
+        time_us: start + n * run.gap.us,
+        strength_db: run.source.strength_db,
+        difference_us: run.source.difference_us,
+      })
+    }
+  }
+
+  clicks.sorted_by(click => click.time_us)
+}
+
+fn in_one_batch(clicks: [Click], settings: Settings) -> Report {
+  var separator = Separator.new(settings)
+  early = separator.push(clicks)
+  joined([early, separator.finish()])
+}
+
+// It also advances the clock between clicks, and makes calls that are refused.
+fn one_by_one(clicks: [Click], settings: Settings) -> Report {
+  var separator = Separator.new(settings), reports = List<Report>(), now = 0
+  for click in clicks {
+    reports.push(separator.advance(now + (click.time_us - now) / 2))
+    out_of_order = [click, Click { ..click, time_us: 10.pow(18) }, Click { ..click, time_us: 0 }]
+    expect separator.push(out_of_order) fails _
+    reports.push(separator.push([click]))
+    now = click.time_us
+  }
+
+  joined(reports + [separator.finish()])
+}
+
+fn joined(reports: [Report]) -> Report {
+  Report {
+    labels: reports.flat_map(report => report.labels),
+    silent: reports.flat_map(report => report.silent),
+    clicking: reports[reports.size - 1].clicking,
+  }
+}
+
+fn trails(click: Click, earlier: Click, settings: Settings) -> Bool {
+  click.time_us <= earlier.time_us + settings.max_echo_delay_us
+    and (earlier.difference_us - click.difference_us).abs() <= settings.max_echo_shift_us
+    and click.strength_db - earlier.strength_db <= settings.max_echo_gain_db
+}
+
+fn expect_rules(clicks: [Click], settings: Settings) {
+  report = in_one_batch(clicks, settings)
+  expect one_by_one(clicks, settings) == report
+  expect report.labels.map(label => label.click) == clicks
+
+  var members = Map<Size, List<Label>>()
+  for number, label in report.labels {
+    expect label.number == number
+    match label.verdict {
+      :in_train(id, bearing) => {
+        expect 0.0 <= bearing <= 180.0
+        members.get_or_insert(id, []).push(label)
+      }
+      :echo(source) => {
+        expect source < number and trails(label.click, clicks[source], settings)
+      }
+      :unassigned => { expect not may_be_echo(number, clicks, settings) }
+    }
+  }
+
+  trains = (report.silent + report.clicking).sorted_by(train => train.id)
+  expect trains.map(train => train.id) == members.keys()
+  for train in trains { expect_train(train, members[train.id], clicks, settings) }
+}
+
+fn may_be_echo(number: Size, clicks: [Click], settings: Settings) -> Bool {
+  clicks[..number].any(earlier => trails(clicks[number], earlier, settings))
+}
+
+fn expect_train(train: Train, members: [Label], clicks: [Click], settings: Settings) {
+  last = members[members.size - 1]
+  expect train.click_count == members.size >= settings.min_clicks
+  expect train.first_click_us == members[0].click.time_us
+    and train.last_click_us == last.click.time_us
+  expect last.verdict == :in_train(train.id, train.bearing_degrees)
+  expect not members[..settings.min_clicks].any(
+    label => may_be_echo(label.number, clicks, settings)
+  )
+  for index in 1..members.size {
+    expect members[index].click.time_us - members[index - 1].click.time_us
+      >= settings.min_interval_us
+  }
+}
+
+test "the rules hold for runs of clicks that collide" (runs: Runs, tuning: Tuning) {
+  expect_rules(clicks_of(runs), Settings {
+    spacing_m: 3.0,
+    min_clicks: tuning.min_clicks,
+    max_missed: tuning.max_missed,
+    max_hypotheses: tuning.max_hypotheses,
+  })
+}
+
+test "the rules hold in a busy sea" (seed: Int) {
+  whales = [0.26, 0.6, 1.1].map(interval => Whale {
+    bearing: 60.0,
+    interval,
+    until: 25.0,
+    miss_chance: 0.2,
+  })
+
+  clicks = sounds(seed, whales, [Noise { per_second: 2.0, until: 40.0 }]).map(sound => sound.click)
+  expect_rules(clicks, Settings { spacing_m: 3.0, max_hypotheses: 8 })
+}
+
+test "the rules hold with any settings that are accepted" (settings: Settings, runs: Runs) {
+  settings.check() catch _ { return }
+
+  // Thousands of hypotheses would only make the test slow.
+  expect_rules(clicks_of(runs), Settings {
+    ..settings,
+    max_hypotheses: min(settings.max_hypotheses, 64),
+  })
+}
+
+test "the rules hold for any clicks" (clicks: List<Click>) {
+  expect_rules(clicks.sorted_by(click => click.time_us), Settings { spacing_m: 3.0 })
+}
