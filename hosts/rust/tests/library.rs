@@ -33,7 +33,9 @@ fn a_bad_number_is_refused_and_the_separator_carries_on() {
 #[test]
 fn settings_that_contradict_each_other_are_refused() {
     let hasty = Settings { settle_delay_us: 1_000_000, ..Settings::with_defaults(3.0) };
-    let Err(stet::Error::Failed(problem)) = Separator::new(&hasty) else { panic!("it was accepted") };
+    let Err(stet::Error::Failed(problem)) = Separator::new(&hasty) else {
+        panic!("it was accepted")
+    };
     assert_eq!(problem, BadSettings::DelayTooShort { needed_us: 11_250_000 });
     assert_eq!(problem.to_string(), "settle_delay_us has to be at least 11250000");
 }

@@ -1,0 +1,85 @@
+//! Runs the built caller.
+use std::io::Write;
+use std::process::{Command, Stdio};
+
+/// Returns what it printed, or its complaint if it failed.
+fn listen(args: &[&str], input: &str) -> Result<String, String> {
+    let mut child = Command::new(env!("CARGO_BIN_EXE_listen"))
+        .args(args)
+        .stdin(Stdio::piped())
+        .stdout(Stdio::piped())
+        .stderr(Stdio::piped())
+        .spawn()
+        .unwrap();
+    child.stdin.take().unwrap().write_all(input.as_bytes()).unwrap();
+    let output = child.wait_with_output().unwrap();
+    let text = |bytes| String::from_utf8(bytes).unwrap();
+    if output.status.success() {
+        Ok(text(output.stdout))
+    } else {
+        Err(text(output.stderr))
+    }
+}
+
+/// The sample is simulated. Its whales' last clicks came at 17.2, 29.8 and 29.1 seconds, from 57, 66
+/// and 130 degrees.
+#[test]
+fn the_sample_dive_has_three_whales() {
+    assert_eq!(
+        listen(&["3"], include_str!("../dive.csv")).unwrap(),
+        "train 0: 16 clicks from 1.9 s, fell silent at 17.2 s, bearing 57\n\
+         train 1: 23 clicks from 3.3 s, still clicking at 29.8 s, bearing 66\n\
+         train 2: 10 clicks from 14.9 s, still clicking at 29.1 s, bearing 130\n\
+         most whales at once: 3\n"
+    );
+}
+
+#[test]
+fn each_click_can_be_shown() {
+    assert_eq!(
+        listen(&["3", "--clicks"], "1000000,130,500\n1015000,124,490\n").unwrap(),
+        "click 0 at 1.000 s: unassigned\nclick 1 at 1.015 s: echo of click 0\nmost whales at once: 0\n"
+    );
+}
+
+#[test]
+fn bad_input_is_named() {
+    let complaint = |input| listen(&["3"], input).unwrap_err();
+    assert_eq!(
+        complaint("9,130,0\n8,130,0\n"),
+        "listen: line 2: time went back from 9 to 8 microseconds\n"
+    );
+    assert_eq!(
+        complaint("9,130\n"),
+        "listen: line 1: expected time_us,strength_db,difference_us\n"
+    );
+    assert!(listen(&[], "").unwrap_err().starts_with("listen: usage:"));
+}
+
+/// Four whales click for an hour, by a clock that counts from 1970. Each pauses once, halfway.
+#[test]
+fn an_hour_with_pauses_counts_each_whale_once() {
+    const START: i64 = 1_800_000_000_000_000;
+    let mut clicks = Vec::new();
+    for (interval, difference) in
+        [(610_000, 1500), (830_000, 500), (1_070_000, -500), (1_490_000, -1500)]
+    {
+        for time in (0..3_600_000_000)
+            .step_by(interval)
+            .filter(|time| !(1_800_000_000..1_820_000_000).contains(time))
+        {
+            clicks.push((START + time, 130, difference));
+            clicks.push((START + time + 15_000, 124, difference));
+        }
+    }
+    clicks.sort();
+    let input: String = clicks
+        .iter()
+        .map(|(time, strength, difference)| format!("{time},{strength},{difference}\n"))
+        .collect();
+
+    let output = listen(&["3"], &input).unwrap();
+    assert_eq!(output.matches("fell silent").count(), 4);
+    assert_eq!(output.matches("still clicking").count(), 4);
+    assert!(output.ends_with("most whales at once: 4\n"));
+}
