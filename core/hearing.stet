@@ -1,7 +1,8 @@
 // Numbers each click, and compares it with those just before it to see whether it may be an echo,
 // or part of a burst.
 
-import ./click { Click, Heard }
+import ./click { Click, Heard, Time }
+import ./rules { trails }
 import ./settings { Settings }
 
 // Two clicks are alike if they're within this many jitters in direction and in strength.
@@ -10,14 +11,43 @@ const alike_jitters = 4.0
 // A burst's rate is judged over this many clicks, so that a missed one doesn't hide it.
 const burst_clicks = 4
 
-pub type Hearing { settings: Settings, recent: List<Heard> = [], count: Size = 0 }
+pub type Hearing {
+  pub readonly settings: Settings,
+  pub readonly latest_us: Time = 0,
+  recent: List<Heard> = [],
+  count: Size = 0,
+  pub readonly history: ProofOnly<List<Heard>> = proof_only([]),
+}
+  claim @recent.size <= @count == @history.size
+  claim every at, heard in @history {
+    heard.number == at and is_judged_right(heard, @history, @settings)
+  }
+  // The only clicks that are forgotten are too old to have any more echoes.
+  claim identical(@recent, @history[@count - @recent.size..])
+  claim every at in 0..@count - @recent.size {
+    @history[at].click.time_us + @settings.max_echo_delay_us < @latest_us
+  }
+
+// A click names a source exactly when it trails an earlier click, and then it trails that source.
+pub spec fn is_judged_right(heard: Heard, history: [Heard], settings: Settings) -> Bool {
+  heard.number <= history.size
+    and if heard.echo_of is some(source) {
+      source < heard.number and trails(heard.click, history[source].click, settings)
+    } else {
+      every at in 0..heard.number { not trails(heard.click, history[at].click, settings) }
+    }
+}
 
 pub fn Hearing.new(settings: Settings) -> Hearing { Hearing { settings } }
 
-// Clicks have to be given in order of time.
 pub fn Hearing.hear(edit self, click: Click) -> Heard {
+  require click.time_us >= @latest_us
+  claim identical(result.click, click) and identical(@history, old @history + [result])
+  claim identical(@settings, old @settings) and @latest_us == click.time_us
+
   memory = max(@settings.max_echo_delay_us, burst_span_us(@settings))
-  @recent.retain(earlier => click.time_us - earlier.click.time_us <= memory)
+  first_kept = @recent.find_where(earlier => click.time_us - earlier.click.time_us <= memory)
+  @recent.remove_range(0, first_kept else @recent.size)
 
   heard = Heard {
     number: @count,
@@ -28,12 +58,22 @@ pub fn Hearing.hear(edit self, click: Click) -> Heard {
 
   @recent.push(heard)
   @count += 1
+  @latest_us = click.time_us
+  @history = proof_only(@history + [heard])
   heard
 }
 
 // Of the clicks that this one may echo, picks the nearest in direction. One that's an echo itself
 // is only picked if there's no other.
 fn find_source(click: Click, recent: [Heard], settings: Settings) -> Size? {
+  claim if result is some(number) {
+    any earlier in recent {
+      earlier.number == number and trails(click, earlier.click, settings)
+    }
+  } else {
+    every earlier in recent { not trails(click, earlier.click, settings) }
+  }
+
   sources = recent.filter(earlier => may_echo(click, earlier.click, settings))
   source = try sources.min_by(earlier => (earlier.echo_of is not none, shift(click, earlier.click)))
   source.number
