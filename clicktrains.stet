@@ -3,7 +3,8 @@
 import ./core/background { Background }
 import ./core/click { Click, Heard, Time }
 import ./core/hearing { Hearing }
-import ./core/ledger { Ledger, Report }
+import ./core/ledger { Ledger }
+import ./core/report { Report }
 import ./core/search { Search }
 import ./core/settings { BadSettings, Settings }
 

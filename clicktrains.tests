@@ -1,4 +1,4 @@
-import ./core/ledger { Label, Train }
+import ./core/report { Label, Train }
 
 fn click_at(time_us: Time) -> Click { Click { time_us, strength_db: 120.0, difference_us: 0.0 } }
 

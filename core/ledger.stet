@@ -1,46 +1,10 @@
 // The record of what's settled. The search proposes a place for each click, and the ledger checks
 // that against the rules before it gives a verdict.
 
-import ./click { Click, Heard, Time }
+import ./click { Heard }
+import ./report { Label, Report, Train, Verdict }
 import ./search { Place }
 import ./settings { Settings }
-
-// A train, as far as it's settled.
-pub data Train {
-  // Trains are numbered from 0, in the order that they begin.
-  id: Size,
-  first_click_us: Time,
-  // If the train has fallen silent, this is the moment when it did.
-  last_click_us: Time,
-  click_count: Size,
-  // The bearing at its last click.
-  bearing_degrees: F64,
-}
-
-pub type Verdict =
-  // The bearing is the train's at this click, from 0 ahead through 90 abeam to 180 astern.
-  | in_train(id: Size, bearing_degrees: F64)
-  // This holds the number of the click that it trails.
-  | echo(Size)
-  | unassigned
-
-// The final word on one click.
-pub data Label {
-  // Clicks are numbered from 0, in the order that they were pushed.
-  number: Size,
-  click: Click,
-  verdict: Verdict,
-}
-
-// What a call has settled.
-pub data Report {
-  // The clicks that got their verdicts in this call, in order.
-  labels: List<Label>,
-  // The trains whose last clicks are among those, in the order that they fell silent.
-  silent: List<Train>,
-  // The trains that have begun and haven't fallen silent, oldest first.
-  clicking: List<Train>,
-}
 
 // `first` is the search's name for the train.
 data Open { first: Size, train: Train }

@@ -2,7 +2,7 @@
 
 import /clicktrains { Separator }
 import /core/click { Click }
-import /core/ledger { Label, Report, Train }
+import /core/report { Label, Report, Train }
 import /core/settings { Settings }
 import ./sea { Noise, Whale, sounds }
 

@@ -3,7 +3,7 @@
 import random
 import /clicktrains { Separator }
 import /core/click { Click }
-import /core/ledger { Label, Report, Train }
+import /core/report { Label, Report, Train }
 import /core/settings { Settings }
 
 // Times are in seconds here.
