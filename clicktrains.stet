@@ -4,7 +4,8 @@ import ./core/background { Background }
 import ./core/click { Click, Heard, Time }
 import ./core/hearing { Hearing }
 import ./core/ledger { Ledger }
-import ./core/report { Report }
+import ./core/report { Label, Report, Train }
+import ./core/rules { is_in_order, keeps_the_rules, labels_each_once }
 import ./core/search { Search }
 import ./core/settings { BadSettings, Settings }
 
@@ -26,9 +27,30 @@ pub type Separator {
   search: Search,
   waiting: Deque<Heard> = Deque(),
   ledger: Ledger,
+  // For the claims: every click that the host has pushed, and all that it has been told.
+  pushed: ProofOnly<List<Click>> = proof_only([]),
+  labeled: ProofOnly<List<Label>> = proof_only([]),
+  silenced: ProofOnly<List<Train>> = proof_only([]),
 }
+  claim every method except [finish] { identical(@settings, old @settings) }
+  // The parts agree on the settings, and on which clicks there have been.
+  claim identical(@hearing.settings, @settings) and identical(@ledger.settings, @settings)
+  claim @hearing.latest_us <= @now and @hearing.history.size == @pushed.size
+  claim every at, heard in @hearing.history { identical(heard.click, @pushed[at]) }
+  // Each click is either recorded or waiting, and each record is either reported or about to be.
+  claim labels_each_once(@ledger.all_labels, @pushed)
+  claim identical(@waiting.items(), @hearing.history[@ledger.all_labels.size..])
+  claim identical(@ledger.all_labels, @labeled + @ledger.labels)
+  claim identical(@ledger.all_silent, @silenced + @ledger.silent)
 
 export fn Separator.new(settings: Settings) -> Separator fails BadSettings {
+  claim if succeeds {
+    identical(result.settings, settings)
+      and result.pushed.is_empty()
+      and result.labeled.is_empty()
+      and result.silenced.is_empty()
+  }
+
   settings.check()
   Separator {
     settings,
@@ -42,43 +64,94 @@ export fn Separator.new(settings: Settings) -> Separator fails BadSettings {
 // Takes the next clicks, in order of time, and settles those that have now waited long enough. If
 // any is out of order, it takes none of them.
 export fn Separator.push(edit self, clicks: [Click]) -> Report fails OutOfOrder {
-  check_order(clicks, @now)
-
-  for click in clicks {
-    @move_clock(click.time_us)
-    heard = @hearing.hear(click)
-    @search.add(heard, @background.add(heard))
-    @background.forget(@search.explained())
-    @waiting.push_back(heard)
+  claim succeeds == is_in_order(clicks, old @now)
+  claim if fails { identical(self, old self) }
+  claim if succeeds {
+    identical(@pushed, old @pushed + clicks) and @has_reported(result, old self)
   }
 
-  @ledger.report()
+  check_order(clicks, @now)
+
+  for at, click in clicks {
+    invariant @now == if at == 0 { old @now } else { clicks[at - 1].time_us }
+    invariant identical(@pushed, old @pushed + clicks[..at])
+
+    @move_clock(click.time_us)
+    @take_in(click)
+  }
+
+  @report()
 }
 
 // Says that every click before `now_us` has been pushed. Call it while the sea is quiet, so that
 // the last clicks are settled and their trains are seen to fall silent.
 export fn Separator.advance(edit self, now_us: Time) -> Report fails OutOfOrder {
+  claim succeeds == (now_us >= old @now)
+  claim if fails { identical(self, old self) }
+  claim if succeeds {
+    identical(@pushed, old @pushed) and @has_reported(result, old self)
+  }
+
   if now_us < @now { fail OutOfOrder { time_us: now_us, latest_us: @now } }
 
   @move_clock(now_us)
-  @ledger.report()
+  @report()
 }
 
 // Ends the listening, and settles every click that's still waiting. A train that might have gone on
 // is reported as clicking, and not as silent.
 export fn Separator.finish(take self) -> Report {
+  spec labels = old @labeled + result.labels
+  claim labels.size == (old @pushed).size
+  claim keeps_the_rules(old @pushed, labels, old @silenced + result.silent, old @settings)
+
   while not @waiting.is_empty() { @settle_oldest() }
-  @ledger.report()
+  @report()
+}
+
+// With this report added to those before it, all that the host has been told keeps the rules.
+spec fn Separator.has_reported(self, report: Report, before: Separator) -> Bool {
+  identical(@labeled, before.labeled + report.labels)
+    and identical(@silenced, before.silenced + report.silent)
+    and keeps_the_rules(@pushed, @labeled, @silenced, @settings)
+}
+
+spec fn Separator.has_same_history(self, before: Separator) -> Bool {
+  identical(@pushed, before.pushed)
+    and identical(@labeled, before.labeled)
+    and identical(@silenced, before.silenced)
 }
 
 fn check_order(clicks: [Click], now: Time) {
+  claim succeeds == is_in_order(clicks, now)
+
   for index, click in clicks {
     latest_us = if index == 0 { now } else { clicks[index - 1].time_us }
     if click.time_us < latest_us { fail OutOfOrder { time_us: click.time_us, latest_us } }
   }
 }
 
+fn Separator.take_in(edit self, click: Click) {
+  proved require click.time_us == @now
+  claim @now == old @now and identical(@pushed, old @pushed + [click])
+  claim identical(@labeled, old @labeled) and identical(@silenced, old @silenced)
+
+  heard = @hearing.hear(click)
+  @search.add(heard, @background.add(heard))
+  @background.forget(@search.explained())
+  @waiting.push_back(heard)
+  @pushed = proof_only(@pushed + [click])
+}
+
 fn Separator.move_clock(edit self, now: Time) {
+  proved require now >= @now
+  claim @now == now and @has_same_history(old self)
+
+  // No click is kept waiting past its time.
+  claim if @waiting.first() is some(oldest) {
+    now - oldest.click.time_us <= @settings.settle_delay_us
+  }
+
   @now = now
   while @waiting.first() is some(oldest)
       and now - oldest.click.time_us > @settings.settle_delay_us {
@@ -87,10 +160,19 @@ fn Separator.move_clock(edit self, now: Time) {
 }
 
 fn Separator.settle_oldest(edit self) {
+  claim @now == old @now and @has_same_history(old self)
+
   heard = @waiting.pop_front() else panic("a click is waiting")
 
   // It's judged as of the moment when its wait ran out, so that the verdict doesn't depend on how
   // the host batches its calls.
   judged_at = min(heard.click.time_us + @settings.settle_delay_us + 1, @now)
   @ledger.record(heard, @search.settle(heard.number, judged_at))
+}
+
+fn Separator.report(edit self) -> Report {
+  report = @ledger.report()
+  @labeled = proof_only(@labeled + report.labels)
+  @silenced = proof_only(@silenced + report.silent)
+  report
 }

@@ -3,6 +3,10 @@
 
 import ./click { Heard }
 import ./report { Label, Report, Train, Verdict }
+import ./rules {
+  close_clicks_are_apart, echoes_are_marked, has_no_later_click, no_echo_starts_a_train,
+  silence_is_final, train_of, trails,
+}
 import ./search { Place }
 import ./settings { Settings }
 
@@ -10,27 +14,78 @@ import ./settings { Settings }
 data Open { first: Size, train: Train }
 
 pub type Ledger {
-  settings: Settings,
+  pub readonly settings: Settings,
   open: List<Open> = [],
   train_count: Size = 0,
   // These two hold what hasn't been reported yet.
-  labels: List<Label> = [],
-  silent: List<Train> = [],
+  pub readonly labels: List<Label> = [],
+  pub readonly silent: List<Train> = [],
+  // These two hold all that has been recorded, whether or not it's reported.
+  pub readonly all_labels: ProofOnly<List<Label>> = proof_only([]),
+  pub readonly all_silent: ProofOnly<List<Train>> = proof_only([]),
 }
+  claim no_echo_starts_a_train(@all_labels, @settings)
+  claim echoes_are_marked(@all_labels, @settings)
+  claim close_clicks_are_apart(@all_labels, @settings)
+  claim silence_is_final(@all_labels, @all_silent)
+  // No id is used twice.
+  claim every label in @all_labels {
+    if train_of(label) is some(id) { id < @train_count }
+  }
+  claim every train in @all_silent { train.id < @train_count }
+  claim every at, each in @open {
+    each.train.id < @train_count
+      and every earlier in 0..at { @open[earlier].train.id != each.train.id }
+      and every train in @all_silent { train.id != each.train.id }
+  }
+  // An open train has begun, and knows its latest click.
+  claim every each in @open {
+    any label in @all_labels { train_of(label) == each.train.id }
+  }
+  claim every each in @open { has_no_later_click(each.train, @all_labels) }
 
 pub fn Ledger.new(settings: Settings) -> Ledger { Ledger { settings } }
 
 pub fn Ledger.record(edit self, heard: Heard, proposed: Place?) {
-  verdict = if proposed is some(place) {
-    train = @add_to_train(heard, place)
-    Verdict.in_train(train.id, train.bearing_degrees)
-  } else if heard.echo_of is some(source) {
-    Verdict.echo(source)
+  proved require if heard.echo_of is some(source) {
+    source < @all_labels.size and trails(heard.click, @all_labels[source].click, @settings)
   } else {
-    Verdict.unassigned
+    every label in @all_labels { not trails(heard.click, label.click, @settings) }
   }
 
-  @labels.push(Label { number: heard.number, click: heard.click, verdict })
+  claim identical(@settings, old @settings)
+  claim @labels.last() is some(label)
+    and label.number == heard.number
+    and identical(label.click, heard.click)
+    and identical(@labels, old @labels + [label])
+    and identical(@all_labels, old @all_labels + [label])
+  claim (old @silent).size <= @silent.size
+    and identical(@silent[..(old @silent).size], old @silent)
+    and identical(@all_silent, old @all_silent + @silent[(old @silent).size..])
+
+  var verdict: Verdict = if heard.echo_of is some(source) { :echo(source) } else { :unassigned }
+  if proposed is some(place) {
+    bearing_degrees = place.direction.bearing_degrees(@settings)
+    index = @open.find_where(each => each.first == place.first) else @open.size
+    if index == @open.size {
+      @open.push(Open { first: place.first, train: begun_by(heard, @train_count, bearing_degrees) })
+      @train_count += 1
+    } else {
+      @open[index].train = continued(@open[index].train, heard, bearing_degrees, @settings)
+    }
+
+    train = @open[index].train
+    verdict = :in_train(train.id, bearing_degrees)
+    if place.sequel is :silence {
+      _ = @open.remove(index)
+      @silent.push(train)
+      @all_silent = proof_only(@all_silent + [train])
+    }
+  }
+
+  label = Label { number: heard.number, click: heard.click, verdict }
+  @labels.push(label)
+  @all_labels = proof_only(@all_labels + [label])
 }
 
 // Hands over what has been recorded since the last report.
@@ -42,39 +97,17 @@ pub fn Ledger.report(edit self) -> Report {
   }
 }
 
-fn Ledger.add_to_train(edit self, heard: Heard, place: Place) -> Train {
+fn begun_by(heard: Heard, id: Size, bearing_degrees: F64) -> Train {
+  if heard.echo_of is not none { panic("the search started a train with an echo") }
   time_us = heard.click.time_us
-  bearing_degrees = place.direction.bearing_degrees(@settings)
+  Train { id, first_click_us: time_us, last_click_us: time_us, click_count: 1, bearing_degrees }
+}
 
-  var index = @open.size
-  if @open.find_where(each => each.first == place.first) is some(found) {
-    index = found
-    edit train = @open[index].train
-    if time_us - train.last_click_us < @settings.min_interval_us {
-      panic("the search put two clicks too close together in a train")
-    }
-
-    train = Train {
-      ..train,
-      last_click_us: time_us,
-      click_count: train.click_count + 1,
-      bearing_degrees,
-    }
-  } else {
-    if heard.echo_of is not none { panic("the search started a train with an echo") }
-    train = Train {
-      id: @train_count,
-      first_click_us: time_us,
-      last_click_us: time_us,
-      click_count: 1,
-      bearing_degrees,
-    }
-
-    @open.push(Open { first: place.first, train })
-    @train_count += 1
+fn continued(train: Train, heard: Heard, bearing_degrees: F64, settings: Settings) -> Train {
+  time_us = heard.click.time_us
+  if time_us - train.last_click_us < settings.min_interval_us {
+    panic("the search put two clicks too close together in a train")
   }
 
-  latest = @open[index].train
-  if place.sequel is :silence { @silent.push(@open.remove(index).train) }
-  latest
+  Train { ..train, last_click_us: time_us, click_count: train.click_count + 1, bearing_degrees }
 }

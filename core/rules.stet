@@ -1,11 +1,92 @@
 // The rules of NOTES.md, as the claims state them. Nothing here is shared with the code.
 
 import ./click { Click }
+import ./report { Label, Train }
 import ./settings { Settings }
+
+pub spec fn is_in_order(clicks: [Click], now: Int) -> Bool {
+  every at, click in clicks {
+    click.time_us >= if at == 0 { now } else { clicks[at - 1].time_us }
+  }
+}
 
 // Whether a click has the marks of an echo of an earlier one.
 pub spec fn trails(click: Click, earlier: Click, settings: Settings) -> Bool {
   click.time_us <= earlier.time_us + settings.max_echo_delay_us
     and (click.difference_us - earlier.difference_us).abs() <= settings.max_echo_shift_us
     and click.strength_db - earlier.strength_db <= settings.max_echo_gain_db
+}
+
+// Rule 1. The first clicks that were pushed have one label each, in order.
+pub spec fn labels_each_once(labels: [Label], pushed: [Click]) -> Bool {
+  labels.size <= pushed.size
+    and every at, label in labels { label.number == at and identical(label.click, pushed[at]) }
+}
+
+pub spec fn train_of(label: Label) -> Size? {
+  if label.verdict is :in_train(id, _) { id } else { none }
+}
+
+pub spec fn share_a_train(a: Label, b: Label) -> Bool {
+  train_of(a) is not none and train_of(a) == train_of(b)
+}
+
+// Rule 2. A click that trails another is only ever in a train that had already begun.
+pub spec fn no_echo_starts_a_train(labels: [Label], settings: Settings) -> Bool {
+  every at, label in labels {
+    if train_of(label) is not none
+        and any source in 0..at { trails(label.click, labels[source].click, settings) } {
+      any earlier in 0..at { share_a_train(labels[earlier], label) }
+    }
+  }
+}
+
+// Only a click that trails another is called an echo, and no such click is left unassigned.
+pub spec fn echoes_are_marked(labels: [Label], settings: Settings) -> Bool {
+  every at, label in labels {
+    match label.verdict {
+      :in_train(_, _) => true
+      :echo(source) => source < at and trails(label.click, labels[source].click, settings)
+      :unassigned => every source in 0..at {
+        not trails(label.click, labels[source].click, settings)
+      }
+    }
+  }
+}
+
+// Rule 3.
+pub spec fn close_clicks_are_apart(labels: [Label], settings: Settings) -> Bool {
+  every at, label in labels {
+    every earlier in 0..at {
+      if share_a_train(labels[earlier], label) {
+        label.click.time_us - labels[earlier].click.time_us >= settings.min_interval_us
+      }
+    }
+  }
+}
+
+// Half of rule 4. No train falls silent twice, or has a click after the moment that was given.
+pub spec fn silence_is_final(labels: [Label], silent: [Train]) -> Bool {
+  every at, train in silent {
+    every earlier in 0..at { silent[earlier].id != train.id } and has_no_later_click(train, labels)
+  }
+}
+
+pub spec fn has_no_later_click(train: Train, labels: [Label]) -> Bool {
+  every label in labels {
+    if train_of(label) == train.id { label.click.time_us <= train.last_click_us }
+  }
+}
+
+pub spec fn keeps_the_rules(
+  pushed: [Click],
+  labels: [Label],
+  silent: [Train],
+  settings: Settings,
+) -> Bool {
+  labels_each_once(labels, pushed)
+    and no_echo_starts_a_train(labels, settings)
+    and echoes_are_marked(labels, settings)
+    and close_clicks_are_apart(labels, settings)
+    and silence_is_final(labels, silent)
 }
