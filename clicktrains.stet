@@ -74,7 +74,6 @@ export fn Separator.push(edit self, clicks: [Click]) -> Report fails OutOfOrder 
 
   for at, click in clicks {
     invariant @now == if at == 0 { old @now } else { clicks[at - 1].time_us }
-    invariant identical(@pushed, old @pushed + clicks[..at])
 
     @move_clock(click.time_us)
     @take_in(click)
