@@ -1,7 +1,7 @@
 // Estimates how thickly clicks fall that belong to no train. A track has to beat that to score.
 
 import math { tau }
-import ./click { Heard, Time }
+import ./click { Heard, Time, seconds }
 import ./hearing { is_alike }
 import ./settings { Settings }
 
@@ -96,5 +96,3 @@ fn Background.is_clustered(self, heard: Heard) -> Bool {
       and is_alike(heard.click, each.heard.click, @settings)
   )
 }
-
-fn seconds(microseconds: Int) -> F64 { F64(microseconds) / 1e6 }

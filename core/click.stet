@@ -3,6 +3,8 @@
 // A moment on the host's clock, in microseconds from any start, such as 1970 or the first sample.
 pub type Time = Int where 0 <= it <= 1_000_000_000_000_000_000
 
+pub fn seconds(microseconds: Int) -> F64 { F64(microseconds) / 1e6 }
+
 // A level in decibels. Only differences matter, so any fixed reference will do.
 pub type Decibels = F64 where -1000.0 <= it <= 1000.0
 

@@ -4,7 +4,7 @@
 // A score is the log of how much likelier the clicks are to be one whale's than to be background.
 
 import math { tau }
-import ./click { Heard, Time }
+import ./click { Heard, Time, seconds }
 import ./direction { Direction }
 import ./settings { Settings, Span }
 
@@ -177,5 +177,3 @@ fn log_normal(error: F64, spread: F64) -> F64? {
     none
   }
 }
-
-fn seconds(microseconds: Int) -> F64 { F64(microseconds) / 1e6 }
