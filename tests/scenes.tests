@@ -118,3 +118,15 @@ test "a whale that suddenly changes its pace is still one train" {
   whale = Whale { ..lone, later_interval: each(0.5, 0.7, 1.4) }
   expect_separated(0.9, [whale], [Noise { per_second: 1.0 }])
 }
+
+test "a faint whale's train ends with it, and doesn't go on with another's echoes" {
+  faint = Whale { ..lone, interval: 0.9, strength: 124.0, until: 25.0 }
+  outcome = listen(sounds(each(0..seed_count), [faint, Whale { ..lone, echo_chance: 1.0 }]))
+  expect outcome.trains.size == 2
+  expect outcome.trains[0].last_click_us < 27_000_000
+    and outcome.trains[1].last_click_us > 57_000_000
+}
+
+test "a whale is found among thirty stray clicks a second" {
+  expect_separated(0.85, [Whale { ..lone, until: 30.0 }], [Noise { per_second: 30.0, until: 30.0 }])
+}
