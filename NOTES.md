@@ -15,3 +15,19 @@
 4. A train survives a few missed clicks. After more it falls silent, once and for good.
 5. A call that's refused changes nothing.
 6. One whale is counted as one train, and noise as none.
+
+## Other rules that a user would notice
+- A click that trails another can still carry on a train whose rhythm it fits, since one whale may
+  click just behind another. But a train takes no two such clicks in a row, and none among its first
+  `min_clicks`.
+- An echo may name a click that's unassigned, or another echo if no direct click is in reach.
+- The moment that a train falls silent is the time of its last click. It's reported with that click's
+  verdict. A train that could still have gone on when `finish` is called is listed as clicking.
+- A train has at least `min_clicks` clicks, and no click is missed between its first two.
+- A train can change its pace suddenly, once it has held a pace for five clicks.
+- Clicks may share a time. The later one in the order of pushing can then be an echo of the earlier.
+- A click whose arrival difference is wider than the spacing allows, by over four times
+  `difference_jitter_us`, is in no train. Within that margin its bearing is 0 or 180.
+- A number that isn't finite, or is outside its type's range, has the whole call refused.
+- Settings are refused unless `min_interval_us` is below `max_interval_us`, and `settle_delay_us` covers
+  both the first `min_clicks` and the longest gap of the slowest train.

@@ -1,4 +1,100 @@
 # Whale Click Train Separator
 
 A library for Rust programs that untangles overlapping sperm whale clicks into separate trains, by
-rhythm, strength and direction, and sets aside the echoes from the sea surface.
+rhythm, strength and direction, and sets aside the echoes from the sea surface. Your program keeps
+the two hydrophones and detects the clicks. About 15 seconds after each click, the library says which
+train it's in and at what bearing, or that it's an echo, or that it's unassigned.
+
+## Try it
+Build the crate, and run the small caller in hosts/rust on a simulated dive. The 3 is the distance
+between the hydrophones in meters, and `--clicks` after it shows each click's verdict too.
+
+    stet release --lib rust clicktrains.stet -o dist/rust
+    cargo run --quiet --release --manifest-path hosts/rust/Cargo.toml -- 3 < hosts/rust/dive.csv
+
+It prints:
+
+    train 0: 16 clicks from 1.9 s, fell silent at 17.2 s, bearing 57
+    train 1: 23 clicks from 3.3 s, still clicking at 29.8 s, bearing 66
+    train 2: 10 clicks from 14.9 s, still clicking at 29.1 s, bearing 130
+    most whales at once: 3
+
+## Call it
+Add `stet_clicktrains = { path = "dist/rust" }` to your dependencies.
+
+```rust
+use stet_clicktrains::{Click, Report, Separator, Settings, Verdict};
+
+fn main() -> Result<(), Box<dyn std::error::Error>> {
+    let mut separator = Separator::new(&Settings::with_defaults(3.0))?;
+    for second in 0..20 {
+        let click = Click { time_us: second * 1_000_000, strength_db: 130.0, difference_us: 1000.0 };
+        show(separator.push(&[click])?);
+    }
+
+    show(separator.advance(30_000_000)?); // Call this every second or so while the sea is quiet.
+    show(separator.finish()?);
+    Ok(())
+}
+
+fn show(report: Report) {
+    for label in report.labels {
+        if let Verdict::InTrain { id, bearing_degrees } = label.verdict {
+            println!("click {} is in train {id}, at {bearing_degrees:.0} degrees", label.number);
+        }
+    }
+    for train in report.silent {
+        println!("train {} fell silent at {} us", train.id, train.last_click_us);
+    }
+    println!("{} clicking", report.clicking.len());
+}
+```
+
+- Push clicks in order of time. `difference_us` is a click's arrival at the rear hydrophone, less its
+  arrival at the front one. How you batch the clicks makes no difference to the verdicts.
+- A bearing is 0 ahead, 90 abeam and 180 astern. It's an angle from the line of the hydrophones, so it
+  can't tell port from starboard, or from straight down.
+- To count whales, take `report.clicking.len()`, which is as of the settled clicks. A whale begins a new
+  train after each long pause.
+- core/settings.stet explains each setting. Set `difference_jitter_us` to your detector's real error,
+  and `max_echo_delay_us` by your hydrophones' depth.
+
+## How it works
+Each click is first compared with those just before it, to see if it may be an echo. Five clicks in
+rhythm make a seed for a train. The search keeps 32 competing assignments of the waiting clicks, and
+scores each by how much better it explains them than background noise does. When a click's wait is
+over, the best assignment settles it, and those that disagree are dropped.
+
+## What's proved, checked and tested
+A click *trails* an earlier one if it's within the three `max_echo` settings of it.
+
+**Proved,** over any series of calls that return:
+- Every click that's accepted comes back exactly once, unchanged and in order, with one verdict, by
+  the time `finish` returns.
+- A click that's called an echo trails the click that it names. No click that trails another is left
+  unassigned.
+- No train is reported silent twice, or has a click later than the moment that it fell silent.
+- `push` and `advance` fail exactly when time goes backward, and then they change nothing.
+
+**Checked on every call.** The search isn't proved to keep these two rules. Each of its proposals is
+checked as it's settled, and it's proved that no report gets past that check with a rule broken. A
+bug there would abort the call and close the separator.
+- A click that trails another never starts a train.
+- Clicks closer together than `min_interval_us` are never in the same train.
+
+**Only tested:** that the trains are the real whales, that a train survives missed clicks and is then
+reported silent, the bearings, the counts and the list of clicking trains, the checks on settings, that
+batching makes no difference, that no call panics, and the Rust caller. The tests use a simulated sea,
+and no real recordings.
+
+## Limits
+These figures are from simulation, with the default settings.
+- Twelve whales 10 degrees apart are counted rightly, as are two that differ only in rhythm. Two with
+  a like rhythm and strength may swap trains as their bearings cross.
+- A whale is found among 30 stray clicks a second. At 60 it's sometimes missed, and at 200 it's lost.
+  Random clicks from one bearing, once a second, make a false train every two hours or so.
+- Any steady clicker, such as an echo sounder, makes a train.
+- A whale that clicks a little faster than `min_interval_us` may be counted twice, so keep that well
+  under the fastest regular rhythm. A creak, which is much faster, starts no train.
+- Ten hours of eight whales, or 600,000 clicks, take about 40 seconds, and memory doesn't grow with
+  the time spent listening.
