@@ -7,12 +7,16 @@
 - **What is an echo?** Taken as a click that comes soon after another, from about the same direction,
   and isn't much stronger. The crew sets all three limits. The pair of hydrophones is taken to lie
   level, since an upright pair hears the surface's echo from another direction.
+- **Does a train survive missed clicks if hardly any follow?** Taken as yes, even if just one does.
+  Where there are stray clicks like the whale's, that one can't be told from them, so there it takes
+  several to carry the train over a long gap.
 
 ## Rules that must always hold
 1. Every click that we push comes back once, in order, as part of one train, an echo or unassigned.
 2. An echo never starts its own train.
 3. Clicks closer together than our minimum are never in the same train.
-4. A train survives a few missed clicks. After more it falls silent, once and for good.
+4. A train survives a few missed clicks (`max_missed` in a row). After more it falls silent, once and
+   for good.
 5. A call that's refused changes nothing.
 6. One whale is counted as one train, and noise as none.
 
@@ -24,6 +28,9 @@
 - The moment that a train falls silent is the time of its last click. It's reported with that click's
   verdict. A train that could still have gone on when `finish` is called is listed as clicking.
 - A train has at least `min_clicks` clicks, and no click is missed between its first two.
+- A click after a gap has to fit the train's rhythm, strength and direction better than it fits the
+  background. The gap counts against it as one miss, or as every miss if a stray click like it came in
+  the last 15 seconds.
 - A train can change its pace suddenly, once it has held a pace for five clicks.
 - Clicks may share a time. The later one in the order of pushing can then be an echo of the earlier.
 - A click whose arrival difference is wider than the spacing allows, by over four times

@@ -72,6 +72,37 @@ test sizes_after_missing {
   4 => [10, 10]
 }
 
+// Returns the second at which each train falls silent, for clicks at 0 to 9 seconds and some more.
+fn silences_after(later_seconds: [Int]) -> List<Int> {
+  var separator = Separator.new(Settings { spacing_m: 3.0 })
+  seconds = List.filled_by(10, n => n) + later_seconds
+  early = separator.push(seconds.map(second => click_at(second * 1_000_000)))
+  silent = early.silent + separator.advance(999_000_000).silent
+  silent.map(train => train.last_click_us / 1_000_000)
+}
+
+test silences_after {
+  [13]             => [13]
+  [13, 17, 21, 25] => [25]
+  [14]             => [9]
+  [13, 18]         => [13]
+}
+
+test "a steady whale survives max_missed clicks, however few follow, and never one more" {
+  max_missed = each(0, 1, 3, 6)
+  interval_us = each(250_000, 400_000, 1_000_000, 2_500_000)
+  spacing_m = each(0.5, 3.0, 30.0)
+  missed = each(0..=max_missed + 1)
+  gap_count = each(1, 4)
+
+  var separator = Separator.new(Settings { spacing_m, max_missed, settle_delay_us: 20_000_000 })
+  beats = List.filled_by(10, n => n) + List.filled_by(gap_count, n => 9 + (n + 1) * (missed + 1))
+  early = separator.push(beats.map(beat => click_at(beat * interval_us)))
+  silent = early.silent + separator.advance(999_000_000).silent
+  expect silent.map(train => train.click_count)
+    == [if missed <= max_missed { 10 + gap_count } else { 10 }]
+}
+
 // Returns the bearing of each train that ten steady clicks make.
 fn bearings_at(difference_us: F64) -> List<F64> {
   var separator = Separator.new(Settings { spacing_m: 3.0 })

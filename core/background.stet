@@ -1,7 +1,7 @@
 // Estimates how thickly clicks fall that belong to no train. A track has to beat that to score.
 
 import math { tau }
-import ./click { Heard, Time, seconds }
+import ./click { Clutter, Heard, Time, seconds }
 import ./hearing { is_alike }
 import ./settings { Settings }
 
@@ -35,8 +35,8 @@ pub type Background {
 
 pub fn Background.new(settings: Settings) -> Background { Background { settings } }
 
-// Counts a click, and returns the log of the density of background like it, in `Track.fit`'s units.
-pub fn Background.add(edit self, heard: Heard) -> F64 {
+// Counts a click, and says how much of the background is like it.
+pub fn Background.add(edit self, heard: Heard) -> Clutter {
   now = heard.click.time_us
   @times.push_back(now)
   while @times.first() is some(time) and now - time > rate_window_us { @times.pop_front() }
@@ -46,11 +46,12 @@ pub fn Background.add(edit self, heard: Heard) -> F64 {
 
   echoed = if heard.echo_of is none { 0.0 } else { @echo_density() }
   density = @scattered_density() + @clustered_density(heard) + echoed
+  has_like_stray = @recent.any(each => is_alike(heard.click, each.heard.click, @settings))
   if heard.echo_of is none {
     @recent.push_back(Recent { heard, is_clustered: @is_clustered(heard) })
   }
 
-  density.ln()
+  Clutter { log_density: density.ln(), has_like_stray }
 }
 
 // Forgets clicks that seem to be a whale's, so that they don't hide a second whale behind it.

@@ -28,3 +28,12 @@ pub data Heard {
   // Whether clicks like it are coming too fast for a train, as they do in a whale's creak.
   is_crowded: Bool = false,
 }
+
+// How much of the background is like a click.
+pub data Clutter {
+  // The log of the density of other clicks like it, per second, per decibel and per microsecond of
+  // arrival difference.
+  log_density: F64,
+  // Whether it's like a recent click that nothing explains.
+  has_like_stray: Bool,
+}

@@ -2,7 +2,7 @@
 // hypothesis, and the best branches are kept. Settling a click drops those that disagree with the
 // best one about it.
 
-import ./click { Heard, Time }
+import ./click { Clutter, Heard, Time }
 import ./direction { Direction }
 import ./seeds { Seeds }
 import ./settings { Settings }
@@ -39,7 +39,7 @@ pub type Search {
 
 pub fn Search.new(settings: Settings) -> Search { Search { settings, seeds: Seeds.new(settings) } }
 
-pub fn Search.add(edit self, heard: Heard, background: F64) {
+pub fn Search.add(edit self, heard: Heard, background: Clutter) {
   seeds = @seeds.add(heard, background, @first_waiting).map(seed => Frozen.of(seed))
   branches = @hypotheses.flat_map(each => each.branches(heard, background, seeds, @settings))
   @hypotheses = strongest(branches, heard.click.time_us, @settings)
@@ -72,7 +72,7 @@ pub fn Search.settle(edit self, number: Size, now: Time) -> Place? {
 fn Hypothesis.branches(
   self,
   heard: Heard,
-  background: F64,
+  background: Clutter,
   seeds: [Frozen<Track>],
   settings: Settings,
 ) -> List<Hypothesis> {

@@ -1,7 +1,7 @@
 // Looks for short rhythmic runs that could start a train. Seeds may share clicks with each other
 // and with trains, and it's the search that chooses among them.
 
-import ./click { Heard }
+import ./click { Clutter, Heard }
 import ./settings { Settings }
 import ./track { Track }
 
@@ -15,7 +15,7 @@ pub fn Seeds.new(settings: Settings) -> Seeds { Seeds { settings } }
 
 // Returns the runs that this click makes long enough for a train, best first. They hold no click
 // that may be an echo, and none that's numbered below `first_waiting`.
-pub fn Seeds.add(edit self, heard: Heard, background: F64, first_waiting: Size) -> List<Track> {
+pub fn Seeds.add(edit self, heard: Heard, background: Clutter, first_waiting: Size) -> List<Track> {
   @runs.retain(
     run => run.first >= first_waiting and not run.is_over(heard.click.time_us, @settings)
   )
@@ -33,7 +33,7 @@ pub fn Seeds.add(edit self, heard: Heard, background: F64, first_waiting: Size) 
 fn best_extensions(
   runs: [Track],
   heard: Heard,
-  background: F64,
+  background: Clutter,
   settings: Settings,
 ) -> List<Track> {
   var fitting = runs.filter_map(

@@ -4,7 +4,7 @@
 // A score is the log of how much likelier the clicks are to be one whale's than to be background.
 
 import math { tau }
-import ./click { Heard, Time, seconds }
+import ./click { Clutter, Heard, Time, seconds }
 import ./direction { Direction }
 import ./settings { Settings, Span }
 
@@ -32,6 +32,8 @@ pub type Track {
   // Its clicks that aren't settled yet, oldest first.
   pub readonly members: List<Member>,
   pub readonly score: F64,
+  // This counts the settled ones too.
+  click_count: Size,
   last: Heard,
   // This is none until the second click.
   interval_us: Span?,
@@ -51,6 +53,7 @@ pub fn Track.start(heard: Heard, settings: Settings) -> Track? {
     first: heard.number,
     members: [Member { number: heard.number, is_crowded: heard.is_crowded, direction }],
     score: 0.0,
+    click_count: 1,
     last: heard,
     interval_us: none,
     clicks_at_pace: 1,
@@ -59,9 +62,8 @@ pub fn Track.start(heard: Heard, settings: Settings) -> Track? {
   }
 }
 
-// Returns none if the click can't be this track's next. `background` is the log of the density of
-// other clicks like it, per second, per decibel and per microsecond of arrival difference.
-pub fn Track.fit(self, heard: Heard, background: F64, settings: Settings) -> Fit? {
+// Returns none if the click can't be this track's next.
+pub fn Track.fit(self, heard: Heard, background: Clutter, settings: Settings) -> Fit? {
   click = heard.click
   gap_us = click.time_us - @last.click.time_us
   if gap_us < settings.min_interval_us or @is_over(click.time_us, settings) { return none }
@@ -75,8 +77,8 @@ pub fn Track.fit(self, heard: Heard, background: F64, settings: Settings) -> Fit
   by_direction =
     try log_normal(click.difference_us - predicted.difference_us, predicted.spread_us(settings))
   by_strength = try log_normal(click.strength_db - @strength_db, settings.strength_jitter_db)
-  by_rhythm = try @fit_rhythm(gap_us, settings)
-  Fit { ..by_rhythm, gain: by_rhythm.gain + by_direction + by_strength - background }
+  by_rhythm = try @fit_rhythm(gap_us, background, settings)
+  Fit { ..by_rhythm, gain: by_rhythm.gain + by_direction + by_strength - background.log_density }
 }
 
 // Returns this track with one more click, given what `fit` said of it.
@@ -88,6 +90,7 @@ pub fn Track.extended(self, heard: Heard, fit: Fit, settings: Settings) -> Track
     first: @first,
     members: @members + [Member { number: heard.number, is_crowded: heard.is_crowded, direction }],
     score: @score + fit.gain,
+    click_count: @click_count + 1,
     last: heard,
     interval_us: fit.interval_us,
     clicks_at_pace: if fit.is_new_pace { 2 } else { @clicks_at_pace + 1 },
@@ -130,14 +133,25 @@ fn has_direction(heard: Heard, settings: Settings) -> Bool {
   error_us <= max_deviations * settings.difference_jitter_us
 }
 
-fn Track.fit_rhythm(self, gap_us: Int, settings: Settings) -> Fit? {
+fn Track.fit_rhythm(self, gap_us: Int, background: Clutter, settings: Settings) -> Fit? {
   interval_us = @interval_us else return fit_new_pace(gap_us, 1.0, settings)
-  same = fit_same_pace(gap_us, interval_us, settings)
+  same = fit_same_pace(gap_us, interval_us, @most_misses_charged(background, settings), settings)
   if same is not none or @clicks_at_pace < clicks_before_change { return same }
   fit_new_pace(gap_us, pace_change_chance, settings)
 }
 
-fn fit_same_pace(gap_us: Int, expected_us: Span, settings: Settings) -> Fit? {
+// A few misses cost more than the click after them earns, which would end a train at the gap. So
+// for a train, a whole gap costs as much as one. But among like strays each miss counts, or the
+// train would live on those after its whale had stopped.
+fn Track.most_misses_charged(self, background: Clutter, settings: Settings) -> Int {
+  if @click_count >= settings.min_clicks and not background.has_like_stray {
+    1
+  } else {
+    settings.max_missed
+  }
+}
+
+fn fit_same_pace(gap_us: Int, expected_us: Span, most_charged: Int, settings: Settings) -> Fit? {
   missed = missed_in(gap_us, expected_us)
   beats = missed + 1
   spread = settings.rhythm_jitter * seconds(expected_us) * F64(beats).sqrt()
@@ -145,7 +159,7 @@ fn fit_same_pace(gap_us: Int, expected_us: Span, settings: Settings) -> Fit? {
 
   change = interval_gain * F64(gap_us / beats - expected_us)
   Fit {
-    gain: by_timing + F64(missed) * miss_chance.ln() + (1.0 - miss_chance).ln(),
+    gain: by_timing + F64(min(missed, most_charged)) * miss_chance.ln() + (1.0 - miss_chance).ln(),
     interval_us: (F64(expected_us) + change).to_int_clamped(
       settings.min_interval_us, settings.max_interval_us,
     ),

@@ -91,6 +91,31 @@ test "each train falls silent when its whale does" {
   }
 }
 
+// Returns in how many of some scenes a train falls silent at the first whale's last click.
+fn timely_silences(scene_count: Size, whales: [Whale], noises: [Noise] = []) -> Size {
+  List.filled_by(scene_count, seed => listen(sounds(seed, whales, noises))).count(outcome => {
+    last = outcome.sounds.last_where(sound => sound.cause == :whale(0))
+    outcome.trains.any(train => train.last_click_us == last?.click.time_us)
+  })
+}
+
+test "a whale's last click is in its train, even after three missed ones" {
+  fading = Whale { ..lone, miss_chance: 0.0, skipped: [10, 11, 12, 14, 15, 16, 17], until: 16.0 }
+  others = List.filled_by(4, n => Whale {
+    bearing: 80.0 + 15.0 * F64(n),
+    interval: 0.6 + 0.2 * F64(n),
+    until: 25.0,
+  })
+
+  expect timely_silences(40, [fading], []) >= 38
+  expect timely_silences(20, [fading] + others) >= 15
+}
+
+test "a train seldom lives on stray clicks after its whale has stopped" {
+  noise = Noise { per_second: 10.0, until: 25.0 }
+  expect timely_silences(60, [Whale { ..lone, until: 15.0 }], [noise]) >= 48
+}
+
 test "a creak isn't split into many trains" {
   creak = Whale { ..lone, interval: each(0.02, 0.05, 0.1, 0.18), until: 12.0 }
   expect listen(sounds(each(0..seed_count), [creak])).trains.is_empty()

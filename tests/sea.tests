@@ -17,6 +17,8 @@ pub data Whale {
   from: F64 = 0.0,
   until: F64 = 60.0,
   miss_chance: F64 = 0.05,
+  // The clicks that are missed for certain, counted from 0.
+  skipped: List<Size> = [],
   echo_chance: F64 = 0.7,
   echo_delay: F64 = 0.015,
 }
@@ -37,13 +39,14 @@ pub fn sounds(seed: Int, whales: [Whale], noises: [Noise] = []) -> List<Sound> {
 
 fn Whale.sounds(self, index: Size, edit rng: random.Rng) -> List<Sound> {
   var all = List<Sound>(), time = @from + @interval * rng.float(), pace = 1.0, missed = 0
+  var beat = 0
   while time < @until {
     bearing = @bearing + @turn_per_second * time
     strength = @strength + 2.0 * rng.normal()
 
     // The scenes expect whole trains, so a whale never misses more than "a few" in a row.
     missed = if missed < 3 and rng.chance(@miss_chance) { missed + 1 } else { 0 }
-    if missed == 0 {
+    if missed == 0 and not @skipped.has(beat) {
       all.push(sound(:whale(index), time, strength, bearing, edit rng))
       if rng.chance(@echo_chance) {
         all.push(
@@ -56,6 +59,7 @@ fn Whale.sounds(self, index: Size, edit rng: random.Rng) -> List<Sound> {
     pace += 0.05 * (1.0 - pace) + 0.015 * rng.normal()
     interval = if time < 30.0 { @interval } else { @later_interval else @interval }
     time += interval * (pace + 0.025 * rng.normal())
+    beat += 1
   }
 
   all
