@@ -1,5 +1,6 @@
 // Whole scenes, judged against the truth. Each is played with several fixed seeds.
 
+import /core/settings { Settings }
 import ./sea { Noise, Whale, listen, sounds }
 
 const seed_count = 4
@@ -29,6 +30,48 @@ test "a slow, a fast or an often missed whale makes one train, in light noise" {
     Whale { ..lone, miss_chance: 0.3 },
   )
   expect_separated(0.9, [whale], [Noise { per_second: 1.0 }])
+}
+
+// This one's rhythm, strength and direction vary by all that the default settings allow for.
+const unsteady = Whale {
+  ..lone,
+  jitter: 0.05,
+  wander: 0.0,
+  strength_jitter: 3.0,
+  difference_jitter: 20.0,
+  until: 600.0,
+}
+
+test "a whale that's as unsteady as the settings say makes one train for ten minutes" {
+  jitter = each(0.05, 0.1)
+  whale = Whale { ..unsteady, jitter, interval: each(0.5, 1.0, 2.0) }
+  settings = Settings { spacing_m: 3.0, rhythm_jitter: jitter }
+  outcome = listen(sounds(each(0..seed_count), [whale]), settings)
+  expect outcome.trains.size == 1 and outcome.agreement(0) >= 0.95
+}
+
+test "four such whales are counted as four" {
+  whales = List.filled_by(4, n => Whale {
+    ..unsteady,
+    bearing: 40.0 + 25.0 * F64(n),
+    interval: 0.6 + 0.3 * F64(n),
+    until: 120.0,
+  })
+
+  expect_separated(0.9, whales, [Noise { per_second: 1.0, until: 120.0 }])
+}
+
+// Returns in how many of twenty dives a lone whale is counted as one, with the default settings.
+fn counted_once(jitter: F64) -> Size {
+  List
+    .filled_by(20, seed => listen(sounds(seed, [Whale { ..unsteady, jitter }])))
+    .count(outcome => outcome.most_at_once() == 1)
+}
+
+// These are the limits that README.md gives.
+test "a rhythm can be somewhat less steady than the settings say" {
+  expect counted_once(0.075) >= 19
+  expect counted_once(0.1) >= 12
 }
 
 test "whales that differ only in rhythm are separated" {

@@ -12,7 +12,13 @@ pub data Whale {
   interval: F64,
   // If this is given, the whale changes to it suddenly, at 30 seconds.
   later_interval: F64? = none,
+  // The standard deviations of each interval's own error, and of each step in the pace, as shares
+  // of the interval.
+  jitter: F64 = 0.025,
+  wander: F64 = 0.015,
   strength: F64 = 130.0,
+  strength_jitter: F64 = 2.0,
+  difference_jitter: F64 = 15.0,
   turn_per_second: F64 = 0.0,
   from: F64 = 0.0,
   until: F64 = 60.0,
@@ -42,23 +48,30 @@ fn Whale.sounds(self, index: Size, edit rng: random.Rng) -> List<Sound> {
   var beat = 0
   while time < @until {
     bearing = @bearing + @turn_per_second * time
-    strength = @strength + 2.0 * rng.normal()
+    strength = @strength + @strength_jitter * rng.normal()
 
     // The scenes expect whole trains, so a whale never misses more than "a few" in a row.
     missed = if missed < 3 and rng.chance(@miss_chance) { missed + 1 } else { 0 }
     if missed == 0 and not @skipped.has(beat) {
-      all.push(sound(:whale(index), time, strength, bearing, edit rng))
+      all.push(sound(:whale(index), time, strength, bearing, @difference_jitter, edit rng))
       if rng.chance(@echo_chance) {
         all.push(
-          sound(:echo, time + @echo_delay, strength - 6.0 + 2.0 * rng.normal(), bearing, edit rng)
+          sound(
+            :echo,
+            time + @echo_delay,
+            strength - 6.0 + 2.0 * rng.normal(),
+            bearing,
+            @difference_jitter,
+            edit rng,
+          )
         )
       }
     }
 
     // The pace wanders, and each click is a little early or late besides.
-    pace += 0.05 * (1.0 - pace) + 0.015 * rng.normal()
+    pace += 0.05 * (1.0 - pace) + @wander * rng.normal()
     interval = if time < 30.0 { @interval } else { @later_interval else @interval }
-    time += interval * (pace + 0.025 * rng.normal())
+    time += interval * (pace + @jitter * rng.normal())
     beat += 1
   }
 
@@ -71,13 +84,22 @@ fn Noise.sounds(self, edit rng: random.Rng) -> List<Sound> {
     time -= (1.0 - rng.float()).ln() / @per_second
     if time >= @until { return all }
     anywhere = (2.0 * rng.float() - 1.0).acos().to_degrees()
-    all.push(sound(:noise, time, 122.0 + 6.0 * rng.normal(), @bearing else anywhere, edit rng))
+    all.push(
+      sound(:noise, time, 122.0 + 6.0 * rng.normal(), @bearing else anywhere, 15.0, edit rng)
+    )
   }
 }
 
-fn sound(cause: Cause, time: F64, strength_db: F64, bearing: F64, edit rng: random.Rng) -> Sound {
+fn sound(
+  cause: Cause,
+  time: F64,
+  strength_db: F64,
+  bearing: F64,
+  jitter_us: F64,
+  edit rng: random.Rng,
+) -> Sound {
   time_us = (time * 1e6).to_int() else panic("a scene is short")
-  difference_us = 2000.0 * bearing.to_radians().cos() + 15.0 * rng.normal()
+  difference_us = 2000.0 * bearing.to_radians().cos() + jitter_us * rng.normal()
   Sound { cause, bearing, click: Click { time_us, strength_db, difference_us } }
 }
 
@@ -106,6 +128,16 @@ pub fn Outcome.agreement(self, whale: Size) -> F64 {
   })
 
   shares.max_by(share => share) else 0.0
+}
+
+// The number of whales that the crew would count.
+pub fn Outcome.most_at_once(self) -> Size {
+  counts = @trains.map(
+    train => @trains.count(
+      other => other.first_click_us <= train.first_click_us <= other.last_click_us
+    )
+  )
+  counts.max() else 0
 }
 
 // The share of the echoes that were marked as echoes.
