@@ -103,6 +103,20 @@ test "a steady whale survives max_missed clicks, however few follow, and never o
     == [if missed <= max_missed { 10 + gap_count } else { 10 }]
 }
 
+test "a train is reported silent as soon as its last click has waited for the delay" {
+  // The slowest train's longest gap takes up all of the shortest delay.
+  settle_delay_us = each(11_250_000, 15_000_000)
+  interval_us = each(250_000, 2_500_000)
+  var separator = Separator.new(Settings { spacing_m: 3.0, settle_delay_us })
+  _ = separator.push(List.filled_by(10, n => click_at(n * interval_us)))
+
+  due_us = 9 * interval_us + settle_delay_us
+  before = separator.advance(due_us)
+  expect before.silent.is_empty() and before.clicking.map(train => train.click_count) == [9]
+  after = separator.advance(due_us + 1)
+  expect after.clicking.is_empty() and after.silent.map(train => train.click_count) == [10]
+}
+
 // Returns the bearing of each train that ten steady clicks make.
 fn bearings_at(difference_us: F64) -> List<F64> {
   var separator = Separator.new(Settings { spacing_m: 3.0 })

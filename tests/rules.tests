@@ -25,8 +25,11 @@ table Source | strength_db: F64 | difference_us: F64 {
 
 type Count = Int where 1 <= it <= 12
 
-// Evenly spaced clicks, which begin some time after the previous run began.
-data Run { offset: Gap, gap: Gap, count: Count, source: Source }
+type Missed = Int where 0 <= it <= 6
+
+// Evenly spaced clicks, which begin some time after the previous run began. Some more follow after
+// a gap of missed ones.
+data Run { offset: Gap, gap: Gap, count: Count, source: Source, missed: Missed, later: Missed }
 
 // This is enough runs to collide in every way, and few enough to be quick.
 type Runs = List<Run> where it.size <= 24
@@ -38,9 +41,10 @@ fn clicks_of(runs: [Run]) -> List<Click> {
   var clicks = List<Click>(), start = 0
   for run in runs {
     start += run.offset.us
-    for n in 0..run.count {
+    for n in 0..run.count + run.later {
+      beat = if n < run.count { n } else { n + run.missed }
       clicks.push(Click {
-        time_us: start + n * run.gap.us,
+        time_us: start + beat * run.gap.us,
         strength_db: run.source.strength_db,
         difference_us: run.source.difference_us,
       })
@@ -59,15 +63,51 @@ fn in_one_batch(clicks: [Click], settings: Settings) -> Report {
 // It also advances the clock between clicks, and makes calls that are refused.
 fn one_by_one(clicks: [Click], settings: Settings) -> Report {
   var separator = Separator.new(settings), reports = List<Report>(), now = 0
+  var told = Told {}
   for click in clicks {
-    reports.push(separator.advance(now + (click.time_us - now) / 2))
+    halfway = now + (click.time_us - now) / 2
+    reports.push(told.checked(separator.advance(halfway), halfway, settings))
     out_of_order = [click, Click { ..click, time_us: 10.pow(18) }, Click { ..click, time_us: 0 }]
     expect separator.push(out_of_order) fails _
-    reports.push(separator.push([click]))
+    reports.push(told.checked(separator.push([click]), click.time_us, settings))
     now = click.time_us
   }
 
   joined(reports + [separator.finish()])
+}
+
+// What the host has been told so far: the labels in each train that hasn't fallen silent.
+type Told { members: Map<Size, List<Label>> = Map() }
+
+// Checks the trains of a report that came at `now`, and returns it.
+fn Told.checked(edit self, take report: Report, now: Int, settings: Settings) -> Report {
+  for label in report.labels {
+    if label.verdict is :in_train(id, _) { @members.get_or_insert(id, []).push(label) }
+  }
+
+  for train in report.silent + report.clicking { expect_summary(train, @members[train.id]) }
+  @members.retain((id, _) => not report.silent.any(train => train.id == id))
+  expect report.clicking.map(train => train.id) == @members.keys()
+
+  // A train is only clicking if its next click may still be waiting for a verdict.
+  for train in report.clicking {
+    expect now - train.last_click_us
+      <= settings.settle_delay_us + longest_gap_after(@members[train.id], settings)
+  }
+
+  report
+}
+
+// A train's interval is no longer than the widest gap that it has had. It can miss `max_missed`
+// clicks, and the next can be half an interval late.
+fn longest_gap_after(members: [Label], settings: Settings) -> Int {
+  gaps = List.filled_by(members.size - 1, at => gap_before(members, at + 1))
+  widest = gaps.max() else return settings.max_interval_us
+  (2 * settings.max_missed + 3) * min(widest, settings.max_interval_us) / 2
+}
+
+fn gap_before(members: [Label], index: Size) -> Int {
+  members[index].click.time_us - members[index - 1].click.time_us
 }
 
 fn joined(reports: [Report]) -> Report {
@@ -107,24 +147,42 @@ fn expect_rules(clicks: [Click], settings: Settings) {
   trains = (report.silent + report.clicking).sorted_by(train => train.id)
   expect trains.map(train => train.id) == members.keys()
   for train in trains { expect_train(train, members[train.id], clicks, settings) }
+
+  // At the end, a train is only clicking if it could have gone on, and only silent if it couldn't.
+  end_us = clicks.last()?.time_us else 0
+  for train in report.clicking {
+    expect end_us - train.last_click_us <= longest_gap_after(members[train.id], settings)
+  }
+
+  for train in report.silent {
+    expect end_us - train.last_click_us > (settings.max_missed + 1) * settings.min_interval_us
+  }
 }
 
 fn may_be_echo(number: Size, clicks: [Click], settings: Settings) -> Bool {
   clicks[..number].any(earlier => trails(clicks[number], earlier, settings))
 }
 
-fn expect_train(train: Train, members: [Label], clicks: [Click], settings: Settings) {
+fn expect_summary(train: Train, members: [Label]) {
   last = members[members.size - 1]
-  expect train.click_count == members.size >= settings.min_clicks
+  expect train.click_count == members.size
   expect train.first_click_us == members[0].click.time_us
     and train.last_click_us == last.click.time_us
   expect last.verdict == :in_train(train.id, train.bearing_degrees)
+}
+
+fn expect_train(train: Train, members: [Label], clicks: [Click], settings: Settings) {
+  expect_summary(train, members)
+  expect members.size >= settings.min_clicks
   expect not members[..settings.min_clicks].any(
     label => may_be_echo(label.number, clicks, settings)
   )
   for index in 1..members.size {
-    expect members[index].click.time_us - members[index - 1].click.time_us
-      >= settings.min_interval_us
+    expect settings.min_interval_us
+      <= gap_before(members, index)
+      <= longest_gap_after(members[..index], settings)
+    expect not (may_be_echo(members[index - 1].number, clicks, settings)
+      and may_be_echo(members[index].number, clicks, settings))
   }
 }
 
