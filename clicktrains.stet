@@ -102,7 +102,13 @@ export fn Separator.advance(edit self, now_us: Time) -> Report fails OutOfOrder 
 export fn Separator.finish(take self) -> Report {
   spec labels = old @labeled + result.labels
   claim labels.size == (old @pushed).size
-  claim keeps_the_rules(old @pushed, labels, old @silenced + result.silent, old @settings)
+  claim keeps_the_rules(
+    old @pushed,
+    labels,
+    old @silenced + result.silent,
+    result.clicking,
+    old @settings,
+  )
 
   while not @waiting.is_empty() { @settle_oldest() }
   @report()
@@ -112,7 +118,7 @@ export fn Separator.finish(take self) -> Report {
 spec fn Separator.has_reported(self, report: Report, before: Separator) -> Bool {
   identical(@labeled, before.labeled + report.labels)
     and identical(@silenced, before.silenced + report.silent)
-    and keeps_the_rules(@pushed, @labeled, @silenced, @settings)
+    and keeps_the_rules(@pushed, @labeled, @silenced, report.clicking, @settings)
 }
 
 spec fn Separator.has_same_history(self, before: Separator) -> Bool {

@@ -4,8 +4,8 @@
 import ./click { Heard }
 import ./report { Label, Report, Train, Verdict }
 import ./rules {
-  close_clicks_are_apart, echoes_are_marked, has_no_later_click, no_echo_starts_a_train,
-  silence_is_final, train_of, trails,
+  close_clicks_are_apart, echoes_are_marked, has_no_later_click, no_echo_starts_a_train, has_train,
+  lists_every_train, silence_is_final, sums_up, train_of, trails,
 }
 import ./search { Place }
 import ./settings { Settings }
@@ -35,7 +35,7 @@ pub type Ledger {
   claim every train in @all_silent { train.id < @train_count }
   claim every at, each in @open {
     each.train.id < @train_count
-      and every earlier in 0..at { @open[earlier].train.id != each.train.id }
+      and every earlier in 0..at { @open[earlier].train.id < each.train.id }
       and every train in @all_silent { train.id != each.train.id }
   }
   // An open train has begun, and knows its latest click.
@@ -43,6 +43,12 @@ pub type Ledger {
     any label in @all_labels { train_of(label) == each.train.id }
   }
   claim every each in @open { has_no_later_click(each.train, @all_labels) }
+  // Every train is either open or silent, and agrees with its labels.
+  claim every each in @open { sums_up(each.train, @all_labels) }
+  claim every train in @all_silent { sums_up(train, @all_labels) }
+  claim every id in 0..@train_count {
+    has_train(@all_silent, id) or any each in @open { each.train.id == id }
+  }
 
 pub fn Ledger.new(settings: Settings) -> Ledger { Ledger { settings } }
 
@@ -90,6 +96,8 @@ pub fn Ledger.record(edit self, heard: Heard, proposed: Place?) {
 
 // Hands over what has been recorded since the last report.
 pub fn Ledger.report(edit self) -> Report {
+  claim lists_every_train(@all_labels, @all_silent, result.clicking)
+
   Report {
     labels: replace(edit @labels, []),
     silent: replace(edit @silent, []),

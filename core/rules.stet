@@ -1,7 +1,7 @@
 // The rules of NOTES.md, as the claims state them. Nothing here is shared with the code.
 
 import ./click { Click }
-import ./report { Label, Train }
+import ./report { Label, Train, Verdict }
 import ./settings { Settings }
 
 pub spec fn is_in_order(clicks: [Click], now: Int) -> Bool {
@@ -78,10 +78,41 @@ pub spec fn has_no_later_click(train: Train, labels: [Label]) -> Bool {
   }
 }
 
+pub spec fn labels_in(id: Size, labels: [Label]) -> [Label] {
+  labels.filter(label => train_of(label) == id)
+}
+
+// A train's count, first click, last click and bearing are those of the labels that name it.
+pub spec fn sums_up(train: Train, labels: [Label]) -> Bool {
+  own = labels_in(train.id, labels)
+  train.click_count == own.size > 0
+    and train.first_click_us == own[0].click.time_us
+    and train.last_click_us == own[own.size - 1].click.time_us
+    and identical(own[own.size - 1].verdict, Verdict.in_train(train.id, train.bearing_degrees))
+}
+
+// Each train that a label names is either silent or clicking, and there are no others.
+pub spec fn lists_every_train(labels: [Label], silent: [Train], clicking: [Train]) -> Bool {
+  every train in silent { sums_up(train, labels) }
+    and every at, train in clicking {
+      sums_up(train, labels)
+        and every earlier in 0..at { clicking[earlier].id < train.id }
+        and every other in silent { other.id != train.id }
+    }
+    and every label in labels {
+      if train_of(label) is some(id) { has_train(silent, id) or has_train(clicking, id) }
+    }
+}
+
+pub spec fn has_train(trains: [Train], id: Size) -> Bool {
+  any train in trains { train.id == id }
+}
+
 pub spec fn keeps_the_rules(
   pushed: [Click],
   labels: [Label],
   silent: [Train],
+  clicking: [Train],
   settings: Settings,
 ) -> Bool {
   labels_each_once(labels, pushed)
@@ -89,4 +120,5 @@ pub spec fn keeps_the_rules(
     and echoes_are_marked(labels, settings)
     and close_clicks_are_apart(labels, settings)
     and silence_is_final(labels, silent)
+    and lists_every_train(labels, silent, clicking)
 }
