@@ -37,6 +37,8 @@ pub type Separator {
   claim identical(@hearing.settings, @settings) and identical(@ledger.settings, @settings)
   claim @hearing.latest_us <= @now and @hearing.history.size == @pushed.size
   claim every at, heard in @hearing.history { identical(heard.click, @pushed[at]) }
+  claim identical(@search.settings, @settings) and identical(@search.history(), @hearing.history)
+  claim @search.first_waiting == @ledger.all_labels.size
   // Each click is either recorded or waiting, and each record is either reported or about to be.
   claim labels_each_once(@ledger.all_labels, @pushed)
   claim identical(@waiting.items(), @hearing.history[@ledger.all_labels.size..])

@@ -65,6 +65,17 @@ pub spec fn close_clicks_are_apart(labels: [Label], settings: Settings) -> Bool 
   }
 }
 
+// The gap that the slowest train leaves if it misses all the clicks that it may, and the next is
+// half an interval late.
+pub spec fn longest_gap_us(settings: Settings) -> Int {
+  (2 * settings.max_missed + 3) * settings.max_interval_us / 2
+}
+
+// Whether clicks at these times may follow one another in a train.
+pub spec fn is_step(earlier_us: Int, later_us: Int, settings: Settings) -> Bool {
+  settings.min_interval_us <= later_us - earlier_us <= longest_gap_us(settings)
+}
+
 // Half of rule 4. No train falls silent twice, or has a click after the moment that was given.
 pub spec fn silence_is_final(labels: [Label], silent: [Train]) -> Bool {
   every at, train in silent {

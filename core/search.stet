@@ -2,9 +2,12 @@
 // hypothesis, and the best branches are kept. Settling a click drops those that disagree with the
 // best one about it.
 
+part proofs/search
+
 import ./click { Clutter, Heard, Time }
 import ./direction { Direction }
-import ./seeds { Seeds }
+import ./rules { is_step, longest_gap_us }
+import ./seeds { Seeds, is_seed }
 import ./settings { Settings }
 import ./track { Track }
 
@@ -29,19 +32,40 @@ pub data Place {
   sequel: Sequel,
 }
 
+// For the claims: the settled part of a track that has more clicks to come.
+pub spec data Begun { last_us: Int, click_count: Int }
+
 pub type Search {
-  settings: Settings,
+  pub readonly settings: Settings,
   seeds: Seeds,
   // These are in order of their scores at the latest click, best first.
   hypotheses: List<Hypothesis> = [Hypothesis {}],
-  first_waiting: Size = 0,
+  pub readonly first_waiting: Size = 0,
+  // The tracks that are partly settled, by the numbers of their first clicks.
+  pub readonly begun: ProofOnly<SpecMap<Size, Begun>> = proof_only(SpecMap()),
 }
+  claim identical(@seeds.settings, @settings) and @first_waiting <= @history().size
+  claim every at, heard in @history() { heard.number == at }
+  claim every first, _ in @begun { first < @first_waiting }
+  claim @hypotheses.size > 0
+  claim every hypothesis in @hypotheses { hypothesis.is_sound(@shared()) }
+
+// Every click that has been added.
+pub spec fn Search.history(self) -> [Heard] { @seeds.history }
 
 pub fn Search.new(settings: Settings) -> Search { Search { settings, seeds: Seeds.new(settings) } }
 
 pub fn Search.add(edit self, heard: Heard, background: Clutter) {
+  proved require heard.number == @history().size
+  claim identical(@history(), (old self).history() + [heard])
+  claim identical(@settings, old @settings) and identical(@begun, old @begun)
+  claim @first_waiting == old @first_waiting
+
+  before: ProofOnly<Shared> = proof_only(@shared())
   seeds = @seeds.add(heard, background, @first_waiting).map(seed => Frozen.of(seed))
-  branches = @hypotheses.flat_map(each => each.branches(heard, background, seeds, @settings))
+  branches =
+    @hypotheses.flat_map(each => each.branches(heard, background, seeds, @settings, before))
+  prove every branch in branches { branch.is_sound(@shared()) }
   @hypotheses = strongest(branches, heard.click.time_us, @settings)
 }
 
@@ -57,14 +81,62 @@ pub fn Search.explained(self) -> Set<Size> {
 
 // Settles the oldest waiting click by what's known at `now`, and returns its place if it has one.
 pub fn Search.settle(edit self, number: Size, now: Time) -> Place? {
+  proved require number == @first_waiting < @history().size
+  spec heard = (old @history())[number]
+  claim identical(@history(), (old self).history()) and identical(@settings, old @settings)
+  claim @first_waiting == number + 1
+  claim identical(@begun, begun_after(old @begun, heard, result))
+  claim if result is some(place) { may_settle(heard, place, old @begun, @settings) }
+  claim if result?.sequel is some(:cut_off) {
+    now - heard.click.time_us <= longest_gap_us(@settings)
+  }
+
+  spec before = @shared()
   best = @hypotheses.max_by(each => each.score_at(now, @settings))
     else panic("there's always a hypothesis")
   place = best.place_of(number, now, @settings)
 
   @hypotheses.retain(each => agree(each.place_of(number, now, @settings), place))
-  for edit hypothesis in @hypotheses { hypothesis.forget(number) }
+  spec agreeing = @hypotheses
+  for at, edit hypothesis in @hypotheses {
+    invariant @hypotheses.size == agreeing.size
+    invariant every done in 0..at { @hypotheses[done].is_sound(before.after(place)) }
+    invariant every left in at..agreeing.size { identical(@hypotheses[left], agreeing[left]) }
+
+    hypothesis.forget(number, proof_only(before), proof_only(place))
+  }
+
   @first_waiting = number + 1
+  @begun = proof_only(begun_after(@begun, heard, place))
   place
+}
+
+// A click either is a step from its train's last, or is no echo and starts one. A train that ends
+// there has enough clicks.
+pub spec fn may_settle(
+  heard: Heard,
+  place: Place,
+  begun: SpecMap<Size, Begun>,
+  settings: Settings,
+) -> Bool {
+  if begun.get(place.first) is some(train) {
+    is_step(train.last_us, heard.click.time_us, settings)
+      and (place.sequel is :more_clicks or train.click_count + 1 >= settings.min_clicks)
+  } else {
+    place.first == heard.number and heard.echo_of is none and place.sequel is :more_clicks
+  }
+}
+
+// Returns the tracks that are partly settled, once this click is.
+pub spec fn begun_after(
+  begun: SpecMap<Size, Begun>,
+  heard: Heard,
+  settled: Place?,
+) -> SpecMap<Size, Begun> {
+  place = settled else return begun
+  if place.sequel is not :more_clicks { return begun.without(place.first) }
+  click_count = (begun.get(place.first)?.click_count else 0) + 1
+  begun.with_entry(place.first, Begun { last_us: heard.click.time_us, click_count })
 }
 
 // The click may be background, the next in one of the tracks, or the end of a seed that's then
@@ -75,17 +147,33 @@ fn Hypothesis.branches(
   background: Clutter,
   seeds: [Frozen<Track>],
   settings: Settings,
+  before: ProofOnly<Shared>,
 ) -> List<Hypothesis> {
+  spec after = Shared { ..before, history: before.history + [heard] }
+  proved require @is_sound(before) and identical(settings, before.settings)
+  proved require heard.number == before.history.size
+  proved require every first, _ in before.begun { first < before.first_waiting }
+  proved require every seed in seeds {
+    is_seed(seed.value, after.history, before.first_waiting, settings)
+  }
+
+  claim result.size > 0 and every branch in result { branch.is_sound(after) }
+
+  prove @is_sound(after)
   var branches: List<Hypothesis> = [self]
   for index, track in @tracks {
     fit = track.fit(heard, background, settings) else continue
     var tracks = @tracks
     tracks[index] = Frozen.of(track.extended(heard, fit, settings))
+    prove tracks[index].carries_on(track.value, heard, settings)
+    prove follows_the_settled(tracks[index].value, after)
+    prove Hypothesis { tracks }.is_sound(after)
     branches.push(Hypothesis { tracks })
   }
 
   for seed in seeds {
     if not @tracks.any(track => track.overlaps(seed.value)) {
+      prove follows_the_settled(seed.value, after)
       branches.push(Hypothesis { tracks: @tracks + [seed] })
     }
   }
@@ -94,6 +182,11 @@ fn Hypothesis.branches(
 }
 
 fn strongest(branches: [Hypothesis], now: Time, settings: Settings) -> List<Hypothesis> {
+  claim result.is_empty() == branches.is_empty()
+  claim every each in result {
+    any branch in branches { identical(each, branch) }
+  }
+
   scores = branches.map(branch => branch.score_at(now, settings))
   ranking = List.filled_by(branches.size, index => index).sorted_by(index => -scores[index])
 
@@ -135,6 +228,8 @@ fn Hypothesis.holder_of(self, number: Size) -> Size? {
 }
 
 fn Hypothesis.place_of(self, number: Size, now: Time, settings: Settings) -> Place? {
+  claim @gives(number, result)
+
   track = @tracks[try @holder_of(number)]
   Place {
     first: track.first,
@@ -149,7 +244,10 @@ fn Hypothesis.place_of(self, number: Size, now: Time, settings: Settings) -> Pla
   }
 }
 
-fn Hypothesis.forget(edit self, number: Size) {
+fn Hypothesis.forget(edit self, number: Size, before: ProofOnly<Shared>, place: ProofOnly<Place?>) {
+  proved require @is_sound(before) and @gives(number, place) and number == before.first_waiting
+  claim @is_sound(before.after(place))
+
   index = @holder_of(number) else return
   if @tracks[index].members.size == 1 {
     _ = @tracks.remove(index)

@@ -9,20 +9,31 @@ import ./track { Track }
 const runs_per_length = 6
 
 // Every run here is shorter than a train has to be.
-pub type Seeds { settings: Settings, runs: List<Track> = [] }
+pub type Seeds {
+  pub readonly settings: Settings,
+  runs: List<Track> = [],
+  // Every click that has been added.
+  pub readonly history: ProofOnly<List<Heard>> = proof_only([]),
+}
+  claim every run in @runs { run.is_sound(@history, @settings) and run.is_whole() }
 
 pub fn Seeds.new(settings: Settings) -> Seeds { Seeds { settings } }
 
 // Returns the runs that this click makes long enough for a train, best first. They hold no click
 // that may be an echo, and none that's numbered below `first_waiting`.
 pub fn Seeds.add(edit self, heard: Heard, background: Clutter, first_waiting: Size) -> List<Track> {
+  proved require heard.number == @history.size
+  claim identical(@history, old @history + [heard]) and identical(@settings, old @settings)
+  claim every seed in result { is_seed(seed, @history, first_waiting, @settings) }
+
+  @history = proof_only(@history + [heard])
   @runs.retain(
     run => run.first >= first_waiting and not run.is_over(heard.click.time_us, @settings)
   )
   alone = Track.start(heard, @settings) else return []
 
   var ripe = List<Track>()
-  for run in take best_extensions(@runs, heard, background, @settings) {
+  for run in take best_extensions(@runs, heard, background, @settings, proof_only(old @history)) {
     if run.members.size < @settings.min_clicks { @runs.push(run) } else { ripe.push(run) }
   }
 
@@ -30,15 +41,37 @@ pub fn Seeds.add(edit self, heard: Heard, background: Clutter, first_waiting: Si
   ripe
 }
 
+pub spec fn is_seed(run: Track, history: [Heard], first_waiting: Int, settings: Settings) -> Bool {
+  run.is_sound(history, settings)
+    and run.is_whole()
+    and run.first >= first_waiting
+    and run.click_count >= settings.min_clicks
+}
+
 fn best_extensions(
   runs: [Track],
   heard: Heard,
   background: Clutter,
   settings: Settings,
+  history: ProofOnly<List<Heard>>,
 ) -> List<Track> {
+  proved require heard.number == history.size
+  proved require every run in runs { run.is_sound(history, settings) and run.is_whole() }
+  claim every longer in result {
+    longer.is_sound(history + [heard], settings)
+      and longer.is_whole()
+      and any run in runs { run.first == longer.first }
+  }
+
   var fitting = runs.filter_map(
     run => run.fit(heard, background, settings).map(fit => run.extended(heard, fit, settings))
   )
+  prove every longer in fitting {
+    any run in runs { longer.carries_on(run, heard, settings) }
+  }
+
+  prove every longer in fitting { longer.is_sound(history + [heard], settings) }
+  prove every longer in fitting { longer.is_whole() }
   fitting.retain(run => not is_in_burst(run, settings))
   fitting.sort_by(run => -run.score)
 

@@ -3,9 +3,12 @@
 //
 // A score is the log of how much likelier the clicks are to be one whale's than to be background.
 
+part proofs/track
+
 import math { tau }
 import ./click { Clutter, Heard, Time, seconds }
 import ./direction { Direction }
+import ./rules { is_step, longest_gap_us }
 import ./settings { Settings, Span }
 
 // The chance that the detector misses one of a whale's clicks.
@@ -33,7 +36,7 @@ pub type Track {
   pub readonly members: List<Member>,
   pub readonly score: F64,
   // This counts the settled ones too.
-  click_count: Size,
+  pub readonly click_count: Size,
   last: Heard,
   // This is none until the second click.
   interval_us: Span?,
@@ -64,6 +67,11 @@ pub fn Track.start(heard: Heard, settings: Settings) -> Track? {
 
 // Returns none if the click can't be this track's next.
 pub fn Track.fit(self, heard: Heard, background: Clutter, settings: Settings) -> Fit? {
+  claim if result is some(fit) and (@interval_us else 0) <= settings.max_interval_us {
+    is_step(@last.click.time_us, heard.click.time_us, settings)
+      and fit.interval_us <= settings.max_interval_us
+  }
+
   click = heard.click
   gap_us = click.time_us - @last.click.time_us
   if gap_us < settings.min_interval_us or @is_over(click.time_us, settings) { return none }
@@ -103,6 +111,12 @@ pub fn Track.extended(self, heard: Heard, fit: Fit, settings: Settings) -> Track
 pub fn Track.drop_oldest(edit self) { @members.remove_range(0, 1) }
 
 pub fn Track.overlaps(self, other: Track) -> Bool {
+  proved require every at, member in @members {
+    every earlier in 0..at { @members[earlier].number < member.number }
+  }
+
+  claim result == not @is_apart_from(other)
+
   other.members.any(member => @holds(member.number))
 }
 
@@ -112,6 +126,10 @@ fn Track.holds(self, number: Size) -> Bool {
 
 // Returns whether it's too late for another click.
 pub fn Track.is_over(self, now: Time, settings: Settings) -> Bool {
+  claim if not result and (@interval_us else 0) <= settings.max_interval_us {
+    now - @last.click.time_us <= longest_gap_us(settings)
+  }
+
   quiet_us = now - @last.click.time_us
   if @interval_us is some(interval_us) {
     quiet_us > settings.patience_us(interval_us)
