@@ -65,7 +65,7 @@ rhythm make a seed for a train. The search keeps 32 competing assignments of the
 scores each by how much better it explains them than background noise does. When a click's wait is
 over, the best assignment settles it, and those that disagree are dropped.
 
-## What's proved, checked and tested
+## What's proved and what's tested
 A click *trails* an earlier one if it's within the three `max_echo` settings of it.
 
 **Proved,** over any series of calls that return:
@@ -73,17 +73,15 @@ A click *trails* an earlier one if it's within the three `max_echo` settings of 
   the time `finish` returns.
 - A click that's called an echo trails the click that it names. No click that trails another is left
   unassigned.
+- A click that trails another never starts a train.
+- Clicks closer together than `min_interval_us` are never in the same train.
+- Every train that a verdict names has been reported silent or is listed as clicking, and not both. Its
+  count, first click, last click and bearing are those of its verdicts so far.
 - No train is reported silent twice, or has a click later than the moment that it fell silent.
 - `push` and `advance` fail exactly when time goes backward, and then they change nothing.
 
-**Checked on every call.** The search isn't proved to keep these two rules. Each of its proposals is
-checked as it's settled, and it's proved that no report gets past that check with a rule broken. A
-bug there would abort the call and close the separator.
-- A click that trails another never starts a train.
-- Clicks closer together than `min_interval_us` are never in the same train.
-
 **Only tested:** that the trains are the real whales, that a train survives missed clicks and is then
-reported silent, the bearings, the counts and the list of clicking trains, the checks on settings, that
+reported silent, the bearings, the checks on settings, that
 batching makes no difference, that no call panics, and the Rust caller. The tests use a simulated sea,
 and no real recordings.
 

@@ -38,7 +38,7 @@ pub type Separator {
   claim @hearing.latest_us <= @now and @hearing.history.size == @pushed.size
   claim every at, heard in @hearing.history { identical(heard.click, @pushed[at]) }
   claim identical(@search.settings, @settings) and identical(@search.history(), @hearing.history)
-  claim @search.first_waiting == @ledger.all_labels.size
+  claim @search.first_waiting == @ledger.all_labels.size and @ledger.agrees_with(@search.begun)
   // Each click is either recorded or waiting, and each record is either reported or about to be.
   claim labels_each_once(@ledger.all_labels, @pushed)
   claim identical(@waiting.items(), @hearing.history[@ledger.all_labels.size..])
@@ -174,7 +174,8 @@ fn Separator.settle_oldest(edit self) {
   // It's judged as of the moment when its wait ran out, so that the verdict doesn't depend on how
   // the host batches its calls.
   judged_at = min(heard.click.time_us + @settings.settle_delay_us + 1, @now)
-  @ledger.record(heard, @search.settle(heard.number, judged_at))
+  spec begun = @search.begun
+  @ledger.record(heard, @search.settle(heard.number, judged_at), proof_only(begun))
 }
 
 fn Separator.report(edit self) -> Report {

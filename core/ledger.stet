@@ -1,5 +1,5 @@
-// The record of what's settled. The search proposes a place for each click, and the ledger checks
-// that against the rules before it gives a verdict.
+// The record of what's settled. The search finds a place for each click, and the ledger turns that
+// into a verdict, and keeps the trains.
 
 import ./click { Heard }
 import ./report { Label, Report, Train, Verdict }
@@ -7,7 +7,7 @@ import ./rules {
   close_clicks_are_apart, echoes_are_marked, has_no_later_click, no_echo_starts_a_train, has_train,
   lists_every_train, silence_is_final, sums_up, train_of, trails,
 }
-import ./search { Place }
+import ./search { Begun, Place, begun_after, may_settle }
 import ./settings { Settings }
 
 // `first` is the search's name for the train.
@@ -28,6 +28,10 @@ pub type Ledger {
   claim echoes_are_marked(@all_labels, @settings)
   claim close_clicks_are_apart(@all_labels, @settings)
   claim silence_is_final(@all_labels, @all_silent)
+  // No two open trains have the same name, and no later click has it.
+  claim every at, each in @open {
+    each.first < @all_labels.size and every earlier in 0..at { @open[earlier].first != each.first }
+  }
   // No id is used twice.
   claim every label in @all_labels {
     if train_of(label) is some(id) { id < @train_count }
@@ -50,16 +54,35 @@ pub type Ledger {
     has_train(@all_silent, id) or any each in @open { each.train.id == id }
   }
 
+// Each track that the search has begun is an open train, with the same count and last click.
+pub spec fn Ledger.agrees_with(self, begun: SpecMap<Size, Begun>) -> Bool {
+  every first, _ in begun {
+    any each in @open { each.first == first }
+  }
+    and every each in @open {
+      if begun.get(each.first) is some(track) {
+        track.last_us == each.train.last_click_us and track.click_count == each.train.click_count
+      }
+    }
+}
+
 pub fn Ledger.new(settings: Settings) -> Ledger { Ledger { settings } }
 
-pub fn Ledger.record(edit self, heard: Heard, proposed: Place?) {
+pub fn Ledger.record(
+  edit self,
+  heard: Heard,
+  proposed: Place?,
+  begun: ProofOnly<SpecMap<Size, Begun>>,
+) {
+  proved require heard.number == @all_labels.size and @agrees_with(begun)
+  proved require if proposed is some(place) { may_settle(heard, place, begun, @settings) }
   proved require if heard.echo_of is some(source) {
     source < @all_labels.size and trails(heard.click, @all_labels[source].click, @settings)
   } else {
     every label in @all_labels { not trails(heard.click, label.click, @settings) }
   }
 
-  claim identical(@settings, old @settings)
+  claim identical(@settings, old @settings) and @agrees_with(begun_after(begun, heard, proposed))
   claim @labels.last() is some(label)
     and label.number == heard.number
     and identical(label.click, heard.click)
@@ -77,13 +100,22 @@ pub fn Ledger.record(edit self, heard: Heard, proposed: Place?) {
       @open.push(Open { first: place.first, train: begun_by(heard, @train_count, bearing_degrees) })
       @train_count += 1
     } else {
-      @open[index].train = continued(@open[index].train, heard, bearing_degrees, @settings)
+      @open[index].train = continued(@open[index].train, heard, bearing_degrees)
+    }
+
+    prove @open[index].first == place.first
+    prove every first, _ in begun {
+      any each in @open { each.first == first }
     }
 
     train = @open[index].train
     verdict = :in_train(train.id, bearing_degrees)
     if place.sequel is :silence {
       _ = @open.remove(index)
+      prove every first, _ in begun {
+        first == place.first or any each in @open { each.first == first }
+      }
+
       @silent.push(train)
       @all_silent = proof_only(@all_silent + [train])
     }
@@ -106,16 +138,11 @@ pub fn Ledger.report(edit self) -> Report {
 }
 
 fn begun_by(heard: Heard, id: Size, bearing_degrees: F64) -> Train {
-  if heard.echo_of is not none { panic("the search started a train with an echo") }
   time_us = heard.click.time_us
   Train { id, first_click_us: time_us, last_click_us: time_us, click_count: 1, bearing_degrees }
 }
 
-fn continued(train: Train, heard: Heard, bearing_degrees: F64, settings: Settings) -> Train {
+fn continued(train: Train, heard: Heard, bearing_degrees: F64) -> Train {
   time_us = heard.click.time_us
-  if time_us - train.last_click_us < settings.min_interval_us {
-    panic("the search put two clicks too close together in a train")
-  }
-
   Train { ..train, last_click_us: time_us, click_count: train.click_count + 1, bearing_degrees }
 }
