@@ -4,8 +4,8 @@
 import ./click { Heard }
 import ./report { Label, Report, Train, Verdict }
 import ./rules {
-  close_clicks_are_apart, echoes_are_marked, has_no_later_click, no_echo_starts_a_train, has_train,
-  lists_every_train, silence_is_final, sums_up, train_of, trails,
+  are_long_enough, close_clicks_are_apart, echoes_are_marked, gaps_are_short, has_no_later_click,
+  has_train, lists_every_train, no_echo_starts_a_train, silence_is_final, sums_up, train_of, trails,
 }
 import ./search { Begun, Place, begun_after, may_settle }
 import ./settings { Settings }
@@ -27,6 +27,8 @@ pub type Ledger {
   claim no_echo_starts_a_train(@all_labels, @settings)
   claim echoes_are_marked(@all_labels, @settings)
   claim close_clicks_are_apart(@all_labels, @settings)
+  claim gaps_are_short(@all_labels, @settings)
+  claim are_long_enough(@all_silent, @settings)
   claim silence_is_final(@all_labels, @all_silent)
   // No two open trains have the same name, and no later click has it.
   claim every at, each in @open {
@@ -44,7 +46,9 @@ pub type Ledger {
   }
   // An open train has begun, and knows its latest click.
   claim every each in @open {
-    any label in @all_labels { train_of(label) == each.train.id }
+    any label in @all_labels {
+      train_of(label) == each.train.id and label.click.time_us == each.train.last_click_us
+    }
   }
   claim every each in @open { has_no_later_click(each.train, @all_labels) }
   // Every train is either open or silent, and agrees with its labels.

@@ -76,7 +76,24 @@ pub spec fn is_step(earlier_us: Int, later_us: Int, settings: Settings) -> Bool 
   settings.min_interval_us <= later_us - earlier_us <= longest_gap_us(settings)
 }
 
-// Half of rule 4. No train falls silent twice, or has a click after the moment that was given.
+// Rule 4. Each click of a train, after its first, comes within the longest gap of an earlier one.
+pub spec fn gaps_are_short(labels: [Label], settings: Settings) -> Bool {
+  every at, label in labels {
+    if any earlier in 0..at { share_a_train(labels[earlier], label) } {
+      any earlier in 0..at {
+        share_a_train(labels[earlier], label)
+          and label.click.time_us - labels[earlier].click.time_us <= longest_gap_us(settings)
+      }
+    }
+  }
+}
+
+// A little of rule 6.
+pub spec fn are_long_enough(trains: [Train], settings: Settings) -> Bool {
+  every train in trains { train.click_count >= settings.min_clicks }
+}
+
+// Rule 4. No train falls silent twice, or has a click after the moment that was given.
 pub spec fn silence_is_final(labels: [Label], silent: [Train]) -> Bool {
   every at, train in silent {
     every earlier in 0..at { silent[earlier].id != train.id } and has_no_later_click(train, labels)
@@ -130,6 +147,8 @@ pub spec fn keeps_the_rules(
     and no_echo_starts_a_train(labels, settings)
     and echoes_are_marked(labels, settings)
     and close_clicks_are_apart(labels, settings)
+    and gaps_are_short(labels, settings)
+    and are_long_enough(silent, settings)
     and silence_is_final(labels, silent)
     and lists_every_train(labels, silent, clicking)
 }
