@@ -5,8 +5,11 @@ import ./core/click { Click, Heard, Time }
 import ./core/hearing { Hearing }
 import ./core/ledger { Ledger }
 import ./core/report { Label, Report, Train }
-import ./core/rules { is_in_order, keeps_the_rules, labels_each_once }
-import ./core/search { Search }
+import ./core/rules {
+  are_consistent, are_long_enough, is_in_order, keeps_the_rules, labels_each_once, longest_gap_us,
+  may_all_go_on,
+}
+import ./core/search { Search, begun_tracks_go_on }
 import ./core/settings { BadSettings, Settings }
 
 // A time was earlier than one that the separator had already been given.
@@ -33,6 +36,14 @@ pub type Separator {
   silenced: ProofOnly<List<Train>> = proof_only([]),
 }
   claim every method except [finish] { identical(@settings, old @settings) }
+  claim every pub method except [finish] {
+    if (old self).is_listening() { @is_listening() }
+  }
+  claim are_consistent(@settings)
+  // No click is kept waiting past its time.
+  claim every at in @ledger.all_labels.size..@pushed.size {
+    @now - @pushed[at].time_us <= @settings.settle_delay_us
+  }
   // The parts agree on the settings, and on which clicks there have been.
   claim identical(@hearing.settings, @settings) and identical(@ledger.settings, @settings)
   claim @hearing.latest_us <= @now and @hearing.history.size == @pushed.size
@@ -46,8 +57,10 @@ pub type Separator {
   claim identical(@ledger.all_silent, @silenced + @ledger.silent)
 
 export fn Separator.new(settings: Settings) -> Separator fails BadSettings {
+  claim succeeds == are_consistent(settings)
   claim if succeeds {
     identical(result.settings, settings)
+      and result.is_listening()
       and result.pushed.is_empty()
       and result.labeled.is_empty()
       and result.silenced.is_empty()
@@ -111,8 +124,17 @@ export fn Separator.finish(take self) -> Report {
     result.clicking,
     old @settings,
   )
+  claim if (old self).is_listening() {
+    may_all_go_on(result.clicking, old @now, old @settings)
+      and are_long_enough(result.clicking, old @settings)
+  }
 
-  while not @waiting.is_empty() { @settle_oldest() }
+  while not @waiting.is_empty() {
+    invariant if (old self).is_listening() { @cut_off_trains_may_go_on(@now) }
+
+    @settle_oldest(@now)
+  }
+
   @report()
 }
 
@@ -121,6 +143,26 @@ spec fn Separator.has_reported(self, report: Report, before: Separator) -> Bool 
   identical(@labeled, before.labeled + report.labels)
     and identical(@silenced, before.silenced + report.silent)
     and keeps_the_rules(@pushed, @labeled, @silenced, report.clicking, @settings)
+    and every at in @labeled.size..@pushed.size {
+      @now - @pushed[at].time_us <= @settings.settle_delay_us
+    }
+    and if before.is_listening() {
+      may_all_go_on(report.clicking, @now - @settings.settle_delay_us, @settings)
+    }
+}
+
+// Every open train has another click waiting. That holds from `new` until `finish` cuts some off.
+spec fn Separator.is_listening(self) -> Bool {
+  every each in @ledger.open { @search.begun.has(each.first) }
+}
+
+spec fn Separator.cut_off_trains_may_go_on(self, now: Time) -> Bool {
+  every each in @ledger.open {
+    if not @search.begun.has(each.first) {
+      now - each.train.last_click_us <= longest_gap_us(@settings)
+        and each.train.click_count >= @settings.min_clicks
+    }
+  }
 }
 
 spec fn Separator.has_same_history(self, before: Separator) -> Bool {
@@ -140,6 +182,7 @@ fn check_order(clicks: [Click], now: Time) {
 
 fn Separator.take_in(edit self, click: Click) {
   proved require click.time_us == @now
+  claim if (old self).is_listening() { @is_listening() }
   claim @now == old @now and identical(@pushed, old @pushed + [click])
   claim identical(@labeled, old @labeled) and identical(@silenced, old @silenced)
 
@@ -153,32 +196,45 @@ fn Separator.take_in(edit self, click: Click) {
 fn Separator.move_clock(edit self, now: Time) {
   proved require now >= @now
   claim @now == now and @has_same_history(old self)
+  claim if (old self).is_listening() { @is_listening() }
 
-  // No click is kept waiting past its time.
-  claim if @waiting.first() is some(oldest) {
-    now - oldest.click.time_us <= @settings.settle_delay_us
+  while @waiting.first() is some(oldest)
+      and now - oldest.click.time_us > @settings.settle_delay_us {
+    @settle_oldest(now)
   }
 
   @now = now
-  while @waiting.first() is some(oldest)
-      and now - oldest.click.time_us > @settings.settle_delay_us {
-    @settle_oldest()
-  }
 }
 
-fn Separator.settle_oldest(edit self) {
+fn Separator.settle_oldest(edit self, now: Time) {
+  proved require not @waiting.is_empty()
+  spec waited_us = now - (old @waiting)[0].click.time_us
   claim @now == old @now and @has_same_history(old self)
+  claim if (old self).is_listening() and waited_us > @settings.settle_delay_us { @is_listening() }
+  claim if (old self).cut_off_trains_may_go_on(now) { @cut_off_trains_may_go_on(now) }
 
   heard = @waiting.pop_front() else panic("a click is waiting")
 
   // It's judged as of the moment when its wait ran out, so that the verdict doesn't depend on how
   // the host batches its calls.
-  judged_at = min(heard.click.time_us + @settings.settle_delay_us + 1, @now)
+  judged_at = min(heard.click.time_us + @settings.settle_delay_us + 1, now)
   spec begun = @search.begun
   @ledger.record(heard, @search.settle(heard.number, judged_at), proof_only(begun))
 }
 
 fn Separator.report(edit self) -> Report {
+  claim @now == old @now and identical(@pushed, old @pushed) and @has_reported(result, old self)
+  claim @labeled.size + @waiting.size == @pushed.size and @waiting.size == (old @waiting).size
+  claim if (old self).is_listening() { @is_listening() }
+  claim if (old self).cut_off_trains_may_go_on(@now) and @waiting.is_empty() {
+    may_all_go_on(result.clicking, @now, @settings) and are_long_enough(result.clicking, @settings)
+  }
+
+  proof begun_tracks_go_on(@search)
+  prove every _, track in @search.begun {
+    @now - @settings.settle_delay_us - track.last_us <= longest_gap_us(@settings)
+  }
+
   report = @ledger.report()
   @labeled = proof_only(@labeled + report.labels)
   @silenced = proof_only(@silenced + report.silent)

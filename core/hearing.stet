@@ -22,6 +22,10 @@ pub type Hearing {
   claim every at, heard in @history {
     heard.number == at and is_judged_right(heard, @history, @settings)
   }
+  claim every at, heard in @history {
+    heard.click.time_us <= @latest_us
+      and every earlier in 0..at { @history[earlier].click.time_us <= heard.click.time_us }
+  }
   // The only clicks that are forgotten are too old to have any more echoes.
   claim identical(@recent, @history[@count - @recent.size..])
   claim every at in 0..@count - @recent.size {

@@ -11,11 +11,11 @@ import ./search { Begun, Place, begun_after, may_settle }
 import ./settings { Settings }
 
 // `first` is the search's name for the train.
-data Open { first: Size, train: Train }
+pub data Open { first: Size, train: Train }
 
 pub type Ledger {
   pub readonly settings: Settings,
-  open: List<Open> = [],
+  pub readonly open: List<Open> = [],
   train_count: Size = 0,
   // These two hold what hasn't been reported yet.
   pub readonly labels: List<Label> = [],
@@ -87,6 +87,16 @@ pub fn Ledger.record(
   }
 
   claim identical(@settings, old @settings) and @agrees_with(begun_after(begun, heard, proposed))
+
+  // An open train that the search has no more clicks for was either so before, or is cut off here.
+  claim every each in @open {
+    begun_after(begun, heard, proposed).has(each.first)
+      or (not begun.has(each.first) and any was in old @open { identical(was, each) })
+      or (proposed?.sequel is some(:cut_off)
+        and each.train.last_click_us == heard.click.time_us
+        and each.train.click_count >= @settings.min_clicks)
+  }
+
   claim @labels.last() is some(label)
     and label.number == heard.number
     and identical(label.click, heard.click)

@@ -71,6 +71,14 @@ pub spec fn longest_gap_us(settings: Settings) -> Int {
   (2 * settings.max_missed + 3) * settings.max_interval_us / 2
 }
 
+// The intervals span a range, and a click waits long enough for the slowest train to show itself,
+// or to be seen to end.
+pub spec fn are_consistent(settings: Settings) -> Bool {
+  settings.min_interval_us < settings.max_interval_us
+    and settings.settle_delay_us >= (settings.min_clicks - 1) * settings.max_interval_us
+    and settings.settle_delay_us >= longest_gap_us(settings)
+}
+
 // Whether clicks at these times may follow one another in a train.
 pub spec fn is_step(earlier_us: Int, later_us: Int, settings: Settings) -> Bool {
   settings.min_interval_us <= later_us - earlier_us <= longest_gap_us(settings)
@@ -86,6 +94,11 @@ pub spec fn gaps_are_short(labels: [Label], settings: Settings) -> Bool {
       }
     }
   }
+}
+
+// Rule 4. None of these trains has been quiet for more than the longest gap at this moment.
+pub spec fn may_all_go_on(trains: [Train], moment_us: Int, settings: Settings) -> Bool {
+  every train in trains { moment_us - train.last_click_us <= longest_gap_us(settings) }
 }
 
 // A little of rule 6.

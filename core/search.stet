@@ -53,6 +53,17 @@ pub type Search {
 // Every click that has been added.
 pub spec fn Search.history(self) -> [Heard] { @seeds.history }
 
+// A track that has begun has a click waiting, which is a step from its last settled one.
+pub proof fn begun_tracks_go_on(search: Search) {
+  claim every _, track in search.begun {
+    any number in search.first_waiting..search.history().size {
+      is_step(track.last_us, search.history()[number].click.time_us, search.settings)
+    }
+  }
+
+  prove search.hypotheses[0].is_sound(search.shared())
+}
+
 pub fn Search.new(settings: Settings) -> Search { Search { settings, seeds: Seeds.new(settings) } }
 
 pub fn Search.add(edit self, heard: Heard, background: Clutter) {
