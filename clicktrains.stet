@@ -1,5 +1,8 @@
 // Untangles overlapping whale clicks into separate trains.
 
+// A panic would close the separator at sea, and lose every waiting click.
+must only panic explicitly
+
 import ./core/background { Background }
 import ./core/click { Click, Heard, Time }
 import ./core/hearing { Hearing }
@@ -213,7 +216,7 @@ fn Separator.settle_oldest(edit self, now: Time) {
   claim if (old self).is_listening() and waited_us > @settings.settle_delay_us { @is_listening() }
   claim if (old self).cut_off_trains_may_go_on(now) { @cut_off_trains_may_go_on(now) }
 
-  heard = @waiting.pop_front() else panic("a click is waiting")
+  heard = @waiting.pop_front() else never
 
   // It's judged as of the moment when its wait ran out, so that the verdict doesn't depend on how
   // the host batches its calls.

@@ -1,7 +1,9 @@
 // What the host's detector says about a click.
 
+pub const latest_time = 1_000_000_000_000_000_000
+
 // A moment on the host's clock, in microseconds from any start, such as 1970 or the first sample.
-pub type Time = Int where 0 <= it <= 1_000_000_000_000_000_000
+pub type Time = Int where 0 <= it <= latest_time
 
 pub fn seconds(microseconds: Int) -> F64 { F64(microseconds) / 1e6 }
 

@@ -114,7 +114,7 @@ pub fn Ledger.record(
       @open.push(Open { first: place.first, train: begun_by(heard, @train_count, bearing_degrees) })
       @train_count += 1
     } else {
-      @open[index].train = continued(@open[index].train, heard, bearing_degrees)
+      carry_on(edit @open[index].train, heard, bearing_degrees)
     }
 
     prove @open[index].first == place.first
@@ -156,7 +156,8 @@ fn begun_by(heard: Heard, id: Size, bearing_degrees: F64) -> Train {
   Train { id, first_click_us: time_us, last_click_us: time_us, click_count: 1, bearing_degrees }
 }
 
-fn continued(train: Train, heard: Heard, bearing_degrees: F64) -> Train {
-  time_us = heard.click.time_us
-  Train { ..train, last_click_us: time_us, click_count: train.click_count + 1, bearing_degrees }
+fn carry_on(edit train: Train, heard: Heard, bearing_degrees: F64) {
+  train.last_click_us = heard.click.time_us
+  train.click_count += 1
+  train.bearing_degrees = bearing_degrees
 }

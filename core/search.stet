@@ -103,8 +103,7 @@ pub fn Search.settle(edit self, number: Size, now: Time) -> Place? {
   }
 
   spec before = @shared()
-  best = @hypotheses.max_by(each => each.score_at(now, @settings))
-    else panic("there's always a hypothesis")
+  best = @hypotheses.max_by(each => each.score_at(now, @settings)) else never
   place = best.place_of(number, now, @settings)
 
   @hypotheses.retain(each => agree(each.place_of(number, now, @settings), place))
@@ -117,7 +116,7 @@ pub fn Search.settle(edit self, number: Size, now: Time) -> Place? {
     hypothesis.forget(number, proof_only(before), proof_only(place))
   }
 
-  @first_waiting = number + 1
+  @first_waiting += 1
   @begun = proof_only(begun_after(@begun, heard, place))
   place
 }
@@ -202,7 +201,10 @@ fn strongest(branches: [Hypothesis], now: Time, settings: Settings) -> List<Hypo
   ranking = List.filled_by(branches.size, index => index).sorted_by(index => -scores[index])
 
   var kept = List<Hypothesis>(), seen = Set<u64>()
-  for index in ranking {
+  for rank, index in ranking {
+    // The best branch is always kept.
+    invariant kept.size == seen.size and kept.is_empty() == (rank == 0)
+
     if kept.size == settings.max_hypotheses { break }
     if seen.add(branches[index].fingerprint(now, settings)) { kept.push(branches[index]) }
   }

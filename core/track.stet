@@ -6,7 +6,7 @@
 part proofs/track
 
 import math { tau }
-import ./click { Clutter, Heard, Time, seconds }
+import ./click { Clutter, Heard, Time, latest_time, seconds }
 import ./direction { Direction }
 import ./rules { is_step, longest_gap_us }
 import ./settings { Settings, Span }
@@ -25,6 +25,10 @@ const max_deviations = 4.0
 // The share of a new click in a track's running level and interval.
 const strength_gain = 0.3
 const interval_gain = 0.5
+
+// One time less another, and the same where they're a track's clicks in a row.
+type Elapsed = Int where -latest_time <= it <= latest_time
+type Gap = Elapsed where it >= 1
 
 // One of a track's clicks, and where the whale seemed to be then.
 pub data Member { number: Size, is_crowded: Bool, direction: Direction }
@@ -67,9 +71,10 @@ pub fn Track.start(heard: Heard, settings: Settings) -> Track? {
 
 // Returns none if the click can't be this track's next.
 pub fn Track.fit(self, heard: Heard, background: Clutter, settings: Settings) -> Fit? {
-  claim if result is some(fit) and (@interval_us else 0) <= settings.max_interval_us {
+  proved require @has_allowed_pace(settings)
+  claim if result is some(fit) {
     is_step(@last.click.time_us, heard.click.time_us, settings)
-      and fit.interval_us <= settings.max_interval_us
+      and is_allowed_pace(fit.interval_us, settings)
   }
 
   click = heard.click
@@ -94,21 +99,29 @@ pub fn Track.extended(self, heard: Heard, fit: Fit, settings: Settings) -> Track
   click = heard.click
   predicted = @direction.after(seconds(click.time_us - @last.click.time_us), settings)
   direction = predicted.corrected(click.difference_us, settings)
-  Track {
+  var longer = Track {
     first: @first,
     members: @members + [Member { number: heard.number, is_crowded: heard.is_crowded, direction }],
     score: @score + fit.gain,
-    click_count: @click_count + 1,
+    click_count: @click_count,
     last: heard,
     interval_us: fit.interval_us,
-    clicks_at_pace: if fit.is_new_pace { 2 } else { @clicks_at_pace + 1 },
+    clicks_at_pace: if fit.is_new_pace { 1 } else { @clicks_at_pace },
     strength_db: @strength_db + strength_gain * (click.strength_db - @strength_db),
     direction,
   }
+
+  longer.click_count += 1
+  longer.clicks_at_pace += 1
+  longer
 }
 
 // Forgets the oldest member, once that's settled.
-pub fn Track.drop_oldest(edit self) { @members.remove_range(0, 1) }
+pub fn Track.drop_oldest(edit self) {
+  proved require @members.size > 0
+
+  @members.remove_range(0, 1)
+}
 
 pub fn Track.overlaps(self, other: Track) -> Bool {
   proved require every at, member in @members {
@@ -126,7 +139,7 @@ fn Track.holds(self, number: Size) -> Bool {
 
 // Returns whether it's too late for another click.
 pub fn Track.is_over(self, now: Time, settings: Settings) -> Bool {
-  claim if not result and (@interval_us else 0) <= settings.max_interval_us {
+  claim if not result and @has_allowed_pace(settings) {
     now - @last.click.time_us <= longest_gap_us(settings)
   }
 
@@ -151,7 +164,9 @@ fn has_direction(heard: Heard, settings: Settings) -> Bool {
   error_us <= max_deviations * settings.difference_jitter_us
 }
 
-fn Track.fit_rhythm(self, gap_us: Int, background: Clutter, settings: Settings) -> Fit? {
+fn Track.fit_rhythm(self, gap_us: Gap, background: Clutter, settings: Settings) -> Fit? {
+  proved require @has_allowed_pace(settings)
+
   interval_us = @interval_us else return fit_new_pace(gap_us, 1.0, settings)
   same = fit_same_pace(gap_us, interval_us, @most_misses_charged(background, settings), settings)
   if same is not none or @clicks_at_pace < clicks_before_change { return same }
@@ -169,7 +184,9 @@ fn Track.most_misses_charged(self, background: Clutter, settings: Settings) -> I
   }
 }
 
-fn fit_same_pace(gap_us: Int, expected_us: Span, most_charged: Int, settings: Settings) -> Fit? {
+fn fit_same_pace(gap_us: Gap, expected_us: Span, most_charged: Int, settings: Settings) -> Fit? {
+  proved require is_allowed_pace(expected_us, settings)
+
   missed = missed_in(gap_us, expected_us)
   beats = missed + 1
   spread = settings.rhythm_jitter * seconds(expected_us) * F64(beats).sqrt()
@@ -186,7 +203,7 @@ fn fit_same_pace(gap_us: Int, expected_us: Span, most_charged: Int, settings: Se
 }
 
 // Takes the gap as the interval, when any in the allowed range is as likely as another.
-fn fit_new_pace(gap_us: Int, chance: F64, settings: Settings) -> Fit? {
+fn fit_new_pace(gap_us: Gap, chance: F64, settings: Settings) -> Fit? {
   if gap_us > settings.max_interval_us { return none }
   Fit {
     gain: chance.ln() - seconds(settings.max_interval_us - settings.min_interval_us).ln(),
@@ -196,7 +213,7 @@ fn fit_new_pace(gap_us: Int, chance: F64, settings: Settings) -> Fit? {
 }
 
 // How many clicks were due in a gap, apart from one at its end.
-fn missed_in(gap_us: Int, interval_us: Span) -> Int {
+fn missed_in(gap_us: Elapsed, interval_us: Span) -> Int {
   max((gap_us - interval_us / 2 - 1) / interval_us, 0)
 }
 

@@ -14,9 +14,17 @@ pub spec fn Track.is_sound(self, history: [Heard], settings: Settings) -> Bool {
       is_step(@time_us(at - 1, history), @time_us(at, history), settings)
     }
     and @last.click.time_us == @time_us(@members.size - 1, history)
-    and (@interval_us else 0) <= settings.max_interval_us
+    and @has_allowed_pace(settings)
     and @first <= @members[0].number
     and history[@first].echo_of is none
+}
+
+pub spec fn Track.has_allowed_pace(self, settings: Settings) -> Bool {
+  if @interval_us is some(interval_us) { is_allowed_pace(interval_us, settings) }
+}
+
+spec fn is_allowed_pace(interval_us: Int, settings: Settings) -> Bool {
+  settings.min_interval_us <= interval_us <= settings.max_interval_us
 }
 
 // The time of one of its members.
@@ -44,7 +52,7 @@ pub spec fn Track.carries_on(self, shorter: Track, heard: Heard, settings: Setti
     and identical(@members, shorter.members + [member])
     and @last.click.time_us == heard.click.time_us
     and is_step(shorter.last.click.time_us, heard.click.time_us, settings)
-    and (@interval_us else 0) <= settings.max_interval_us
+    and @has_allowed_pace(settings)
 }
 
 proof fn stays_sound(track: Track, history: [Heard], heard: Heard, settings: Settings) {
