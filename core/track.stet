@@ -139,6 +139,12 @@ fn Track.holds(self, number: Size) -> Bool {
 
 // Returns whether it's too late for another click.
 pub fn Track.is_over(self, now: Time, settings: Settings) -> Bool {
+  // It's over exactly when it has missed all the clicks that it may, and the next is more than half
+  // an interval late.
+  claim if @interval_us is some(interval_us) {
+    result == (2 * (now - @last.click.time_us) > (2 * settings.max_missed + 3) * interval_us)
+  }
+
   claim if not result and @has_allowed_pace(settings) {
     now - @last.click.time_us <= longest_gap_us(settings)
   }
