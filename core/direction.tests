@@ -28,3 +28,10 @@ test "errors of measurement are smoothed" {
 
   expect direction.difference_us.is_near(500.0, 10.0)
 }
+
+test "a prediction is less sure if the boat swerves" {
+  direction = Direction.new(0.0, towed)
+  swerving = Settings { ..towed, turn_jitter_degrees_per_s: 3.0 }
+  expect direction.after(4.0, swerving).spread_us(swerving)
+    > 2.0 * direction.after(4.0, towed).spread_us(towed)
+}

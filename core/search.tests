@@ -50,3 +50,13 @@ test "rivals are kept up to the limit, and none gives a click to two tracks" {
     expect Set.of(numbers).size == numbers.size
   }
 }
+
+test "a short run that leads while it's fresh is given up when no more clicks come" {
+  var search = Search.new(towed)
+  for heard in every_second(5) {
+    search.add(heard, Clutter { ..background, log_density: -9.0 })
+  }
+
+  expect search.explained().size == 5
+  expect search.settle(0, 15_000_001) is none
+}

@@ -92,3 +92,28 @@ test "a train's gap costs as much as one miss, unless there are like strays" {
   expect steady(1_000_000).fit(heard_at(14_000_000), clear, demanding)?.gain
     == steady(1_000_000).gain(heard_at(14_000_000))
 }
+
+test "a pace has to be held for five clicks before it can change" {
+  var track = steady(1_000_000).followed_by(heard_at(10_600_000))
+  for time_us in [11_200_000, 11_800_000, 12_400_000] {
+    expect track.gain(heard_at(time_us - 250_000)) is none
+    track = track.followed_by(heard_at(time_us))
+  }
+
+  expect track.gain(heard_at(12_750_000)) is not none
+}
+
+test "a strength fits up to four times the jitter that the settings give" {
+  strength_jitter_db = each(1.0, 6.0)
+  settings = Settings { ..towed, strength_jitter_db }
+  limit_db = 120.0 + 4.0 * strength_jitter_db
+  track = steady(1_000_000)
+  expect track.fit(heard_at(11_000_000, limit_db), background, settings) is not none
+  expect track.fit(heard_at(11_000_000, limit_db + 0.1), background, settings) is none
+}
+
+test "a click with an impossible difference doesn't carry on a track that's dead ahead" {
+  track = Track.start(heard_at(0, 120.0, 2050.0), towed) else panic("it's within the margin")
+  expect track.gain(heard_at(1_000_000, 120.0, 2080.0)) is not none
+  expect track.gain(heard_at(1_000_000, 120.0, 2081.0)) is none
+}

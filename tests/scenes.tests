@@ -1,7 +1,8 @@
 // Whole scenes, judged against the truth. Each is played with several fixed seeds.
 
+import /core/click { Click }
 import /core/settings { Settings }
-import ./sea { Noise, Whale, listen, sounds }
+import ./sea { Noise, Sound, Whale, listen, sounds }
 
 const seed_count = 4
 const lone = Whale { bearing: 60.0, interval: 1.0 }
@@ -197,4 +198,24 @@ test "a faint whale's train ends with it, and doesn't go on with another's echoe
 
 test "a whale is found among thirty stray clicks a second" {
   expect_separated(0.85, [Whale { ..lone, until: 30.0 }], [Noise { per_second: 30.0, until: 30.0 }])
+}
+
+test "a wider array or a slower sound gives the same verdicts, if the settings say so" {
+  whales = [lone, Whale { bearing: 64.0, interval: 0.7, turn_per_second: -0.2 }]
+  heard = sounds(each(0..seed_count), whales, [Noise { per_second: 2.0 }])
+  stretched = heard.map(sound => Sound {
+    ..sound,
+    click: Click { ..sound.click, difference_us: 4.0 * sound.click.difference_us },
+  })
+
+  (spacing_m, sound_speed_m_per_s) = each((12.0, 1500.0), (3.0, 375.0))
+  settings = Settings {
+    spacing_m,
+    sound_speed_m_per_s,
+    difference_jitter_us: 80.0,
+    max_echo_shift_us: 800.0,
+  }
+
+  expect listen(stretched, settings).labels.map(label => label.verdict)
+    == listen(heard).labels.map(label => label.verdict)
 }
