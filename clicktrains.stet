@@ -63,6 +63,7 @@ export fn Separator.new(settings: Settings) -> Separator fails BadSettings {
   claim succeeds == are_consistent(settings)
   claim if succeeds {
     identical(result.settings, settings)
+      and result.now == 0
       and result.is_listening()
       and result.pushed.is_empty()
       and result.labeled.is_empty()
@@ -88,6 +89,8 @@ export fn Separator.push(edit self, clicks: [Click]) -> Report fails OutOfOrder 
     identical(@pushed, old @pushed + clicks) and @has_reported(result, old self)
   }
 
+  claim if succeeds { @now == (clicks.last()?.time_us else old @now) }
+
   check_order(clicks, @now)
 
   for at, click in clicks {
@@ -106,7 +109,7 @@ export fn Separator.advance(edit self, now_us: Time) -> Report fails OutOfOrder 
   claim succeeds == (now_us >= old @now)
   claim if fails { identical(self, old self) }
   claim if succeeds {
-    identical(@pushed, old @pushed) and @has_reported(result, old self)
+    @now == now_us and identical(@pushed, old @pushed) and @has_reported(result, old self)
   }
 
   if now_us < @now { fail OutOfOrder { time_us: now_us, latest_us: @now } }
