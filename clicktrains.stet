@@ -136,6 +136,7 @@ export fn Separator.finish(take self) -> Report {
   }
 
   while not @waiting.is_empty() {
+    // Only here can a train stay open with no click waiting.
     invariant if (old self).is_listening() { @cut_off_trains_may_go_on(@now) }
 
     @settle_oldest(@now)

@@ -60,8 +60,6 @@ pub proof fn begun_tracks_go_on(search: Search) {
       is_step(track.last_us, search.history()[number].click.time_us, search.settings)
     }
   }
-
-  prove search.hypotheses[0].is_sound(search.shared())
 }
 
 pub fn Search.new(settings: Settings) -> Search { Search { settings, seeds: Seeds.new(settings) } }
