@@ -8,8 +8,8 @@
   and isn't much stronger. The crew sets all three limits. The pair of hydrophones is taken to lie
   level, since an upright pair hears the surface's echo from another direction.
 - **Does a train survive missed clicks if hardly any follow?** Taken as yes, even if just one does.
-  Where there are stray clicks like the whale's, that one can't be told from them, so there it takes
-  several to carry the train over a long gap.
+  Among strays or another whale's clicks of a like direction and strength, that one can't be told from
+  them, so there it takes several to carry the train over a long gap. README.md gives the odds.
 
 ## Rules that must always hold
 1. Every click that we push comes back once, in order, as part of one train, an echo or unassigned.
@@ -29,8 +29,8 @@
   verdict. A train that could still have gone on when `finish` is called is listed as clicking.
 - A train has at least `min_clicks` clicks, and no click is missed between its first two.
 - A click after a gap has to fit the train's rhythm, strength and direction better than it fits the
-  background. The gap counts against it as one miss, or as every miss if a stray click like it came in
-  the last 15 seconds.
+  background. The gap counts against it as one miss. It counts as every miss if a stray click like it
+  came in the last 15 seconds, or another whale's like it came in the gap.
 - A train can change its pace suddenly, once it has held a pace for five clicks.
 - Clicks may share a time. The later one in the order of pushing can then be an echo of the earlier.
 - A click whose arrival difference is wider than the spacing allows, by over four times

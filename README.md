@@ -91,13 +91,14 @@ These figures are from simulation, with the default settings.
   a like rhythm and strength may swap trains as their bearings cross.
 - A whale that's less steady than `rhythm_jitter` says may be counted twice. The default is 0.05. In
   200 runs of ten minutes, a lone whale whose intervals varied by a standard deviation of 5% was never
-  counted as two at once. At 7.5% it was once, at 10% in a quarter of the runs, and at 15% in most. Six
+  counted as two at once. At 7.5% it was once, at 10% in a third of the runs, and at 15% in most. Six
   whales at 7.5% were miscounted in half of 30 two-minute runs. With the setting at 0.1, the lone whale
   at 10% was always counted as one, but noise from one bearing made nearly three times as many trains.
-- A whale's last click is kept after three missed ones 97 times in 100 in a quiet sea, 86 among four
-  other whales, 66 among one stray click a second and 13 among five. Otherwise its train falls silent
+- A whale's last click is kept after three missed ones 97 times in 100 in a quiet sea, 85 among four
+  other whales, 65 among one stray click a second and 12 among five. Otherwise its train falls silent
   before the gap. A train may also go on for some seconds with stray clicks after its whale has
-  stopped: 1 in 15 does among ten a second, and 1 in 4 among one a second from its own bearing.
+  stopped: 1 in 25 does among one a second, 1 in 17 among ten, and 1 in 4 among one a second from its
+  own bearing.
 - A whale is found among 30 stray clicks a second. At 60 it's sometimes missed, and at 200 it's lost.
   Random clicks from one bearing, once a second, make a false train every two hours or so, and one
   every three seconds makes one an hour.

@@ -1,7 +1,7 @@
 // Estimates how thickly clicks fall that belong to no train. A track has to beat that to score.
 
 import math { tau }
-import ./click { Clutter, Heard, Time, seconds }
+import ./click { Click, Clutter, Heard, Time, seconds }
 import ./hearing { is_alike }
 import ./settings { Settings }
 
@@ -31,6 +31,8 @@ pub type Background {
   times: Deque<Time> = Deque(),
   // The clicks that nothing explains so far.
   recent: Deque<Recent> = Deque(),
+  // The clicks that are no echoes, whether or not they're explained.
+  direct: Deque<Click> = Deque(),
 }
 
 pub fn Background.new(settings: Settings) -> Background { Background { settings } }
@@ -44,14 +46,28 @@ pub fn Background.add(edit self, heard: Heard) -> Clutter {
     @recent.pop_front()
   }
 
+  while @direct.first() is some(oldest) and now - oldest.time_us > cluster_window_us {
+    @direct.pop_front()
+  }
+
   echoed = if heard.echo_of is none { 0.0 } else { @echo_density() }
   density = @scattered_density() + @clustered_density(heard) + echoed
   has_like_stray = @recent.any(each => is_alike(heard.click, each.heard.click, @settings))
+  last_like_us = @last_like_us(heard.click)
   if heard.echo_of is none {
+    @direct.push_back(heard.click)
     @recent.push_back(Recent { heard, is_clustered: @is_clustered(heard) })
   }
 
-  Clutter { log_density: density.ln(), has_like_stray }
+  Clutter { log_density: density.ln(), has_like_stray, last_like_us }
+}
+
+fn Background.last_like_us(self, click: Click) -> Time? {
+  for at in reverse 0..@direct.size {
+    if is_alike(click, @direct[at], @settings) { return @direct[at].time_us }
+  }
+
+  none
 }
 
 // Forgets clicks that seem to be a whale's, so that they don't hide a second whale behind it.

@@ -38,4 +38,6 @@ pub data Clutter {
   log_density: F64,
   // Whether it's like a recent click that nothing explains.
   has_like_stray: Bool,
+  // When the latest direct click like it came, even if that's a whale's.
+  last_like_us: Time? = none,
 }

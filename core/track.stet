@@ -180,14 +180,11 @@ fn Track.fit_rhythm(self, gap_us: Gap, background: Clutter, settings: Settings) 
 }
 
 // A few misses cost more than the click after them earns, which would end a train at the gap. So
-// for a train, a whole gap costs as much as one. But among like strays each miss counts, or the
-// train would live on those after its whale had stopped.
+// for a train, a whole gap costs as much as one. But each miss counts among like strays, or if a
+// like click came in the gap, or the train would live on those after its own whale had stopped.
 fn Track.most_misses_charged(self, background: Clutter, settings: Settings) -> Int {
-  if @click_count >= settings.min_clicks and not background.has_like_stray {
-    1
-  } else {
-    settings.max_missed
-  }
+  has_rival = background.has_like_stray or (background.last_like_us else 0) > @last.click.time_us
+  if @click_count >= settings.min_clicks and not has_rival { 1 } else { settings.max_missed }
 }
 
 fn fit_same_pace(gap_us: Gap, expected_us: Span, most_charged: Int, settings: Settings) -> Fit? {

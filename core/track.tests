@@ -79,13 +79,20 @@ test "a track can change its pace, but not twice running" {
   expect track.gain(heard_at(11_500_000)) is none
 }
 
-test "a train's gap costs as much as one miss, unless there are like strays" {
+test "a train's gap costs as much as one miss, unless there are other clicks like it" {
   clear = Clutter { ..background, has_like_stray: false }
   for (time_us, misses_spared) in [(11_000_000, 0.0), (12_000_000, 0.0), (14_000_000, 2.0)] {
     charged = steady(1_000_000).gain(heard_at(time_us)) else panic("it fits")
     spared = steady(1_000_000).fit(heard_at(time_us), clear, towed) else panic("it fits")
     expect charged.is_near(spared.gain + misses_spared * miss_chance.ln(), 1e-9)
   }
+
+  // It isn't spared if a like click came in the gap, which may be another whale's.
+  late = heard_at(14_000_000)
+  expect steady(1_000_000).fit(late, Clutter { ..clear, last_like_us: 10_000_001 }, towed)?.gain
+    == steady(1_000_000).gain(late)
+  expect steady(1_000_000).fit(late, Clutter { ..clear, last_like_us: 10_000_000 }, towed)
+    == steady(1_000_000).fit(late, clear, towed)
 
   // A run that's still too short for a train isn't spared, so noise starts no more of them.
   demanding = Settings { ..towed, min_clicks: 6 }

@@ -196,6 +196,15 @@ test "a faint whale's train ends with it, and doesn't go on with another's echoe
     and outcome.trains[1].last_click_us > 57_000_000
 }
 
+test "a train seldom lives on a like whale's clicks after its own has stopped" {
+  faint = Whale { ..lone, interval: 0.9, strength: 124.0, until: 25.0 }
+  other = Whale { ..lone, from: 3.0, echo_chance: 1.0 }
+  overruns = List
+    .filled_by(200, seed => listen(sounds(seed, [faint, other])))
+    .count(outcome => outcome.trains.all(train => train.last_click_us > 35_000_000))
+  expect overruns <= 5
+}
+
 test "a whale is found among thirty stray clicks a second" {
   expect_separated(0.85, [Whale { ..lone, until: 30.0 }], [Noise { per_second: 30.0, until: 30.0 }])
 }
