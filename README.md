@@ -66,24 +66,42 @@ scores each by how much better it explains them than background noise does. When
 over, the best assignment settles it, and those that disagree are dropped.
 
 ## What's proved and what's tested
-A click *trails* an earlier one if it's within the three `max_echo` settings of it.
+A click *trails* an earlier one if it's within the three `max_echo` settings of it. The *longest gap*
+is (`max_missed` + 1.5) × `max_interval_us`, which is 11.25 seconds by default.
 
-**Proved,** over any series of calls that return:
-- Every click that's accepted comes back exactly once, unchanged and in order, with one verdict, by
-  the time `finish` returns.
+**Proved,** over any series of calls, with any settings:
+- Every click that's accepted comes back exactly once, unchanged and in order, with one verdict. That's
+  no later than the first call after its settle delay has passed, or `finish`.
 - A click that's called an echo trails the click that it names. No click that trails another is left
   unassigned.
 - A click that trails another never starts a train.
-- Clicks closer together than `min_interval_us` are never in the same train.
+- Clicks closer together than `min_interval_us` are never in the same train, and no gap in a train is
+  more than the longest gap.
 - Every train that a verdict names has been reported silent or is listed as clicking, and not both. Its
-  count, first click, last click and bearing are those of its verdicts so far.
+  count, first click, last click and bearing are those of its verdicts so far. No other train is listed.
+- A train leaves the clicking list once it has been quiet for more than the settle delay and the
+  longest gap together. `finish` lists none that has been quiet for more than the longest gap.
 - No train is reported silent twice, or has a click later than the moment that it fell silent.
-- `push` and `advance` fail exactly when time goes backward, and then they change nothing.
+- A train that falls silent, or that `finish` lists, has at least `min_clicks` clicks.
+- `push` and `advance` fail exactly when time goes backward, and then they change nothing. `new` fails
+  exactly when the settings contradict each other, as NOTES.md says.
+- No index, sum or check in this library's code can panic, short of a count passing 2^56.
 
-**Only tested:** that the trains are the real whales, that a train survives missed clicks and is then
-reported silent, the bearings, the checks on settings, that
-batching makes no difference, that no call panics, and the Rust caller. The tests use a simulated sea,
-and no real recordings.
+**Where the proofs stop.** They say what a train may never be, and not that any is found: a library that
+made no trains would meet them all. The longest gap is the slowest train's, and a faster train's own
+limit is only tested in the reports. The proofs take Stet's standard library as given, and don't cover
+running out of memory. `stet release` checks them, and `stet build` doesn't. No rule rests on a check at
+run time, except that each number from Rust is tested against its range as it comes in.
+
+**Only tested:**
+- The trains are the real whales, one whale makes one train, and noise makes none.
+- A train survives `max_missed` clicks, and falls silent after more, at its own pace. Its silence is
+  reported with its last click's verdict.
+- The bearings are right, and batching makes no difference.
+- A train takes no two possible echoes in a row, and none among its first `min_clicks`.
+- A number that's out of range has the call refused, and the Rust caller works.
+
+The tests use a simulated sea, and no real recordings.
 
 ## Limits
 These figures are from simulation, with the default settings.
