@@ -70,7 +70,6 @@ fn best_extensions(
     any run in runs { longer.carries_on(run, heard, settings) }
   }
 
-  prove every longer in fitting { longer.is_whole() }
   fitting.retain(run => not is_in_burst(run, settings))
   fitting.sort_by(run => -run.score)
 
