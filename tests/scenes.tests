@@ -228,3 +228,9 @@ test "a wider array or a slower sound gives the same verdicts, if the settings s
   expect listen(stretched, settings).labels.map(label => label.verdict)
     == listen(heard).labels.map(label => label.verdict)
 }
+
+test "a whale and its echoes make one train, when the limits on an echo are wide" {
+  whale = Whale { ..lone, interval: 0.5, echo_chance: 1.0, echo_delay: 0.01, until: 300.0 }
+  settings = Settings { spacing_m: 3.0, max_echo_delay_us: 130_000, max_echo_shift_us: 1000.0 }
+  expect listen(sounds(each(0..seed_count), [whale]), settings).trains.size == 1
+}
