@@ -1,0 +1,44 @@
+// The crew has to get the right count of whales. Each test here draws many dives of one kind, from
+// fixed seeds, and lists the seeds of those that are miscounted.
+
+import random
+import /core/settings { Settings }
+import ./sea { Whale, listen, sounds }
+
+data Dive { whales: List<Whale>, settings: Settings = Settings { spacing_m: 3.0 } }
+
+fn between(edit rng: random.Rng, low: F64, high: F64) -> F64 { low + (high - low) * rng.float() }
+
+// Returns the seeds for which the trains aren't one for each whale, all clicking at once.
+fn miscounted(dive_count: Size, draw: fn(edit random.Rng) -> Dive) -> List<Int> {
+  List.filled_by(dive_count, seed => seed).filter(seed => {
+    var rng = random.new(seed)
+    dive = draw(edit rng)
+    outcome = listen(sounds(seed, dive.whales), dive.settings)
+    outcome.trains.size != dive.whales.size or outcome.most_at_once() != dive.whales.size
+  })
+}
+
+test "echoes within the limits add no whale, whatever the limits and the detector" {
+  wrong = miscounted(60, (edit rng) => {
+    settings = Settings {
+      spacing_m: 3.0,
+      max_echo_delay_us: rng.between(20_000, 200_000),
+      max_echo_shift_us: between(edit rng, 200.0, 2000.0),
+      difference_jitter_us: between(edit rng, 3.0, 20.0),
+    }
+
+    whale = Whale {
+      bearing: between(edit rng, 20.0, 160.0),
+      interval: between(edit rng, 0.4, 1.5),
+      difference_jitter: settings.difference_jitter_us,
+      echo_chance: between(edit rng, 0.7, 1.0),
+      echo_delay: between(edit rng, 0.002, 0.02),
+      until: 180.0,
+    }
+
+    Dive { whales: [whale], settings }
+  })
+
+  expect wrong == []
+}
