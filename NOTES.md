@@ -23,7 +23,7 @@
 ## Other rules that a user would notice
 - A click that trails another can still carry on a train whose rhythm it fits, since one whale may
   click just behind another. But a train takes no two such clicks in a row, and none among its first
-  `min_clicks`.
+  `min_clicks`, and they add nothing to its score.
 - An echo may name a click that's unassigned, or another echo if no direct click is in reach.
 - The moment that a train falls silent is the time of its last click. It's reported with that click's
   verdict. A train that could still have gone on when `finish` is called is listed as clicking.

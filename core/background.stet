@@ -28,6 +28,7 @@ data Recent { heard: Heard, is_clustered: Bool }
 
 pub type Background {
   settings: Settings,
+  // When the latest direct clicks came. Echoes aren't scattered, so they don't count.
   times: Deque<Time> = Deque(),
   // The clicks that nothing explains so far.
   recent: Deque<Recent> = Deque(),
@@ -40,7 +41,7 @@ pub fn Background.new(settings: Settings) -> Background { Background { settings 
 // Counts a click, and says how much of the background is like it.
 pub fn Background.add(edit self, heard: Heard) -> Clutter {
   now = heard.click.time_us
-  @times.push_back(now)
+  if heard.echo_of is none { @times.push_back(now) }
   while @times.first() is some(time) and now - time > rate_window_us { @times.pop_front() }
   while @recent.first() is some(oldest) and now - oldest.heard.click.time_us > cluster_window_us {
     @recent.pop_front()

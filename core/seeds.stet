@@ -6,7 +6,7 @@ import ./settings { Settings }
 import ./track { Track }
 
 // How many runs of each length may end at one click.
-const runs_per_length = 6
+const runs_per_length = 8
 
 // Every run here is shorter than a train has to be.
 pub type Seeds {

@@ -91,7 +91,14 @@ pub fn Track.fit(self, heard: Heard, background: Clutter, settings: Settings) ->
     try log_normal(click.difference_us - predicted.difference_us, predicted.spread_us(settings))
   by_strength = try log_normal(click.strength_db - @strength_db, settings.strength_jitter_db)
   by_rhythm = try @fit_rhythm(gap_us, background, settings)
-  Fit { ..by_rhythm, gain: by_rhythm.gain + by_direction + by_strength - background.log_density }
+  gain = by_rhythm.gain + by_direction + by_strength - background.log_density
+  Fit { ..by_rhythm, gain: credited(gain, heard) }
+}
+
+// An echo has its whale's rhythm and direction, so a good fit is no sign of another whale. If it
+// scored, two tracks could do better than one by taking a whale's clicks and echoes in turn.
+fn credited(gain: F64, heard: Heard) -> F64 {
+  if heard.echo_of is none { gain } else { min(gain, 0.0) }
 }
 
 // Returns this track with one more click, given what `fit` said of it.
