@@ -69,10 +69,9 @@ fn counted_once(jitter: F64) -> Size {
     .count(outcome => outcome.most_at_once() == 1)
 }
 
-// These are the limits that README.md gives.
 test "a rhythm can be somewhat less steady than the settings say" {
-  expect counted_once(0.075) >= 19
-  expect counted_once(0.1) >= 12
+  expect counted_once(0.075) == 20
+  expect counted_once(0.1) == 20
 }
 
 test "whales that differ only in rhythm are separated" {
