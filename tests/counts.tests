@@ -42,3 +42,19 @@ test "echoes within the limits add no whale, whatever the limits and the detecto
 
   expect wrong == []
 }
+
+test "a whale is one train at any pace, even if it's three times as unsteady as the settings say" {
+  wrong = miscounted(60, (edit rng) => {
+    whale = Whale {
+      bearing: between(edit rng, 20.0, 160.0),
+      interval: between(edit rng, 0.5, 1.8),
+      jitter: between(edit rng, 0.05, 0.15),
+      wander: 0.0,
+      until: 300.0,
+    }
+
+    Dive { whales: [whale] }
+  })
+
+  expect wrong == []
+}
