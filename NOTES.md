@@ -32,6 +32,7 @@
   background. The gap counts against it as one miss. It counts as every miss if a stray click like it
   came in the last 15 seconds, or another whale's like it came in the gap.
 - A train can change its pace suddenly, once it has held a pace for five clicks.
+- A train that turns out to be less steady than `rhythm_jitter` is judged by its own unsteadiness.
 - Clicks may share a time. The later one in the order of pushing can then be an echo of the earlier.
 - A click whose arrival difference is wider than the spacing allows, by over four times
   `difference_jitter_us`, is in no train. Within that margin its bearing is 0 or 180.

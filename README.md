@@ -57,7 +57,7 @@ fn show(report: Report) {
 - To count whales, take `report.clicking.len()`, which is as of the settled clicks. A whale begins a new
   train after each long pause.
 - core/settings.stet explains each setting. Set `difference_jitter_us` to your detector's real error,
-  `rhythm_jitter` to your least steady whale's, and `max_echo_delay_us` by your hydrophones' depth.
+  and `max_echo_delay_us` by your hydrophones' depth.
 
 ## How it works
 Each click is first compared with those just before it, to see if it may be an echo. Five clicks in
@@ -107,11 +107,8 @@ The tests use a simulated sea, and no real recordings.
 These figures are from simulation, with the default settings.
 - Twelve whales 10 degrees apart are counted rightly, as are two that differ only in rhythm. Two with
   a like rhythm and strength may swap trains as their bearings cross.
-- A whale that's less steady than `rhythm_jitter` says may be counted twice. The default is 0.05. In
-  200 runs of ten minutes, a lone whale whose intervals varied by a standard deviation of 5% was never
-  counted as two at once. At 7.5% it was once, at 10% in a third of the runs, and at 15% in most. Six
-  whales at 7.5% were miscounted in half of 30 two-minute runs. With the setting at 0.1, the lone whale
-  at 10% was always counted as one, but noise from one bearing made nearly three times as many trains.
+- A lone whale whose intervals vary by a standard deviation of 10% is counted as one in 99 of 100
+  ten-minute runs, and at 15% in 98. Six whales at 7.5% are counted rightly in 29 of 30 two-minute runs.
 - A whale's last click is kept after three missed ones 97 times in 100 in a quiet sea, 85 among four
   other whales, 65 among one stray click a second and 12 among five. Otherwise its train falls silent
   before the gap. A train may also go on for some seconds with stray clicks after its whale has

@@ -32,8 +32,8 @@ pub data Settings {
   min_clicks: ClickCount = 5,
   // How many clicks in a row a train can miss and carry on.
   max_missed: MissCount = 3,
-  // The standard deviation of an interval, as a share of its length. A whale that's less steady
-  // than this may be counted twice.
+  // The standard deviation of an interval, as a share of its length. A train is allowed more, if
+  // it turns out to be less steady.
   rhythm_jitter: Amount = 0.05,
   // The standard deviation of a click's strength about its whale's recent level.
   strength_jitter_db: Amount = 3.0,

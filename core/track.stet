@@ -22,9 +22,10 @@ const clicks_before_change = 5
 // A click doesn't fit if it's more standard deviations than this from what was predicted.
 const max_deviations = 4.0
 
-// The share of a new click in a track's running level and interval.
+// The share of a new click in a track's running level, interval and unsteadiness.
 const strength_gain = 0.3
 const interval_gain = 0.5
+const unsteadiness_gain = 0.1
 
 // One time less another, and the same where they're a track's clicks in a row.
 type Elapsed = Int where -latest_time <= it <= latest_time
@@ -44,13 +45,15 @@ pub type Track {
   last: Heard,
   // This is none until the second click.
   interval_us: Span?,
+  // The mean square of its intervals' errors, as shares of the interval.
+  unsteadiness: F64,
   clicks_at_pace: Size,
   strength_db: F64,
   direction: Direction,
 }
 
 // How a click would carry a track on.
-pub data Fit { gain: F64, interval_us: Span, is_new_pace: Bool }
+pub data Fit { gain: F64, interval_us: Span, unsteadiness: F64, is_new_pace: Bool }
 
 // Returns none for a click that may be an echo, or that came from no direction.
 pub fn Track.start(heard: Heard, settings: Settings) -> Track? {
@@ -63,6 +66,7 @@ pub fn Track.start(heard: Heard, settings: Settings) -> Track? {
     click_count: 1,
     last: heard,
     interval_us: none,
+    unsteadiness: settings.rhythm_jitter.powi(2),
     clicks_at_pace: 1,
     strength_db: heard.click.strength_db,
     direction,
@@ -113,6 +117,7 @@ pub fn Track.extended(self, heard: Heard, fit: Fit, settings: Settings) -> Track
     click_count: @click_count,
     last: heard,
     interval_us: fit.interval_us,
+    unsteadiness: fit.unsteadiness,
     clicks_at_pace: if fit.is_new_pace { 1 } else { @clicks_at_pace },
     strength_db: @strength_db + strength_gain * (click.strength_db - @strength_db),
     direction,
@@ -180,10 +185,10 @@ fn has_direction(heard: Heard, settings: Settings) -> Bool {
 fn Track.fit_rhythm(self, gap_us: Gap, background: Clutter, settings: Settings) -> Fit? {
   proved require @has_allowed_pace(settings)
 
-  interval_us = @interval_us else return fit_new_pace(gap_us, 1.0, settings)
-  same = fit_same_pace(gap_us, interval_us, @most_misses_charged(background, settings), settings)
+  interval_us = @interval_us else return @fit_new_pace(gap_us, 1.0, settings)
+  same = @fit_same_pace(gap_us, interval_us, background, settings)
   if same is not none or @clicks_at_pace < clicks_before_change { return same }
-  fit_new_pace(gap_us, pace_change_chance, settings)
+  @fit_new_pace(gap_us, pace_change_chance, settings)
 }
 
 // A few misses cost more than the click after them earns, which would end a train at the gap. So
@@ -194,30 +199,44 @@ fn Track.most_misses_charged(self, background: Clutter, settings: Settings) -> I
   if @click_count >= settings.min_clicks and not has_rival { 1 } else { settings.max_missed }
 }
 
-fn fit_same_pace(gap_us: Gap, expected_us: Span, most_charged: Int, settings: Settings) -> Fit? {
+fn Track.fit_same_pace(
+  self,
+  gap_us: Gap,
+  expected_us: Span,
+  background: Clutter,
+  settings: Settings,
+) -> Fit? {
   proved require is_allowed_pace(expected_us, settings)
 
   missed = missed_in(gap_us, expected_us)
   beats = missed + 1
-  spread = settings.rhythm_jitter * seconds(expected_us) * F64(beats).sqrt()
-  by_timing = try log_normal(seconds(gap_us - beats * expected_us), spread)
+  error = seconds(gap_us - beats * expected_us)
+  scale = seconds(expected_us) * F64(beats).sqrt()
 
+  // Every other click of a whale makes a steadier rhythm than all of them. So if a track were held
+  // to a jitter that its whale exceeds, two tracks would explain that whale better than one.
+  jitter = max(settings.rhythm_jitter, @unsteadiness.sqrt())
+  by_timing = try log_normal(error, jitter * scale)
+
+  charged = min(missed, @most_misses_charged(background, settings))
   change = interval_gain * F64(gap_us / beats - expected_us)
   Fit {
-    gain: by_timing + F64(min(missed, most_charged)) * miss_chance.ln() + (1.0 - miss_chance).ln(),
+    gain: by_timing + F64(charged) * miss_chance.ln() + (1.0 - miss_chance).ln(),
     interval_us: (F64(expected_us) + change).to_int_clamped(
       settings.min_interval_us, settings.max_interval_us,
     ),
+    unsteadiness: @unsteadiness + unsteadiness_gain * ((error / scale).powi(2) - @unsteadiness),
     is_new_pace: false,
   }
 }
 
 // Takes the gap as the interval, when any in the allowed range is as likely as another.
-fn fit_new_pace(gap_us: Gap, chance: F64, settings: Settings) -> Fit? {
+fn Track.fit_new_pace(self, gap_us: Gap, chance: F64, settings: Settings) -> Fit? {
   if gap_us > settings.max_interval_us { return none }
   Fit {
     gain: chance.ln() - seconds(settings.max_interval_us - settings.min_interval_us).ln(),
     interval_us: gap_us,
+    unsteadiness: @unsteadiness,
     is_new_pace: true,
   }
 }
