@@ -103,6 +103,14 @@ test "a steady whale survives max_missed clicks, however few follow, and never o
     == [if missed <= max_missed { 10 + gap_count } else { 10 }]
 }
 
+test "a whale that has slowed to a third of its pace still survives a missed click" {
+  var separator = Separator.new(Settings { spacing_m: 3.0 })
+  beats = List.filled_by(20, n => n) + List.filled_by(40, n => 22 + 3 * n)
+  early = separator.push(beats.filter(beat => beat != 82).map(beat => click_at(beat * 500_000)))
+  silent = early.silent + separator.advance(999_000_000).silent
+  expect silent.map(train => train.click_count) == [59]
+}
+
 test "a train is reported silent as soon as its last click has waited for the delay" {
   // The slowest train's longest gap takes up all of the shortest delay.
   settle_delay_us = each(11_250_000, 15_000_000)
