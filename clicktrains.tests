@@ -111,6 +111,27 @@ test "a whale that has slowed to a third of its pace still survives a missed cli
   expect silent.map(train => train.click_count) == [59]
 }
 
+type Pace = Int where 250_000 <= it <= 2_500_000
+type Missed = Int where 0 <= it <= 4
+
+test "after a change of pace, missed clicks are counted at the new pace" (
+  earlier_us: Pace,
+  later_us: Pace,
+  missed: Missed,
+) {
+  // Any slower, and the first new interval is itself more than three missed clicks.
+  pace_us = min(later_us, 4 * earlier_us)
+  beats = List.filled_by(40, n => if n < 20 { n + 1 } else { n + 1 + missed })
+  times =
+    List.filled_by(20, n => n * earlier_us) + beats.map(beat => 19 * earlier_us + beat * pace_us)
+
+  var separator = Separator.new(Settings { spacing_m: 3.0 })
+  early = separator.push(times.map(click_at))
+  silent = early.silent + separator.advance(999_000_000).silent
+  expected: List<Size> = if missed <= 3 { [60] } else { [40, 20] }
+  expect silent.map(train => train.click_count) == expected
+}
+
 test "a train is reported silent as soon as its last click has waited for the delay" {
   // The slowest train's longest gap takes up all of the shortest delay.
   settle_delay_us = each(11_250_000, 15_000_000)
