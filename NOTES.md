@@ -31,7 +31,8 @@
 - A click after a gap has to fit the train's rhythm, strength and direction better than it fits the
   background. The gap counts against it as one miss. It counts as every miss if a stray click like it
   came in the last 15 seconds, or another whale's like it came in the gap.
-- A train can change its pace suddenly, once it has held a pace for five clicks.
+- A train can change its pace suddenly, once it has held a pace for five clicks. If it slows to
+  near a multiple of its interval, that's taken for missed clicks until it has happened twice in a row.
 - A train that turns out to be less steady than `rhythm_jitter` is judged by its own unsteadiness.
 - Clicks may share a time. The later one in the order of pushing can then be an echo of the earlier.
 - A click whose arrival difference is wider than the spacing allows, by over four times

@@ -103,16 +103,26 @@ test "a steady whale survives max_missed clicks, however few follow, and never o
     == [if missed <= max_missed { 10 + gap_count } else { 10 }]
 }
 
-test "a whale that has slowed to a third of its pace still survives a missed click" {
-  var separator = Separator.new(Settings { spacing_m: 3.0 })
-  beats = List.filled_by(20, n => n) + List.filled_by(40, n => 22 + 3 * n)
-  early = separator.push(beats.filter(beat => beat != 82).map(beat => click_at(beat * 500_000)))
-  silent = early.silent + separator.advance(999_000_000).silent
-  expect silent.map(train => train.click_count) == [59]
-}
-
 type Pace = Int where 250_000 <= it <= 2_500_000
 type Missed = Int where 0 <= it <= 4
+
+// Returns the size of each train, for 20 clicks at one pace and 40 at another, with some missed
+// halfway through those.
+fn sizes_after_change(earlier_us: Pace, later_us: Pace, missed: Missed) -> List<Size> {
+  beats = List.filled_by(40, n => if n < 20 { n + 1 } else { n + 1 + missed })
+  times =
+    List.filled_by(20, n => n * earlier_us) + beats.map(beat => 19 * earlier_us + beat * later_us)
+
+  var separator = Separator.new(Settings { spacing_m: 3.0 })
+  early = separator.push(times.map(click_at))
+  (early.silent + separator.advance(999_000_000).silent).map(train => train.click_count)
+}
+
+test sizes_after_change {
+  500_000, 1_500_000, 1 => [60]
+  // The first new interval only just passes for one missed click.
+  937_991, 1_610_679, 0 => [60]
+}
 
 test "after a change of pace, missed clicks are counted at the new pace" (
   earlier_us: Pace,
@@ -120,16 +130,8 @@ test "after a change of pace, missed clicks are counted at the new pace" (
   missed: Missed,
 ) {
   // Any slower, and the first new interval is itself more than three missed clicks.
-  pace_us = min(later_us, 4 * earlier_us)
-  beats = List.filled_by(40, n => if n < 20 { n + 1 } else { n + 1 + missed })
-  times =
-    List.filled_by(20, n => n * earlier_us) + beats.map(beat => 19 * earlier_us + beat * pace_us)
-
-  var separator = Separator.new(Settings { spacing_m: 3.0 })
-  early = separator.push(times.map(click_at))
-  silent = early.silent + separator.advance(999_000_000).silent
-  expected: List<Size> = if missed <= 3 { [60] } else { [40, 20] }
-  expect silent.map(train => train.click_count) == expected
+  sizes = sizes_after_change(earlier_us, min(later_us, 4 * earlier_us), missed)
+  expect sizes == if missed <= 3 { [60] } else { [40, 20] }
 }
 
 test "a train is reported silent as soon as its last click has waited for the delay" {

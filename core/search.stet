@@ -14,8 +14,9 @@ import ./track { Track }
 // What a track has to score before it's a better explanation than chance.
 const birth_cost = 9.0
 
-// Hypotheses whose live tracks end in the same few clicks have much the same future, so only the
-// best of them is kept. Otherwise small variations on the past would crowd out the real rivals.
+// Hypotheses whose live tracks end in the same few clicks, at the same pace, have much the same
+// future, so only the best of them is kept. Otherwise small variations on the past would crowd out
+// the real rivals.
 const clicks_compared = 3
 
 // No two of its tracks share a click, and a click that's in none of them is background.
@@ -170,13 +171,14 @@ fn Hypothesis.branches(
   prove @is_sound(after)
   var branches: List<Hypothesis> = [self]
   for index, track in @tracks {
-    fit = track.fit(heard, background, settings) else continue
-    var tracks = @tracks
-    tracks[index] = Frozen.of(track.extended(heard, fit, settings))
-    prove tracks[index].carries_on(track.value, heard, settings)
-    prove follows_the_settled(tracks[index].value, after)
-    prove Hypothesis { tracks }.is_sound(after)
-    branches.push(Hypothesis { tracks })
+    for fit in track.fits(heard, background, settings) {
+      var tracks = @tracks
+      tracks[index] = Frozen.of(track.extended(heard, fit, settings))
+      prove tracks[index].carries_on(track.value, heard, settings)
+      prove follows_the_settled(tracks[index].value, after)
+      prove Hypothesis { tracks }.is_sound(after)
+      branches.push(Hypothesis { tracks })
+    }
   }
 
   for seed in seeds {
@@ -221,16 +223,20 @@ fn Hypothesis.fingerprint(self, now: Time, settings: Settings) -> u64 {
   var total: u64 = 0
   for track in @tracks {
     if track.is_over(now, settings) { continue }
-    var hash: u64 = 1
+    var hash = mixed(if track.has_just_missed { 2 } else { 1 })
     for member in track.members.last_items(clicks_compared) {
-      hash = (hash +% u64(member.number)) *% 0x9e37_79b9_7f4a_7c15
-      hash ^= hash >> 32
+      hash = mixed(hash +% u64(member.number))
     }
 
     total = total +% hash
   }
 
   total
+}
+
+fn mixed(hash: u64) -> u64 {
+  product = hash *% 0x9e37_79b9_7f4a_7c15
+  product ^ (product >> 32)
 }
 
 // The oldest waiting click can only be at the front of a track.

@@ -63,8 +63,8 @@ fn best_extensions(
       and any run in runs { run.first == longer.first }
   }
 
-  var fitting = runs.filter_map(
-    run => run.fit(heard, background, settings).map(fit => run.extended(heard, fit, settings))
+  var fitting = runs.flat_map(
+    run => run.fits(heard, background, settings).map(fit => run.extended(heard, fit, settings))
   )
   prove every longer in fitting {
     any run in runs { longer.carries_on(run, heard, settings) }

@@ -42,6 +42,8 @@ pub type Track {
   pub readonly score: F64,
   // This counts the settled ones too.
   pub readonly click_count: Size,
+  // Whether it takes the gap before its last click for missed clicks.
+  pub readonly has_just_missed: Bool = false,
   last: Heard,
   // This is none until the second click.
   interval_us: Span?,
@@ -53,7 +55,13 @@ pub type Track {
 }
 
 // How a click would carry a track on.
-pub data Fit { gain: F64, interval_us: Span, unsteadiness: F64, is_new_pace: Bool }
+pub data Fit {
+  gain: F64,
+  interval_us: Span,
+  unsteadiness: F64,
+  has_missed: Bool,
+  is_new_pace: Bool,
+}
 
 // Returns none for a click that may be an echo, or that came from no direction.
 pub fn Track.start(heard: Heard, settings: Settings) -> Track? {
@@ -73,30 +81,31 @@ pub fn Track.start(heard: Heard, settings: Settings) -> Track? {
   }
 }
 
-// Returns none if the click can't be this track's next.
-pub fn Track.fit(self, heard: Heard, background: Clutter, settings: Settings) -> Fit? {
+// Returns each way in which the click can be this track's next.
+pub fn Track.fits(self, heard: Heard, background: Clutter, settings: Settings) -> List<Fit> {
   proved require @has_allowed_pace(settings)
-  claim if result is some(fit) {
+  claim every fit in result {
     is_step(@last.click.time_us, heard.click.time_us, settings)
       and is_allowed_pace(fit.interval_us, settings)
   }
 
   click = heard.click
   gap_us = click.time_us - @last.click.time_us
-  if gap_us < settings.min_interval_us or @is_over(click.time_us, settings) { return none }
-  if not has_direction(heard, settings) { return none }
+  if gap_us < settings.min_interval_us or @is_over(click.time_us, settings) { return [] }
+  if not has_direction(heard, settings) { return [] }
 
   // One may be a real click that fell just behind another whale's. But a track that took more could
   // live on another whale's echoes after its own had stopped.
-  if heard.echo_of is not none and @last.echo_of is not none { return none }
+  if heard.echo_of is not none and @last.echo_of is not none { return [] }
 
   predicted = @direction.after(seconds(gap_us), settings)
-  by_direction =
-    try log_normal(click.difference_us - predicted.difference_us, predicted.spread_us(settings))
-  by_strength = try log_normal(click.strength_db - @strength_db, settings.strength_jitter_db)
-  by_rhythm = try @fit_rhythm(gap_us, background, settings)
-  gain = by_rhythm.gain + by_direction + by_strength - background.log_density
-  Fit { ..by_rhythm, gain: credited(gain, heard) }
+  shift_us = click.difference_us - predicted.difference_us
+  by_direction = log_normal(shift_us, predicted.spread_us(settings)) else return []
+  change_db = click.strength_db - @strength_db
+  by_strength = log_normal(change_db, settings.strength_jitter_db) else return []
+  by_likeness = by_direction + by_strength - background.log_density
+  by_rhythm = @rhythm_fits(gap_us, background, settings)
+  by_rhythm.map(fit => Fit { ..fit, gain: credited(fit.gain + by_likeness, heard) })
 }
 
 // An echo has its whale's rhythm and direction, so a good fit is no sign of another whale. If it
@@ -105,7 +114,7 @@ fn credited(gain: F64, heard: Heard) -> F64 {
   if heard.echo_of is none { gain } else { min(gain, 0.0) }
 }
 
-// Returns this track with one more click, given what `fit` said of it.
+// Returns this track with one more click, given one of its `fits`.
 pub fn Track.extended(self, heard: Heard, fit: Fit, settings: Settings) -> Track {
   click = heard.click
   predicted = @direction.after(seconds(click.time_us - @last.click.time_us), settings)
@@ -115,6 +124,7 @@ pub fn Track.extended(self, heard: Heard, fit: Fit, settings: Settings) -> Track
     members: @members + [Member { number: heard.number, is_crowded: heard.is_crowded, direction }],
     score: @score + fit.gain,
     click_count: @click_count,
+    has_just_missed: fit.has_missed,
     last: heard,
     interval_us: fit.interval_us,
     unsteadiness: fit.unsteadiness,
@@ -182,13 +192,25 @@ fn has_direction(heard: Heard, settings: Settings) -> Bool {
   error_us <= max_deviations * settings.difference_jitter_us
 }
 
-fn Track.fit_rhythm(self, gap_us: Gap, background: Clutter, settings: Settings) -> Fit? {
+fn Track.rhythm_fits(self, gap_us: Gap, background: Clutter, settings: Settings) -> List<Fit> {
   proved require @has_allowed_pace(settings)
 
-  interval_us = @interval_us else return @fit_new_pace(gap_us, 1.0, settings)
-  same = @fit_same_pace(gap_us, interval_us, background, settings)
-  if same is not none or @clicks_at_pace < clicks_before_change { return same }
-  @fit_new_pace(gap_us, pace_change_chance, settings)
+  var fits = List<Fit>()
+  interval_us = @interval_us else {
+    if @fit_new_pace(gap_us, 1.0, settings) is some(first) { fits.push(first) }
+    return fits
+  }
+
+  if @fit_same_pace(gap_us, interval_us, background, settings) is some(same) { fits.push(same) }
+  if @clicks_at_pace < clicks_before_change { return fits }
+  changed = @fit_new_pace(gap_us, pace_change_chance, settings) else return fits
+
+  // A second long gap in a row may be more misses or a slower pace. Later clicks will tell.
+  if fits.all(fit => fit.gain < changed.gain or (fit.has_missed and @has_just_missed)) {
+    fits.push(changed)
+  }
+
+  fits
 }
 
 // A few misses cost more than the click after them earns, which would end a train at the gap. So
@@ -226,6 +248,7 @@ fn Track.fit_same_pace(
       settings.min_interval_us, settings.max_interval_us,
     ),
     unsteadiness: @unsteadiness + unsteadiness_gain * ((error / scale).powi(2) - @unsteadiness),
+    has_missed: missed > 0,
     is_new_pace: false,
   }
 }
@@ -237,6 +260,7 @@ fn Track.fit_new_pace(self, gap_us: Gap, chance: F64, settings: Settings) -> Fit
     gain: chance.ln() - seconds(settings.max_interval_us - settings.min_interval_us).ln(),
     interval_us: gap_us,
     unsteadiness: @unsteadiness,
+    has_missed: false,
     is_new_pace: true,
   }
 }

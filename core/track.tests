@@ -10,6 +10,11 @@ fn steady(interval_us: Int) -> Track {
   track
 }
 
+// Where a click fits in two ways, this is the one that keeps the pace.
+fn Track.fit(self, heard: Heard, clutter: Clutter, settings: Settings) -> Fit? {
+  @fits(heard, clutter, settings).first()
+}
+
 fn Track.followed_by(self, heard: Heard) -> Track {
   @extended(heard, @fit(heard, background, towed) else panic("it fits"), towed)
 }
