@@ -164,6 +164,12 @@ test "a creak isn't split into many trains" {
   expect listen(sounds(each(0..seed_count), [creak])).trains.is_empty()
 }
 
+test "a whale that speeds up into a creak is seldom counted twice" {
+  whale = Whale { ..lone, interval: 0.6, halving_time: 2.0, until: 45.0 }
+  counts = List.filled_by(40, seed => listen(sounds(seed, [whale])).trains.size)
+  expect counts.count(count => count == 1) >= 38
+}
+
 test "scattered noise makes no train" { expect_no_train([Noise { per_second: each(1.0, 10.0) }]) }
 
 test "noise from one bearing makes no train" {

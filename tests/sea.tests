@@ -12,6 +12,9 @@ pub data Whale {
   interval: F64,
   // If this is given, the whale changes to it suddenly, at 30 seconds.
   later_interval: F64? = none,
+  // If this is given, it speeds up from 30 seconds into a creak, and halves its interval this
+  // often.
+  halving_time: F64? = none,
   // The standard deviations of each interval's own error, and of each step in the pace, as shares
   // of the interval.
   jitter: F64 = 0.025,
@@ -70,12 +73,19 @@ fn Whale.sounds(self, index: Size, edit rng: random.Rng) -> List<Sound> {
 
     // The pace wanders, and each click is a little early or late besides.
     pace += 0.05 * (1.0 - pace) + @wander * rng.normal()
-    interval = if time < 30.0 { @interval } else { @later_interval else @interval }
-    time += interval * (pace + @jitter * rng.normal())
+    time += @interval_at(time) * (pace + @jitter * rng.normal())
     beat += 1
   }
 
   all
+}
+
+const creak_interval = 0.03
+
+fn Whale.interval_at(self, time: F64) -> F64 {
+  if time < 30.0 { return @interval }
+  halving_time = @halving_time else return @later_interval else @interval
+  max(@interval * 0.5.pow((time - 30.0) / halving_time), creak_interval)
 }
 
 fn Noise.sounds(self, edit rng: random.Rng) -> List<Sound> {
