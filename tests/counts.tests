@@ -58,3 +58,19 @@ test "a whale is one train at any pace, even if it's three times as unsteady as 
 
   expect wrong == []
 }
+
+test "a creak seldom adds a whale, however quickly the clicks speed up into it" {
+  wrong = miscounted(100, (edit rng) => {
+    halving_time = between(edit rng, 0.5, 8.0)
+    whale = Whale {
+      bearing: between(edit rng, 20.0, 160.0),
+      interval: between(edit rng, 0.5, 1.0),
+      halving_time,
+      until: 35.0 + 5.0 * halving_time,
+    }
+
+    Dive { whales: [whale] }
+  })
+
+  expect wrong.size <= 3
+}
