@@ -34,6 +34,7 @@
 - A train can change its pace suddenly, once it has held a pace for five clicks. If it slows to
   near a multiple of its interval, that's taken for missed clicks until it has happened twice in a row.
 - A train that turns out to be less steady than `rhythm_jitter` is judged by its own unsteadiness.
+- A train may go on through a creak with some of its clicks, but they add nothing to its score.
 - Clicks may share a time. The later one in the order of pushing can then be an echo of the earlier.
 - A click whose arrival difference is wider than the spacing allows, by over four times
   `difference_jitter_us`, is in no train. Within that margin its bearing is 0 or 180.

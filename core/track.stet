@@ -108,10 +108,11 @@ pub fn Track.fits(self, heard: Heard, background: Clutter, settings: Settings) -
   by_rhythm.map(fit => Fit { ..fit, gain: credited(fit.gain + by_likeness, heard) })
 }
 
-// An echo has its whale's rhythm and direction, so a good fit is no sign of another whale. If it
-// scored, two tracks could do better than one by taking a whale's clicks and echoes in turn.
+// An echo has its whale's rhythm and direction, and a burst has a click for any rhythm, so a good
+// fit is no sign of another whale. If they scored, two tracks could do better than one by sharing
+// a whale's clicks between them.
 fn credited(gain: F64, heard: Heard) -> F64 {
-  if heard.echo_of is none { gain } else { min(gain, 0.0) }
+  if heard.echo_of is not none or heard.is_crowded { min(gain, 0.0) } else { gain }
 }
 
 // Returns this track with one more click, given one of its `fits`.
