@@ -78,6 +78,11 @@ test "whales that differ only in rhythm are separated" {
   expect_separated(0.8, [lone, Whale { ..lone, interval: 0.7 }])
 }
 
+test "whales on one bearing aren't taken for a creak" {
+  intervals: List<F64> = each([0.31, 0.43], [0.5, 0.7, 0.9])
+  expect_separated(0.6, intervals.map(interval => Whale { ..lone, interval }))
+}
+
 test "whales that differ only in strength are separated" {
   outcome = listen(sounds(each(0..seed_count), [lone, Whale { ..lone, strength: 118.0 }]))
   expect outcome.trains.size == 2 and outcome.agreement(0) >= 0.9
