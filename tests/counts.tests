@@ -74,3 +74,25 @@ test "a creak seldom adds a whale, however quickly the clicks speed up into it" 
 
   expect wrong.size <= 3
 }
+
+test "two or three whales that differ only in rhythm are all counted" {
+  wrong = miscounted(60, (edit rng) => {
+    bearing = between(edit rng, 5.0, 175.0)
+    whale_count = rng.between(2, 3)
+    quickest = if whale_count == 2 {
+      between(edit rng, 0.3, 0.6)
+    } else {
+      between(edit rng, 0.45, 0.6)
+    }
+
+    ratio = between(edit rng, 1.25, 1.45)
+    Dive {
+      whales: List.filled_by(whale_count, n => Whale {
+        bearing,
+        interval: quickest * ratio.powi(n),
+      }),
+    }
+  })
+
+  expect wrong == []
+}
