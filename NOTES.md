@@ -34,6 +34,8 @@
 - A train can change its pace suddenly, once it has held a pace for five clicks. If it slows to
   near a multiple of its interval, that's taken for missed clicks until it has happened twice in a row.
 - A train that turns out to be less steady than `rhythm_jitter` is judged by its own unsteadiness.
+- Like clicks are a creak, and start no train, if they come evenly and faster than `min_interval_us`,
+  or if there are 8 of them in four such intervals, or 21 with echoes.
 - A train may go on through a creak with some of its clicks, but they add nothing to its score.
 - Clicks may share a time. The later one in the order of pushing can then be an echo of the earlier.
 - A click whose arrival difference is wider than the spacing allows, by over four times

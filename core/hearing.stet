@@ -8,8 +8,17 @@ import ./settings { Settings }
 // Two clicks are alike if they're within this many jitters in direction and in strength.
 const alike_jitters = 4.0
 
-// A burst's rate is judged over this many clicks, so that a missed one doesn't hide it.
-const burst_clicks = 4
+// A burst shows in the latest gaps between like clicks: some are equal, to within a share of their
+// length, and too short for a train. It needn't be all of them, so a missed click doesn't hide it.
+const burst_gaps = 7
+const even_gaps = 4
+const even_share = 0.2
+
+// It's a burst whatever its rhythm if, in this many of the shortest intervals, there are more like
+// clicks than a few whales make. The fastest bursts look like chains of echoes, so those count too.
+const throng_intervals = 4
+const throng_direct = 7
+const throng_in_all = 20
 
 pub type Hearing {
   pub readonly settings: Settings,
@@ -89,17 +98,32 @@ fn may_echo(click: Click, earlier: Click, settings: Settings) -> Bool {
     and click.strength_db - earlier.strength_db <= settings.max_echo_gain_db
 }
 
-// The fastest bursts look like chains of echoes, so those count too, once there are more of them
-// than two bounces of each click would explain.
 fn is_crowded(click: Click, recent: [Heard], settings: Settings) -> Bool {
   alike = recent.filter(
     earlier => click.time_us - earlier.click.time_us < burst_span_us(settings)
       and is_alike(click, earlier.click, settings)
   )
-  alike.count(earlier => earlier.echo_of is none) >= burst_clicks or alike.size >= 3 * burst_clicks
+  is_in_throng(click, alike, settings) or has_burst_rhythm(click, alike, settings)
 }
 
-fn burst_span_us(settings: Settings) -> Int { burst_clicks * settings.min_interval_us }
+fn is_in_throng(click: Click, alike: [Heard], settings: Settings) -> Bool {
+  span_us = throng_intervals * settings.min_interval_us
+  latest = alike.filter(earlier => click.time_us - earlier.click.time_us < span_us)
+  latest.count(earlier => earlier.echo_of is none) >= throng_direct or latest.size >= throng_in_all
+}
+
+// A few whales on one bearing can make as many clicks as a slow burst, but not so evenly.
+fn has_burst_rhythm(click: Click, alike: [Heard], settings: Settings) -> Bool {
+  direct = alike.filter(earlier => earlier.echo_of is none)
+  times = direct.last_items(burst_gaps).map(earlier => earlier.click.time_us) + [click.time_us]
+  gaps = List.filled_by(times.size - 1, at => F64(times[at + 1] - times[at]))
+  gaps.any(
+    gap => gap < F64(settings.min_interval_us)
+      and gaps.count(other => (other - gap).abs() <= even_share * gap) >= even_gaps
+  )
+}
+
+fn burst_span_us(settings: Settings) -> Int { (burst_gaps + 1) * settings.min_interval_us }
 
 pub fn is_alike(click: Click, earlier: Click, settings: Settings) -> Bool {
   shift(click, earlier) <= alike_jitters * settings.difference_jitter_us

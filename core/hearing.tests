@@ -57,6 +57,12 @@ test ends_crowded {
   5, 100_000  => true
   20, 249_999 => true
   20, 250_000 => false
-  12, 20_000  => false
-  13, 20_000  => true
+  20, 20_000  => false
+  21, 20_000  => true
+}
+
+test "uneven clicks are only crowded once there are more than a few whales make" {
+  times = [0, 50_000, 130_000, 240_000, 390_000, 590_000, 880_000, 945_000]
+  heard = hear_all(times.map(time_us => (time_us, 120.0, 500.0)))
+  expect heard.find_where(each => each.is_crowded) == 7
 }
