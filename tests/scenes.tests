@@ -1,8 +1,7 @@
 // Whole scenes, judged against the truth. Each is played with several fixed seeds.
 
-import /core/click { Click }
 import /core/settings { Settings }
-import ./sea { Noise, Sound, Whale, listen, sounds }
+import ./sea { Noise, Whale, listen, sounds, stretched }
 
 const seed_count = 4
 const lone = Whale { bearing: 60.0, interval: 1.0 }
@@ -225,11 +224,6 @@ test "a whale is found among thirty stray clicks a second" {
 test "a wider array or a slower sound gives the same verdicts, if the settings say so" {
   whales = [lone, Whale { bearing: 64.0, interval: 0.7, turn_per_second: -0.2 }]
   heard = sounds(each(0..seed_count), whales, [Noise { per_second: 2.0 }])
-  stretched = heard.map(sound => Sound {
-    ..sound,
-    click: Click { ..sound.click, difference_us: 4.0 * sound.click.difference_us },
-  })
-
   (spacing_m, sound_speed_m_per_s) = each((12.0, 1500.0), (3.0, 375.0))
   settings = Settings {
     spacing_m,
@@ -238,7 +232,7 @@ test "a wider array or a slower sound gives the same verdicts, if the settings s
     max_echo_shift_us: 800.0,
   }
 
-  expect listen(stretched, settings).labels.map(label => label.verdict)
+  expect listen(stretched(heard, 4.0), settings).labels.map(label => label.verdict)
     == listen(heard).labels.map(label => label.verdict)
 }
 
@@ -246,4 +240,20 @@ test "a whale and its echoes make one train, when the limits on an echo are wide
   whale = Whale { ..lone, interval: 0.5, echo_chance: 1.0, echo_delay: 0.01, until: 300.0 }
   settings = Settings { spacing_m: 3.0, max_echo_delay_us: 130_000, max_echo_shift_us: 1000.0 }
   expect listen(sounds(each(0..seed_count), [whale]), settings).trains.size == 1
+}
+
+// Plays a scene on hydrophones 30 meters apart, with a detector that's good to 5 microseconds.
+fn trains_on_a_wide_array(seed: Int, whale: Whale) -> Size {
+  heard = sounds(seed, [Whale { ..whale, difference_jitter: 0.4 }])
+  settings = Settings { spacing_m: 30.0, difference_jitter_us: 5.0 }
+  listen(stretched(heard, 10.0), settings).trains.size
+}
+
+test "a lone whale is found on a wide array" {
+  expect trains_on_a_wide_array(each(0..30), Whale { bearing: 90.0, interval: 0.8 }) == 1
+}
+
+test "a creak makes no train on a wide array, while its bearing turns" {
+  creak = Whale { bearing: 80.0, interval: 0.12, turn_per_second: 0.5, until: 12.0 }
+  expect trains_on_a_wide_array(each(0..seed_count), creak) == 0
 }

@@ -113,6 +113,14 @@ fn sound(
   Sound { cause, bearing, click: Click { time_us, strength_db, difference_us } }
 }
 
+// Returns the same sounds on hydrophones that are some times as far apart.
+pub fn stretched(heard: [Sound], factor: F64) -> List<Sound> {
+  heard.map(sound => Sound {
+    ..sound,
+    click: Click { ..sound.click, difference_us: factor * sound.click.difference_us },
+  })
+}
+
 // What the library made of a scene, beside the truth.
 pub data Outcome { sounds: List<Sound>, labels: List<Label>, trains: List<Train> }
 
