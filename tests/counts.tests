@@ -3,9 +3,14 @@
 
 import random
 import /core/settings { Settings }
-import ./sea { Whale, listen, sounds }
+import ./sea { Whale, listen, sounds, stretched }
 
-data Dive { whales: List<Whale>, settings: Settings = Settings { spacing_m: 3.0 } }
+data Dive {
+  whales: List<Whale>,
+  // These are heard, but shouldn't be counted.
+  creaks: List<Whale> = [],
+  settings: Settings = Settings { spacing_m: 3.0 },
+}
 
 fn between(edit rng: random.Rng, low: F64, high: F64) -> F64 { low + (high - low) * rng.float() }
 
@@ -14,7 +19,8 @@ fn miscounted(dive_count: Size, draw: fn(edit random.Rng) -> Dive) -> List<Int> 
   List.filled_by(dive_count, seed => seed).filter(seed => {
     var rng = random.new(seed)
     dive = draw(edit rng)
-    outcome = listen(sounds(seed, dive.whales), dive.settings)
+    heard = stretched(sounds(seed, dive.whales + dive.creaks), dive.settings.spacing_m / 3.0)
+    outcome = listen(heard, dive.settings)
     outcome.trains.size != dive.whales.size or outcome.most_at_once() != dive.whales.size
   })
 }
@@ -92,6 +98,36 @@ test "two or three whales that differ only in rhythm are all counted" {
         interval: quickest * ratio.powi(n),
       }),
     }
+  })
+
+  expect wrong == []
+}
+
+test "a whale is counted and a creak isn't, whatever the spacing, the detector and the boat" {
+  wrong = miscounted(60, (edit rng) => {
+    settings = Settings {
+      spacing_m: between(edit rng, 1.0, 50.0),
+      difference_jitter_us: between(edit rng, 1.0, 20.0),
+      turn_jitter_degrees_per_s: between(edit rng, 0.3, 3.0),
+    }
+
+    // The error is stretched along with the differences.
+    difference_jitter = settings.difference_jitter_us * 3.0 / settings.spacing_m
+    whale = Whale {
+      bearing: between(edit rng, 30.0, 80.0),
+      interval: between(edit rng, 0.4, 1.2),
+      difference_jitter,
+    }
+
+    creak = Whale {
+      bearing: 120.0,
+      interval: between(edit rng, 0.05, 0.15),
+      difference_jitter,
+      turn_per_second: between(edit rng, -0.5, 0.5),
+      until: 10.0,
+    }
+
+    Dive { whales: [whale], creaks: [creak], settings }
   })
 
   expect wrong == []
