@@ -2,6 +2,7 @@
 
 import math { tau }
 import ./click { Click, Clutter, Heard, Time, seconds }
+import ./direction { source_spread_us }
 import ./hearing { is_alike }
 import ./settings { Settings }
 
@@ -89,11 +90,11 @@ fn Background.echo_density(self) -> F64 {
 // Noise from one source, such as a loose shackle, keeps to a direction just as a whale does. So
 // where clicks have been falling thickly, a track has to earn its score by rhythm.
 fn Background.clustered_density(self, heard: Heard) -> F64 {
+  spread_us = source_spread_us(@settings)
   var weight = 0.0, age_us = cluster_window_us / 2
   for each in @recent {
     if not each.is_clustered { continue }
-    in_direction =
-      (heard.click.difference_us - each.heard.click.difference_us) / @settings.difference_jitter_us
+    in_direction = (heard.click.difference_us - each.heard.click.difference_us) / spread_us
     in_strength =
       (heard.click.strength_db - each.heard.click.strength_db) / @settings.strength_jitter_db
     distance_squared = in_direction * in_direction + in_strength * in_strength
@@ -104,7 +105,7 @@ fn Background.clustered_density(self, heard: Heard) -> F64 {
 
   // The rate is taken over the cluster's own age, so that a noise that has just begun isn't
   // underrated.
-  area = tau * @settings.difference_jitter_us * @settings.strength_jitter_db
+  area = tau * spread_us * @settings.strength_jitter_db
   weight / (area * seconds(age_us))
 }
 

@@ -62,6 +62,13 @@ pub fn Direction.bearing_degrees(self, settings: Settings) -> F64 {
   cosine.acos().to_degrees()
 }
 
+// How much one source's arrival difference varies from click to click. With a wide array or a
+// precise detector, its turning in half a second or so outweighs the detector's error.
+pub fn source_spread_us(settings: Settings) -> F64 {
+  turned_us = 0.5 * rate_of_turn(settings.turn_jitter_degrees_per_s, settings)
+  max(settings.difference_jitter_us, turned_us)
+}
+
 // How fast a turn changes the arrival difference of a whale abeam, where it changes most.
 fn rate_of_turn(degrees_per_s: F64, settings: Settings) -> F64 {
   degrees_per_s.to_radians() * settings.widest_difference_us()

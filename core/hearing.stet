@@ -2,10 +2,11 @@
 // or part of a burst.
 
 import ./click { Click, Heard, Time }
+import ./direction { source_spread_us }
 import ./rules { trails }
 import ./settings { Settings }
 
-// Two clicks are alike if they're within this many jitters in direction and in strength.
+// Two clicks are alike if they're within this many standard deviations in direction and strength.
 const alike_jitters = 4.0
 
 // A burst shows in the latest gaps between like clicks: some are equal, to within a share of their
@@ -126,7 +127,7 @@ fn has_burst_rhythm(click: Click, alike: [Heard], settings: Settings) -> Bool {
 fn burst_span_us(settings: Settings) -> Int { (burst_gaps + 1) * settings.min_interval_us }
 
 pub fn is_alike(click: Click, earlier: Click, settings: Settings) -> Bool {
-  shift(click, earlier) <= alike_jitters * settings.difference_jitter_us
+  shift(click, earlier) <= alike_jitters * source_spread_us(settings)
     and (click.strength_db - earlier.strength_db).abs()
       <= alike_jitters * settings.strength_jitter_db
 }
