@@ -159,3 +159,16 @@ test "a difference can be a little wider than the spacing allows, but not much" 
   expect bearings_at(2080.0) == [0.0] and bearings_at(-2080.0) == [180.0]
   expect bearings_at(each(2081.0, -2081.0)).is_empty()
 }
+
+test "two whales that keep in step, one just behind the other, aren't taken for a creak" {
+  interval_us = each(400_000, 500_000, 600_000, 1_000_000)
+  lag_us = each(60_000, 100_000, 150_000)
+  clicks = List.filled_by(40, n => n * interval_us).flat_map(time_us => [
+    click_at(time_us),
+    Click { ..click_at(time_us + lag_us), strength_db: 112.0 },
+  ])
+
+  var separator = Separator.new(Settings { spacing_m: 3.0 })
+  _ = separator.push(clicks)
+  expect separator.finish().clicking.map(train => train.click_count) == [40, 40]
+}
