@@ -11,9 +11,10 @@ const alike_jitters = 4.0
 
 // A burst shows in the latest gaps between like clicks: some are equal, to within a share of their
 // length, and too short for a train. It needn't be all of them, so a missed click doesn't hide it.
-const burst_gaps = 7
+// But every other gap isn't enough, since two whales that keep in step make that pattern.
+const burst_gaps = 6
 const even_gaps = 4
-const even_share = 0.2
+const even_share = 0.25
 
 // It's a burst whatever its rhythm if, in this many of the shortest intervals, there are more like
 // clicks than a few whales make. The fastest bursts look like chains of echoes, so those count too.
