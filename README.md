@@ -56,8 +56,10 @@ fn show(report: Report) {
   can't tell port from starboard, or from straight down.
 - To count whales, take `report.clicking.len()`, which is as of the settled clicks. A whale begins a new
   train after each long pause.
-- core/settings.stet explains each setting. Set `difference_jitter_us` to your detector's real error,
-  and `max_echo_delay_us` by your hydrophones' depth.
+- core/settings.stet explains each setting. Set `difference_jitter_us` to your detector's real error.
+- The default limits on an echo suit a level pair about 3 meters apart and up to 30 deep, and an echo
+  outside them may be counted as another whale. Set `max_echo_delay_us` by the depth. Set
+  `max_echo_shift_us` to 70 for each meter of spacing, or to five times the detector's error if that's more.
 
 ## How it works
 Each click is first compared with those just before it, to see if it may be an echo. Five clicks in
@@ -87,11 +89,13 @@ is (`max_missed` + 1.5) × `max_interval_us`, which is 11.25 seconds by default.
   exactly when the settings contradict each other, as NOTES.md says.
 - No index, sum or check in this library's code can panic, short of a count passing 2^56.
 
-**Where the proofs stop.** They say what a train may never be, and not that any is found: a library that
-made no trains would meet them all. The longest gap is the slowest train's, and a faster train's own
-limit is only tested in the reports. The proofs take Stet's standard library as given, and don't cover
-running out of memory. `stet release` checks them, and `stet build` doesn't. No rule rests on a check at
-run time, except that each number from Rust is tested against its range as it comes in.
+**Where the proofs stop.** They say what a train may never be, and not that any is found: a library
+that made no trains would meet them all, and so would one that counted a whale twice or ended its train
+early. An echo is only what the three settings describe, and a train that has begun may take one. The
+longest gap is the slowest train's, and a faster train's own limit is only tested in the reports. The
+proofs take Stet's standard library as given, and don't cover running out of memory or time. `stet
+release` checks them, and `stet build` doesn't. No rule rests on a check at run time, except that each
+number from Rust is tested against its range as it comes in.
 
 **Only tested:**
 - The trains are the real whales, one whale makes one train, and noise makes none.
@@ -105,20 +109,30 @@ The tests use a simulated sea, and no real recordings.
 
 ## Limits
 These figures are from simulation, with the default settings.
-- Twelve whales 10 degrees apart are counted rightly, as are two that differ only in rhythm. Two with
-  a like rhythm and strength may swap trains as their bearings cross.
+- Twelve whales 10 degrees apart are counted rightly, as are three that differ only in rhythm, though
+  those may swap trains. Four such whales are mostly counted as one or two. Two with a like rhythm and
+  strength swap trains in 1 of 5 slow crossings of their bearings.
+- Directions are harder to tell apart ahead of the boat, or on a short array. Up to five whales within
+  25 degrees of the bow are undercounted in 1 of 8 dives. So are up to five at any bearings in 1 of 3,
+  with hydrophones half a meter apart and three stray clicks a second.
 - A lone whale whose intervals vary by a standard deviation of 10% is counted as one in 99 of 100
   ten-minute runs, and at 15% in 98. Six whales at 7.5% are counted rightly in 29 of 30 two-minute runs.
-- A whale's last click is kept after three missed ones 97 times in 100 in a quiet sea, 85 among four
+- A whale that slows down suddenly, to a half or a quarter of its pace, begins a new train up to 1 time
+  in 10, mostly when a click is missed just then.
+- A whale's last click is kept after three missed ones 97 times in 100 in a quiet sea, 84 among four
   other whales, 65 among one stray click a second and 12 among five. Otherwise its train falls silent
-  before the gap. A train may also go on for some seconds with stray clicks after its whale has
-  stopped: 1 in 25 does among one a second, 1 in 17 among ten, and 1 in 4 among one a second from its
-  own bearing.
+  before the gap.
+- A train may go on with stray clicks after its whale has stopped: 1 in 40 does among one a second, and
+  1 in 11 among ten. Among one a second from its own bearing, 1 in 4 does, and 1 in 11 for over half a
+  minute, which can be for as long as the noise lasts.
 - A whale is found among 30 stray clicks a second. At 60 it's sometimes missed, and at 200 it's lost.
-  Random clicks from one bearing, once a second, make a false train every two hours or so, and one
-  every three seconds makes one an hour.
+  Random clicks from one bearing, once a second, make a false train every four hours or so, and one
+  every three seconds makes one an hour. A thicker noise makes one as it begins, about 1 time in 100.
 - Any steady clicker, such as an echo sounder, makes a train.
-- A whale that clicks a little faster than `min_interval_us` may be counted twice, so keep that well
-  under the fastest regular rhythm. A creak, which is much faster, starts no train.
-- Ten hours of eight whales, or 600,000 clicks, take about 40 seconds, and memory doesn't grow with
+- A whale that clicks at about `min_interval_us` may be counted twice or not at all, so keep that well
+  under the fastest regular rhythm. One whose interval is under `max_echo_delay_us` is often not found.
+- A creak starts no train, except that a slow one with a third of its clicks missed does 1 time in 4. A
+  whale that speeds up into a creak is counted twice about 1 time in 100. Two like whales whose
+  clicks fall evenly between each other's, and faster than `min_interval_us`, look like a creak.
+- Ten hours of eight whales, or 600,000 clicks, take about 45 seconds, and memory doesn't grow with
   the time spent listening.

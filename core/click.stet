@@ -27,7 +27,7 @@ pub data Heard {
   click: Click,
   // The number of an earlier click that this one may be an echo of.
   echo_of: Size? = none,
-  // Whether clicks like it are coming too fast for a train, as they do in a whale's creak.
+  // Whether clicks like it are coming in a burst, as they do in a whale's creak.
   is_crowded: Bool = false,
 }
 

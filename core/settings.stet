@@ -40,7 +40,8 @@ pub data Settings {
   // The longest that an echo trails its click. That's twice the hydrophones' depth over the speed
   // of sound, so the default covers 30 meters.
   max_echo_delay_us: Span = 40_000,
-  // How far an echo's arrival difference can be from its click's.
+  // How far an echo's arrival difference can be from its click's. The default suits a spacing of
+  // 3 meters, so raise it in proportion for a wider one.
   max_echo_shift_us: Amount = 200.0,
   // How much stronger than its click an echo can be. Most are weaker, but a whale's beam may point
   // at the surface.
