@@ -1,4 +1,4 @@
-import ./core/report { Label, Train }
+import ./core/report { Label, Train, Verdict }
 
 fn click_at(time_us: Time) -> Click { Click { time_us, strength_db: 120.0, difference_us: 0.0 } }
 
@@ -171,4 +171,42 @@ test "two whales that keep in step, one just behind the other, aren't taken for 
   var separator = Separator.new(Settings { spacing_m: 3.0 })
   _ = separator.push(clicks)
   expect separator.finish().clicking.map(train => train.click_count) == [40, 40]
+}
+
+test "one whale and its echoes make one train, on hydrophones 20 meters apart" {
+  clicks = List.filled_by(30, n => n * 1_000_000).flat_map(time_us => [
+    Click { time_us, strength_db: 130.0, difference_us: 6000.0 },
+    Click { time_us: time_us + 15_000, strength_db: 124.0, difference_us: 5500.0 },
+  ])
+
+  var separator = Separator.new(Settings { spacing_m: 20.0 })
+  early = separator.push(clicks)
+  late = separator.finish()
+  expect late.clicking.map(train => train.click_count) == [30]
+  for label in early.labels + late.labels {
+    if label.number % 2 == 1 { expect label.verdict == :echo(label.number - 1) }
+  }
+}
+
+// Returns the verdict on a weaker click that comes just after one with a difference of 0.
+fn verdict_when_shifted(settings: Settings, difference_us: F64) -> Verdict {
+  var separator = Separator.new(settings)
+  _ = separator.push([
+    Click { time_us: 0, strength_db: 130.0, difference_us: 0.0 },
+    Click { time_us: 15_000, strength_db: 124.0, difference_us },
+  ])
+  separator.finish().labels[1].verdict
+}
+
+test verdict_when_shifted {
+  Settings { spacing_m: 30.0 }, 2000.0                          => :echo(0)
+  Settings { spacing_m: 30.0 }, 2001.0                          => :unassigned
+  Settings { spacing_m: 3.0 }, 200.0                            => :echo(0)
+  Settings { spacing_m: 3.0 }, 201.0                            => :unassigned
+  Settings { spacing_m: 0.5 }, 200.0                            => :echo(0)
+  Settings { spacing_m: 0.5 }, 201.0                            => :unassigned
+  Settings { spacing_m: 30.0, max_echo_shift_us: 200.0 }, 200.0 => :echo(0)
+  Settings { spacing_m: 30.0, max_echo_shift_us: 200.0 }, 201.0 => :unassigned
+  Settings { spacing_m: 3.0, max_echo_shift_us: 50.0 }, 51.0    => :unassigned
+  Settings { spacing_m: 1_000_000.0 }, 1_000_000.0              => :echo(0)
 }

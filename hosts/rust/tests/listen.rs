@@ -83,3 +83,21 @@ fn an_hour_with_pauses_counts_each_whale_once() {
     assert_eq!(output.matches("still clicking").count(), 4);
     assert!(output.ends_with("most whales at once: 4\n"));
 }
+
+#[test]
+fn echoes_on_a_wide_array_are_not_a_second_whale() {
+    let input: String = (0..30)
+        .map(|second| second * 1_000_000)
+        .map(|time| format!("{time},130,6000\n{},124,5500\n", time + 15_000))
+        .collect();
+    assert_eq!(
+        listen(&["20"], &input).unwrap(),
+        "train 0: 30 clicks from 0.0 s, still clicking at 29.0 s, bearing 63\n\
+         most whales at once: 1\n"
+    );
+}
+
+#[test]
+fn the_widest_spacing_is_accepted() {
+    assert_eq!(listen(&["1000000"], "").unwrap(), "most whales at once: 0\n");
+}
