@@ -210,3 +210,26 @@ test verdict_when_shifted {
   Settings { spacing_m: 3.0, max_echo_shift_us: 50.0 }, 51.0    => :unassigned
   Settings { spacing_m: 1_000_000.0 }, 1_000_000.0              => :echo(0)
 }
+
+// Any wider, and no arrival difference is outside the limit.
+type Spacing = F64 where 0.000_001 <= it <= 14_000.0
+type Shift = F64 where 0.000_001 <= it <= 900_000.0
+
+fn expect_shift_limit(settings: Settings, limit_us: F64) {
+  side = each(-1.0, 1.0)
+  expect verdict_when_shifted(settings, side * 0.999_999 * limit_us) == :echo(0)
+  expect verdict_when_shifted(settings, side * 1.000_001 * limit_us) == :unassigned
+}
+
+test "an echo may shift by 200 microseconds for each 3 meters, and by 200 at least" (
+  spacing_m: Spacing,
+) {
+  expect_shift_limit(Settings { spacing_m }, 200.0 * max(spacing_m / 3.0, 1.0))
+}
+
+test "a limit on the shift that the crew sets holds at any spacing" (
+  spacing_m: Spacing,
+  limit_us: Shift,
+) {
+  expect_shift_limit(Settings { spacing_m, max_echo_shift_us: limit_us }, limit_us)
+}

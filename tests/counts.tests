@@ -49,6 +49,29 @@ test "echoes within the limits add no whale, whatever the limits and the detecto
   expect wrong == []
 }
 
+test "echoes within the default limits add no whale, at any spacing" {
+  wrong = miscounted(60, (edit rng) => {
+    // Much wider, and the arrival differences wouldn't fit in a click.
+    spacing_m = 10.0.pow(between(edit rng, -0.3, 3.0))
+    stretch = spacing_m / 3.0
+
+    // This leaves room for the detector's error, which would take an echo outside the limit.
+    widest_shift_us = 200.0 * max(stretch, 1.0) - 100.0
+    whales = List.filled_by(rng.between(1, 3), n => Whale {
+      bearing: 45.0 * F64(n) + between(edit rng, 35.0, 55.0),
+      interval: between(edit rng, 0.4, 1.5),
+      difference_jitter: 15.0 / stretch,
+      echo_chance: between(edit rng, 0.7, 1.0),
+      echo_delay: between(edit rng, 0.002, 0.039),
+      echo_shift: between(edit rng, -widest_shift_us, widest_shift_us) / stretch,
+    })
+
+    Dive { whales, settings: Settings { spacing_m } }
+  })
+
+  expect wrong == []
+}
+
 test "a whale is one train at any pace, even if it's three times as unsteady as the settings say" {
   wrong = miscounted(60, (edit rng) => {
     whale = Whale {

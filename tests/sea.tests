@@ -30,6 +30,8 @@ pub data Whale {
   skipped: List<Size> = [],
   echo_chance: F64 = 0.7,
   echo_delay: F64 = 0.015,
+  // The microseconds by which an echo's arrival difference is off its click's, before any error.
+  echo_shift: F64 = 0.0,
 }
 
 // Clicks at random times, such as those of snapping shrimp, or of a loose shackle on one bearing.
@@ -58,16 +60,11 @@ fn Whale.sounds(self, index: Size, edit rng: random.Rng) -> List<Sound> {
     if missed == 0 and not @skipped.has(beat) {
       all.push(sound(:whale(index), time, strength, bearing, @difference_jitter, edit rng))
       if rng.chance(@echo_chance) {
-        all.push(
-          sound(
-            :echo,
-            time + @echo_delay,
-            strength - 6.0 + 2.0 * rng.normal(),
-            bearing,
-            @difference_jitter,
-            edit rng,
-          )
-        )
+        echo_strength = strength - 6.0 + 2.0 * rng.normal()
+        var echo =
+          sound(:echo, time + @echo_delay, echo_strength, bearing, @difference_jitter, edit rng)
+        echo.click.difference_us += @echo_shift
+        all.push(echo)
       }
     }
 
