@@ -7,9 +7,6 @@
 - **What is an echo?** Taken as a click that comes soon after another, from about the same direction,
   and isn't much stronger. The crew sets all three limits. The pair of hydrophones is taken to lie
   level, since an upright pair hears the surface's echo from another direction.
-- **Should the limit on an echo's shift follow the spacing?** Left at 200 microseconds whatever the
-  spacing, for the crew to set. If they don't, a whale's echoes were counted as a second whale in 1 of 8
-  simulated dives at 10 meters, and nearly always at 20. The small caller has no way to set it.
 - **Should a train be ended if noise from its bearing carries it on?** Left as no. It can then outlive
   its whale by minutes. A stricter score would be likely to lose real whales on a noisy bearing too.
 - **Does a train survive missed clicks if hardly any follow?** Taken as yes, even if just one does.
@@ -24,6 +21,7 @@
    for good.
 5. A call that's refused changes nothing.
 6. One whale is counted as one train, and noise as none.
+7. A whale's echoes that are within the limits don't add a whale, at any spacing.
 
 ## Other rules that a user would notice
 - A click that trails another can still carry on a train whose rhythm it fits, since one whale may

@@ -57,9 +57,11 @@ fn show(report: Report) {
 - To count whales, take `report.clicking.len()`, which is as of the settled clicks. A whale begins a new
   train after each long pause.
 - core/settings.stet explains each setting. Set `difference_jitter_us` to your detector's real error.
-- The default limits on an echo suit a level pair about 3 meters apart and up to 30 deep, and an echo
-  outside them may be counted as another whale. Set `max_echo_delay_us` by the depth. Set
-  `max_echo_shift_us` to 70 for each meter of spacing, or to five times the detector's error if that's more.
+- The default limits on an echo suit a level pair up to 30 meters deep, and an echo outside them may be
+  counted as another whale. Set `max_echo_delay_us` by the depth.
+- The limit on an echo's shift is 200 microseconds for each 3 meters of spacing, and never less than 200.
+  If five times your detector's error is more, set it to that. A limit that you set is used as given:
+  `Settings { max_echo_shift_us: Some(300.0), ..Settings::with_defaults(3.0) }`.
 
 ## How it works
 Each click is first compared with those just before it, to see if it may be an echo. Five clicks in

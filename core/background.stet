@@ -84,7 +84,7 @@ fn Background.scattered_density(self) -> F64 {
 
 fn Background.echo_density(self) -> F64 {
   echo_chance
-    / (seconds(@settings.max_echo_delay_us) * @settings.max_echo_shift_us * strength_range_db)
+    / (seconds(@settings.max_echo_delay_us) * @settings.echo_shift_limit_us() * strength_range_db)
 }
 
 // Noise from one source, such as a loose shackle, keeps to a direction just as a whale does. So

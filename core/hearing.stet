@@ -96,7 +96,7 @@ fn find_source(click: Click, recent: [Heard], settings: Settings) -> Size? {
 
 fn may_echo(click: Click, earlier: Click, settings: Settings) -> Bool {
   click.time_us - earlier.time_us <= settings.max_echo_delay_us
-    and shift(click, earlier) <= settings.max_echo_shift_us
+    and shift(click, earlier) <= settings.echo_shift_limit_us()
     and click.strength_db - earlier.strength_db <= settings.max_echo_gain_db
 }
 

@@ -13,8 +13,14 @@ pub spec fn is_in_order(clicks: [Click], now: Int) -> Bool {
 // Whether a click has the marks of an echo of an earlier one.
 pub spec fn trails(click: Click, earlier: Click, settings: Settings) -> Bool {
   click.time_us <= earlier.time_us + settings.max_echo_delay_us
-    and (click.difference_us - earlier.difference_us).abs() <= settings.max_echo_shift_us
+    and (click.difference_us - earlier.difference_us).abs() <= widest_shift_us(settings)
     and click.strength_db - earlier.strength_db <= settings.max_echo_gain_db
+}
+
+// The crew's own limit, or else 200 microseconds for each 3 meters, and never less than 200.
+spec fn widest_shift_us(settings: Settings) -> F64 {
+  if settings.max_echo_shift_us is some(limit_us) { return limit_us }
+  if settings.spacing_m <= 3.0 { 200.0 } else { 200.0 * settings.spacing_m / 3.0 }
 }
 
 // Rule 1. The first clicks that were pushed have one label each, in order.

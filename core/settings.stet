@@ -40,9 +40,9 @@ pub data Settings {
   // The longest that an echo trails its click. That's twice the hydrophones' depth over the speed
   // of sound, so the default covers 30 meters.
   max_echo_delay_us: Span = 40_000,
-  // How far an echo's arrival difference can be from its click's. The default suits a spacing of
-  // 3 meters, so raise it in proportion for a wider one.
-  max_echo_shift_us: Amount = 200.0,
+  // How far an echo's arrival difference can be from its click's. Unless it's set, it's 200 for
+  // each 3 meters of spacing, and never less than 200.
+  max_echo_shift_us: Amount? = none,
   // How much stronger than its click an echo can be. Most are weaker, but a whale's beam may point
   // at the surface.
   max_echo_gain_db: Decibels = 3.0,
@@ -54,6 +54,11 @@ pub data Settings {
 
 // The arrival difference of a sound from dead ahead.
 pub fn Settings.widest_difference_us(self) -> F64 { @spacing_m / @sound_speed_m_per_s * 1e6 }
+
+// The limit on an echo's shift that's in force. On a very wide array, it's more than an Amount.
+pub fn Settings.echo_shift_limit_us(self) -> F64 {
+  @max_echo_shift_us else (200.0 * max(@spacing_m, 3.0) / 3.0)
+}
 
 // The longest gap that a train with this interval survives. A click can be up to half an interval
 // late before it counts as missed.

@@ -119,8 +119,9 @@ fn joined(reports: [Report]) -> Report {
 }
 
 fn trails(click: Click, earlier: Click, settings: Settings) -> Bool {
+  widest_shift_us = settings.max_echo_shift_us else max(200.0 * settings.spacing_m / 3.0, 200.0)
   click.time_us <= earlier.time_us + settings.max_echo_delay_us
-    and (earlier.difference_us - click.difference_us).abs() <= settings.max_echo_shift_us
+    and (earlier.difference_us - click.difference_us).abs() <= widest_shift_us
     and click.strength_db - earlier.strength_db <= settings.max_echo_gain_db
 }
 

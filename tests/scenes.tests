@@ -236,6 +236,16 @@ test "a wider array or a slower sound gives the same verdicts, if the settings s
     == listen(heard).labels.map(label => label.verdict)
 }
 
+test "the default limit on an echo's shift gives the same verdicts as setting it" {
+  whales = [Whale { ..lone, echo_shift: 150.0 }, Whale { ..lone, interval: 0.7, strength: 124.0 }]
+  (spacing_m, limit_us) = each((1.5, 200.0), (3.0, 200.0), (30.0, 2000.0))
+  at_3_meters = sounds(each(0..seed_count), whales, [Noise { per_second: 5.0, bearing: 62.0 }])
+  heard = stretched(at_3_meters, spacing_m / 3.0)
+  settings = Settings { spacing_m, difference_jitter_us: 20.0 * spacing_m / 3.0 }
+  expect listen(heard, settings).labels
+    == listen(heard, Settings { ..settings, max_echo_shift_us: limit_us }).labels
+}
+
 test "a whale and its echoes make one train, when the limits on an echo are wide" {
   whale = Whale { ..lone, interval: 0.5, echo_chance: 1.0, echo_delay: 0.01, until: 300.0 }
   settings = Settings { spacing_m: 3.0, max_echo_delay_us: 130_000, max_echo_shift_us: 1000.0 }

@@ -1,5 +1,5 @@
 //! Calls the library as a crew's own program would.
-use stet_clicktrains::{stet, BadSettings, Click, OutOfOrder, Separator, Settings};
+use stet_clicktrains::{stet, BadSettings, Click, OutOfOrder, Separator, Settings, Verdict};
 
 fn separator() -> Separator {
     Separator::new(&Settings::with_defaults(3.0)).unwrap()
@@ -38,4 +38,25 @@ fn settings_that_contradict_each_other_are_refused() {
     };
     assert_eq!(problem, BadSettings::DelayTooShort { needed_us: 11_250_000 });
     assert_eq!(problem.to_string(), "settle_delay_us has to be at least 11250000");
+}
+
+#[test]
+fn the_limit_on_an_echos_shift_follows_the_spacing_unless_it_is_set() {
+    let verdict = |settings: &Settings, difference_us| {
+        let mut separator = Separator::new(settings).unwrap();
+        let click = Click { time_us: 0, strength_db: 130.0, difference_us: 0.0 };
+        let weaker = Click { time_us: 15_000, strength_db: 124.0, difference_us };
+        separator.push(&[click, weaker]).unwrap();
+        separator.finish().unwrap().labels.remove(1).verdict
+    };
+
+    let respaced = Settings { spacing_m: 30.0, ..Settings::with_defaults(3.0) };
+    for wide in [Settings::with_defaults(30.0), respaced] {
+        assert_eq!(verdict(&wide, 2000.0), Verdict::Echo(0));
+        assert_eq!(verdict(&wide, 2001.0), Verdict::Unassigned);
+
+        let set = Settings { max_echo_shift_us: Some(200.0), ..wide };
+        assert_eq!(verdict(&set, 200.0), Verdict::Echo(0));
+        assert_eq!(verdict(&set, 201.0), Verdict::Unassigned);
+    }
 }
