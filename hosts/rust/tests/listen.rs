@@ -2,6 +2,8 @@
 use std::io::Write;
 use std::process::{Command, Stdio};
 
+const BYTE_ORDER_MARK: char = '\u{feff}';
+
 /// Returns what it printed, or its complaint if it failed.
 fn listen(args: &[&str], input: &str) -> Result<String, String> {
     let mut child = Command::new(env!("CARGO_BIN_EXE_listen"))
@@ -32,6 +34,18 @@ fn the_sample_dive_has_three_whales() {
          train 2: 10 clicks from 14.9 s, still clicking at 29.1 s, bearing 130\n\
          most whales at once: 3\n"
     );
+}
+
+#[test]
+fn the_sample_dive_can_be_saved_from_a_spreadsheet() {
+    let dive = include_str!("../dive.csv");
+    let (header, rows) = dive.split_once('\n').unwrap();
+    for input in [dive, rows] {
+        assert_eq!(listen(&["3"], &format!("{BYTE_ORDER_MARK}{input}")), listen(&["3"], dive));
+    }
+
+    let complaint = listen(&["3"], &format!("{header}\n{BYTE_ORDER_MARK}{rows}")).unwrap_err();
+    assert!(complaint.starts_with("listen: line 2: "), "{complaint}");
 }
 
 #[test]
