@@ -49,6 +49,26 @@ fn the_sample_dive_can_be_saved_from_a_spreadsheet() {
 }
 
 #[test]
+fn one_byte_order_mark_is_ignored_at_the_start_and_nowhere_else() {
+    let run = |input: &str| listen(&["3", "--clicks"], input);
+    for plain in
+        ["", "\n9,130,0", " 9, 130,0\n\n", "time_us,strength_db,difference_us\r\n9,130,0\r\n"]
+    {
+        let marked = format!("{BYTE_ORDER_MARK}{plain}");
+        assert_eq!(run(&marked), Ok(run(plain).unwrap()), "{marked:?}");
+
+        for input in [plain, &marked] {
+            for at in (1..=input.len()).filter(|&at| input.is_char_boundary(at)) {
+                let (before, after) = input.split_at(at);
+                let line = before.matches('\n').count() + 1;
+                let complaint = run(&format!("{before}{BYTE_ORDER_MARK}{after}")).unwrap_err();
+                assert!(complaint.starts_with(&format!("listen: line {line}: ")), "{complaint}");
+            }
+        }
+    }
+}
+
+#[test]
 fn each_click_can_be_shown() {
     assert_eq!(
         listen(&["3", "--clicks"], "1000000,130,500\n1015000,124,490\n").unwrap(),
