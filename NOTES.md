@@ -46,3 +46,5 @@
 - A number that isn't finite, or is outside its type's range, has the whole call refused.
 - Settings are refused unless `min_interval_us` is below `max_interval_us`, and `settle_delay_us` covers
   both the first `min_clicks` and the longest gap of the slowest train.
+- The caller ignores one byte-order mark at the very start of its input. A mark anywhere else is an
+  error that names its line.

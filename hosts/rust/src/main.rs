@@ -9,6 +9,9 @@ type Result<T> = std::result::Result<T, Box<dyn Error>>;
 const USAGE: &str = "usage: listen SPACING_METERS [--clicks] < clicks.csv";
 const HEADER: &str = "time_us,strength_db,difference_us";
 
+/// A spreadsheet puts this at the start of a file that it saves.
+const BYTE_ORDER_MARK: char = '\u{feff}';
+
 fn main() -> ExitCode {
     match run() {
         Ok(()) => ExitCode::SUCCESS,
@@ -32,8 +35,12 @@ fn run() -> Result<()> {
 
     for (index, line) in io::stdin().lock().lines().enumerate() {
         let line = line?;
+        let line = match line.strip_prefix(BYTE_ORDER_MARK) {
+            Some(rest) if index == 0 => rest,
+            _ => &line,
+        };
         if !["", HEADER].contains(&line.trim()) {
-            let report = push_line(&mut separator, &line)
+            let report = push_line(&mut separator, line)
                 .map_err(|why| format!("line {}: {why}", index + 1))?;
             log.write(&report)?;
         }
