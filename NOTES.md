@@ -22,6 +22,7 @@
 5. A call that's refused changes nothing.
 6. One whale is counted as one train, and noise as none.
 7. A whale's echoes that are within the limits don't add a whale, at any spacing.
+8. What the separator keeps doesn't grow with the time that it has listened.
 
 ## Other rules that a user would notice
 - A click that trails another can still carry on a train whose rhythm it fits, since one whale may

@@ -105,6 +105,7 @@ number from Rust is tested against its range as it comes in.
   reported with its last click's verdict.
 - The bearings are right, and batching makes no difference.
 - A train takes no two possible echoes in a row, and none among its first `min_clicks`.
+- What the separator keeps doesn't grow with the time that it has listened.
 - A number that's out of range has the call refused, and the Rust caller works.
 
 The tests use a simulated sea, and no real recordings.

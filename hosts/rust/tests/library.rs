@@ -60,3 +60,24 @@ fn the_limit_on_an_echos_shift_follows_the_spacing_unless_it_is_set() {
         assert_eq!(verdict(&set, 201.0), Verdict::Unassigned);
     }
 }
+
+/// This counts the bytes that the separator's values take, along with their spare room.
+#[test]
+fn no_more_is_kept_after_ten_hours_than_after_one() {
+    const HOUR_US: i64 = 3_600_000_000;
+    let mut separator = separator();
+    let mut kept = Vec::new();
+    for hour in 0..10 {
+        for time_us in (hour * HOUR_US..(hour + 1) * HOUR_US).step_by(500_000) {
+            let click = Click { strength_db: 130.0, ..click_at(time_us) };
+            let echo = Click { strength_db: 124.0, ..click_at(time_us + 15_000) };
+            assert!(separator.push(&[click, echo]).unwrap().silent.is_empty());
+        }
+        kept.push(stet::held(&separator).unwrap().0);
+        assert!(kept.iter().all(|&bytes| bytes <= kept[0]), "bytes after each hour: {kept:?}");
+    }
+
+    let last = separator.finish().unwrap();
+    assert!(last.silent.is_empty());
+    assert_eq!(last.clicking.iter().map(|train| train.click_count).collect::<Vec<_>>(), [72_000]);
+}
