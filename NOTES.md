@@ -1,17 +1,7 @@
 # Notes
 
 ## Open questions about the spec
-- **Is a whale that pauses the same train when it starts again?** Taken as no. Sperm whales stop for
-  5 to 20 seconds now and then, which is more than "a few missed clicks". So the number of whales is
-  the number of trains that are clicking at the same time, and not the number of trains in all.
-- **What is an echo?** Taken as a click that comes soon after another, from about the same direction,
-  and isn't much stronger. The crew sets all three limits. The pair of hydrophones is taken to lie
-  level, since an upright pair hears the surface's echo from another direction.
-- **Should a train be ended if noise from its bearing carries it on?** Left as no. It can then outlive
-  its whale by minutes. A stricter score would be likely to lose real whales on a noisy bearing too.
-- **Does a train survive missed clicks if hardly any follow?** Taken as yes, even if just one does.
-  Among strays or another whale's clicks of a like direction and strength, that one can't be told from
-  them, so there it takes several to carry the train over a long gap. README.md gives the odds.
+None.
 
 ## Rules that must always hold
 1. Every click that we push comes back once, in order, as part of one train, an echo or unassigned.
@@ -25,6 +15,14 @@
 8. What the separator keeps doesn't grow with the time that it has listened.
 
 ## Other rules that a user would notice
+- A pause begins a new train. So the number of whales is the number of trains that are clicking at the
+  same time, and not the number of trains in all.
+- An echo is what the three limits describe: a click that comes soon after another, from about the same
+  direction, and isn't much stronger. The pair of hydrophones has to lie level, since an upright pair
+  hears the surface's echo from another direction.
+- A train survives missed clicks even if just one follows. But that lone click may be lost among strays
+  or another whale's clicks of a like direction and strength, where it takes several to cross a long gap.
+- A train that noise from its own bearing carries on isn't ended, so it can outlive its whale by minutes.
 - A click that trails another can still carry on a train whose rhythm it fits, since one whale may
   click just behind another. But a train takes no two such clicks in a row, and none among its first
   `min_clicks`, and they add nothing to its score.

@@ -70,8 +70,9 @@ scores each by how much better it explains them than background noise does. When
 over, the best assignment settles it, and those that disagree are dropped.
 
 ## What's proved and what's tested
-A click *trails* an earlier one if it's within the three `max_echo` settings of it. The *longest gap*
-is (`max_missed` + 1.5) × `max_interval_us`, which is 11.25 seconds by default.
+A click *trails* an earlier one if it's within the three `max_echo` limits of it, where the limit on
+the shift follows the spacing unless you set it. The *longest gap* is (`max_missed` + 1.5) ×
+`max_interval_us`, which is 11.25 seconds by default.
 
 **Proved,** over any series of calls, with any settings:
 - Every click that's accepted comes back exactly once, unchanged and in order, with one verdict. That's
@@ -93,7 +94,7 @@ is (`max_missed` + 1.5) × `max_interval_us`, which is 11.25 seconds by default.
 
 **Where the proofs stop.** They say what a train may never be, and not that any is found: a library
 that made no trains would meet them all, and so would one that counted a whale twice or ended its train
-early. An echo is only what the three settings describe, and a train that has begun may take one. The
+early. An echo is only what the three limits describe, and a train that has begun may take one. The
 longest gap is the slowest train's, and a faster train's own limit is only tested in the reports. The
 proofs take Stet's standard library as given, and don't cover running out of memory or time. `stet
 release` checks them, and `stet build` doesn't. No rule rests on a check at run time, except that each
@@ -101,6 +102,7 @@ number from Rust is tested against its range as it comes in.
 
 **Only tested:**
 - The trains are the real whales, one whale makes one train, and noise makes none.
+- A whale's echoes that are within the limits add no whale, at spacings from 0.5 to 1000 meters.
 - A train survives `max_missed` clicks, and falls silent after more, at its own pace. Its silence is
   reported with its last click's verdict.
 - The bearings are right, and batching makes no difference.
@@ -127,7 +129,8 @@ These figures are from simulation, with the default settings.
   before the gap.
 - A train may go on with stray clicks after its whale has stopped: 1 in 40 does among one a second, and
   1 in 11 among ten. Among one a second from its own bearing, 1 in 4 does, and 1 in 11 for over half a
-  minute, which can be for as long as the noise lasts.
+  minute, which can be for as long as the noise lasts. If those strays also have the whale's strength,
+  with a spread of 3 dB, 84 of 200 trains outlive their whale by over half a minute.
 - A whale is found among 30 stray clicks a second. At 60 it's sometimes missed, and at 200 it's lost.
   Random clicks from one bearing, once a second, make a false train every four hours or so, and one
   every three seconds makes one an hour. A thicker noise makes one as it begins, about 1 time in 100.
