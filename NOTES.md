@@ -13,10 +13,26 @@ None.
 6. One whale is counted as one train, and noise as none.
 7. A whale's echoes that are within the limits don't add a whale, at any spacing.
 8. What the separator keeps doesn't grow with the time that it has listened.
+9. Every train belongs to exactly one whale, for good. A whale never has two trains going at once, and
+   its counts are the sums over its trains.
+10. Every whale is either present or has been reported gone, once, and has no click after that.
+11. Following the whales changes no verdict and no train, and how the clicks are batched makes no
+    difference to the whales.
 
 ## Other rules that a user would notice
-- A pause begins a new train. So the number of whales is the number of trains that are clicking at the
-  same time, and not the number of trains in all.
+- A pause begins a new train. When that train's first click is settled, an earlier whale fits it if the
+  whale's latest train has fallen silent, the time from its last click is from `min_interval_us` to
+  `max_pause_us`, and the two clicks' unrounded bearings differ by at most `max_swing_degrees`.
+- A train joins the fitting whale of the nearest bearing, and in a tie the lowest numbered. If none
+  fits, it begins a new whale. Whales are numbered from 0, in the order that they begin.
+- Echoes and unassigned clicks belong to no whale, and don't end a pause.
+- Each report lists the whales that are present, lowest number first. One is pausing if its latest train
+  has fallen silent, so a whale whose train is cut off by `finish` is still clicking.
+- A pausing whale is reported gone by the first call that's more than `max_pause_us` and
+  `settle_delay_us` together after its last click. `finish` settles every click, and then needs only more
+  than `max_pause_us`. Whales that go in one call are in the order of their last clicks, then by number.
+- `max_pause_us` is 60 seconds unless set, and may be from a microsecond to an hour, whatever the other
+  settings are. `max_swing_degrees` is 15 unless set, and may be from 0 to 180.
 - An echo is what the three limits describe: a click that comes soon after another, from about the same
   direction, and isn't much stronger. The pair of hydrophones has to lie level, since an upright pair
   hears the surface's echo from another direction.
@@ -47,3 +63,6 @@ None.
   both the first `min_clicks` and the longest gap of the slowest train.
 - The caller ignores one byte-order mark at the very start of its input. A mark anywhere else is an
   error that names its line.
+- With `--whales`, before or after `--clicks`, the caller prints whales in place of trains: each as it
+  goes, and then those still present. Its last line is the most that were diving at once, where a whale
+  is diving from its first click to its last, both included.
