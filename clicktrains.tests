@@ -36,6 +36,7 @@ test "a whale's train is reported as clicking, and then once as silent" {
   early = separator.advance(17_500_000)
   train = Train {
     id: 0,
+    whale: 0,
     first_click_us: 0,
     last_click_us: 2_000_000,
     click_count: 3,
@@ -48,7 +49,8 @@ test "a whale's train is reported as clicking, and then once as silent" {
   late = separator.advance(60_000_000)
   expect late.silent == [Train { ..train, last_click_us: 9_000_000, click_count: 10 }]
   expect late.clicking.is_empty()
-  expect separator.finish() == Report { labels: [], silent: [], clicking: [] }
+  expect separator.finish()
+    == Report { labels: [], silent: [], clicking: [], present: late.present }
 }
 
 test "a train that's cut off by the end of listening isn't called silent" {

@@ -1,7 +1,8 @@
 // The record of what's settled. The search finds a place for each click, and the ledger turns that
-// into a verdict, and keeps the trains.
+// into a verdict, and keeps the trains and their whales.
 
 import ./click { Heard }
+import ./pod { Pod }
 import ./report { Label, Report, Train, Verdict }
 import ./rules {
   are_long_enough, close_clicks_are_apart, echoes_are_marked, gaps_are_short, has_no_later_click,
@@ -17,6 +18,7 @@ pub type Ledger {
   pub readonly settings: Settings,
   pub readonly open: List<Open> = [],
   train_count: Size = 0,
+  pub readonly pod: Pod,
   // These two hold what hasn't been reported yet.
   pub readonly labels: List<Label> = [],
   pub readonly silent: List<Train> = [],
@@ -70,7 +72,7 @@ pub spec fn Ledger.agrees_with(self, begun: SpecMap<Size, Begun>) -> Bool {
     }
 }
 
-pub fn Ledger.new(settings: Settings) -> Ledger { Ledger { settings } }
+pub fn Ledger.new(settings: Settings) -> Ledger { Ledger { settings, pod: Pod.new(settings) } }
 
 pub fn Ledger.record(
   edit self,
@@ -111,7 +113,9 @@ pub fn Ledger.record(
     bearing_degrees = place.direction.bearing_degrees(@settings)
     index = @open.find_where(each => each.first == place.first) else @open.size
     if index == @open.size {
-      @open.push(Open { first: place.first, train: begun_by(heard, @train_count, bearing_degrees) })
+      whale = @pod.whale_for(heard.click.time_us, bearing_degrees)
+      new_train = begun_by(heard, @train_count, whale, bearing_degrees)
+      @open.push(Open { first: place.first, train: new_train })
       @train_count += 1
     } else {
       carry_on(edit @open[index].train, heard, bearing_degrees)
@@ -124,6 +128,7 @@ pub fn Ledger.record(
 
     train = @open[index].train
     verdict = :in_train(train.id, bearing_degrees)
+    @pod.add_click(train, place.sequel is :silence)
     if place.sequel is :silence {
       _ = @open.remove(index)
       prove every first, _ in begun {
@@ -148,12 +153,20 @@ pub fn Ledger.report(edit self) -> Report {
     labels: replace(edit @labels, []),
     silent: replace(edit @silent, []),
     clicking: @open.map(each => each.train),
+    present: @pod.present,
   }
 }
 
-fn begun_by(heard: Heard, id: Size, bearing_degrees: F64) -> Train {
+fn begun_by(heard: Heard, id: Size, whale: Size, bearing_degrees: F64) -> Train {
   time_us = heard.click.time_us
-  Train { id, first_click_us: time_us, last_click_us: time_us, click_count: 1, bearing_degrees }
+  Train {
+    id,
+    whale,
+    first_click_us: time_us,
+    last_click_us: time_us,
+    click_count: 1,
+    bearing_degrees,
+  }
 }
 
 fn carry_on(edit train: Train, heard: Heard, bearing_degrees: F64) {

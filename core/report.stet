@@ -6,12 +6,28 @@ import ./click { Click, Time }
 pub data Train {
   // Trains are numbered from 0, in the order that they begin.
   id: Size,
+  // The number of the whale that it belongs to, which never changes.
+  whale: Size,
   first_click_us: Time,
   // If the train has fallen silent, this is the moment when it did.
   last_click_us: Time,
   click_count: Size,
   // The bearing at its last click.
   bearing_degrees: F64,
+}
+
+// A whale, as far as its trains are settled.
+pub data Whale {
+  // Whales are numbered from 0, in the order that they begin.
+  id: Size,
+  first_click_us: Time,
+  last_click_us: Time,
+  click_count: Size,
+  train_count: Size,
+  // The bearing at its last click.
+  bearing_degrees: F64,
+  // Whether its latest train has fallen silent. If not, it's clicking.
+  is_pausing: Bool,
 }
 
 pub type Verdict =
@@ -37,4 +53,6 @@ pub data Report {
   silent: List<Train>,
   // The trains that have begun and haven't fallen silent, oldest first.
   clicking: List<Train>,
+  // The whales that are clicking or pausing, lowest number first.
+  present: List<Whale>,
 }

@@ -8,6 +8,9 @@ pub type Span = Int where 1 <= it <= 3_600_000_000
 // A size, a speed or a spread.
 pub type Amount = F64 where 0.000_001 <= it <= 1_000_000.0
 
+// The angle between two bearings, in degrees.
+pub type Swing = F64 where 0.0 <= it <= 180.0
+
 pub type MissCount = Int where 0 <= it <= 100
 
 // It takes three clicks to show a rhythm.
@@ -50,6 +53,10 @@ pub data Settings {
   settle_delay_us: Span = 15_000_000,
   // How many competing assignments are kept. Time and memory grow in step with it.
   max_hypotheses: HypothesisCount = 32,
+  // The longest that a whale can be quiet between two of its trains. After that it's gone.
+  max_pause_us: Span = 60_000_000,
+  // How far a whale's bearing can change during a pause.
+  max_swing_degrees: Swing = 15.0,
 }
 
 // The arrival difference of a sound from dead ahead.

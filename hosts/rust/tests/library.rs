@@ -81,3 +81,21 @@ fn no_more_is_kept_after_ten_hours_than_after_one() {
     assert!(last.silent.is_empty());
     assert_eq!(last.clicking.iter().map(|train| train.click_count).collect::<Vec<_>>(), [72_000]);
 }
+
+#[test]
+fn a_longest_pause_or_a_widest_swing_that_is_out_of_range_is_refused() {
+    let new = |max_pause_us, max_swing_degrees| {
+        Separator::new(&Settings {
+            max_pause_us,
+            max_swing_degrees,
+            ..Settings::with_defaults(3.0)
+        })
+    };
+    for pause_us in [-1, 0, 3_600_000_001] {
+        assert!(matches!(new(pause_us, 15.0), Err(stet::Error::Call(_))));
+    }
+    for swing in [-1.0, 181.0, f64::NAN, f64::INFINITY] {
+        assert!(matches!(new(60_000_000, swing), Err(stet::Error::Call(_))));
+    }
+    assert!(new(1, 0.0).is_ok() && new(3_600_000_000, 180.0).is_ok());
+}
