@@ -1,4 +1,4 @@
-// Untangles overlapping whale clicks into separate trains.
+// Untangles overlapping whale clicks into separate trains, and joins those into whales.
 
 // A panic would close the separator at sea, and lose every waiting click.
 must only panic explicitly
@@ -104,7 +104,7 @@ export fn Separator.push(edit self, clicks: [Click]) -> Report fails OutOfOrder 
 }
 
 // Says that every click before `now_us` has been pushed. Call it while the sea is quiet, so that
-// the last clicks are settled and their trains are seen to fall silent.
+// the last clicks are settled, their trains are seen to fall silent and their whales to go.
 export fn Separator.advance(edit self, now_us: Time) -> Report fails OutOfOrder {
   claim succeeds == (now_us >= old @now)
   claim if fails { identical(self, old self) }
@@ -119,7 +119,8 @@ export fn Separator.advance(edit self, now_us: Time) -> Report fails OutOfOrder 
 }
 
 // Ends the listening, and settles every click that's still waiting. A train that might have gone on
-// is reported as clicking, and not as silent.
+// is reported as clicking, and not as silent. A whale that might have come back is reported as
+// present, and not as gone.
 export fn Separator.finish(take self) -> Report {
   spec labels = old @labeled + result.labels
   claim labels.size == (old @pushed).size
@@ -142,6 +143,7 @@ export fn Separator.finish(take self) -> Report {
     @settle_oldest(@now)
   }
 
+  @ledger.see_off(@now)
   @report()
 }
 
@@ -211,6 +213,7 @@ fn Separator.move_clock(edit self, now: Time) {
   }
 
   @now = now
+  @ledger.see_off(now - @settings.settle_delay_us)
 }
 
 fn Separator.settle_oldest(edit self, now: Time) {

@@ -50,7 +50,7 @@ test "a whale's train is reported as clicking, and then once as silent" {
   expect late.silent == [Train { ..train, last_click_us: 9_000_000, click_count: 10 }]
   expect late.clicking.is_empty()
   expect separator.finish()
-    == Report { labels: [], silent: [], clicking: [], present: late.present }
+    == Report { labels: [], silent: [], clicking: [], gone: [], present: late.present }
 }
 
 test "a train that's cut off by the end of listening isn't called silent" {

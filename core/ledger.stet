@@ -145,6 +145,9 @@ pub fn Ledger.record(
   @all_labels = proof_only(@all_labels + [label])
 }
 
+// Finds the whales that have gone, given that every click before this moment is recorded.
+pub fn Ledger.see_off(edit self, moment_us: Int) { @pod.see_off(moment_us) }
+
 // Hands over what has been recorded since the last report.
 pub fn Ledger.report(edit self) -> Report {
   claim lists_every_train(@all_labels, @all_silent, result.clicking)
@@ -153,6 +156,7 @@ pub fn Ledger.report(edit self) -> Report {
     labels: replace(edit @labels, []),
     silent: replace(edit @silent, []),
     clicking: @open.map(each => each.train),
+    gone: @pod.report_gone(),
     present: @pod.present,
   }
 }

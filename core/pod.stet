@@ -9,6 +9,8 @@ pub type Pod {
   // These are in the order of their numbers.
   pub readonly present: List<Whale> = [],
   whale_count: Size = 0,
+  // The whales that have gone and haven't been reported yet.
+  pub readonly gone: List<Whale> = [],
 }
 
 pub fn Pod.new(settings: Settings) -> Pod { Pod { settings } }
@@ -31,6 +33,20 @@ pub fn Pod.add_click(edit self, train: Train, has_fallen_silent: Bool) {
   }
 
   carry_on(edit @present[index], train, has_fallen_silent)
+}
+
+// Finds the whales that have gone, given that every click before this moment is settled.
+pub fn Pod.see_off(edit self, moment_us: Int) {
+  leaving = @present.filter(whale => has_gone(whale, moment_us, @settings))
+  @gone.append(leaving.sorted_by(whale => (whale.last_click_us, whale.id)))
+  @present.retain(whale => not has_gone(whale, moment_us, @settings))
+}
+
+// Hands over the whales that have gone since the last report.
+pub fn Pod.report_gone(edit self) -> List<Whale> { replace(edit @gone, []) }
+
+fn has_gone(whale: Whale, moment_us: Int, settings: Settings) -> Bool {
+  whale.is_pausing and moment_us - whale.last_click_us > settings.max_pause_us
 }
 
 fn fits(whale: Whale, time_us: Time, bearing_degrees: F64, settings: Settings) -> Bool {

@@ -53,6 +53,9 @@ pub data Report {
   silent: List<Train>,
   // The trains that have begun and haven't fallen silent, oldest first.
   clicking: List<Train>,
+  // The whales that this call found to have paused for too long, in the order of their last clicks'
+  // times, and then by number.
+  gone: List<Whale>,
   // The whales that are clicking or pausing, lowest number first.
   present: List<Whale>,
 }

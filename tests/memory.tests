@@ -13,8 +13,8 @@ const lap_us = 30_000_000
 const lap_count = 8
 
 // Expects no lap to need more memory than the first two did. Returns the size of each train.
-fn expect_no_growth(lap: [Click]) -> List<Size> {
-  var separator = Separator.new(Settings { spacing_m: 3.0 }), sizes = List<Size>(), early_peak = 0
+fn expect_no_growth(lap: [Click], settings: Settings = Settings { spacing_m: 3.0 }) -> List<Size> {
+  var separator = Separator.new(settings), sizes = List<Size>(), early_peak = 0
   for n in 0..lap_count {
     var peak = 0
     for click in lap {
@@ -56,6 +56,17 @@ test "memory doesn't grow while whales come and go, among creaks and strays" {
   ]
 
   expect expect_no_growth(lap_of(whales, [Noise { per_second: 2.0 }])).size > 2 * lap_count
+}
+
+test "memory doesn't grow while each train is a new whale, which then goes" {
+  lap = List.filled_by(10, n => Click {
+    time_us: n * 500_000,
+    strength_db: 130.0,
+    difference_us: 0.0,
+  })
+
+  settings = Settings { spacing_m: 3.0, max_pause_us: 5_000_000 }
+  expect expect_no_growth(lap, settings) == List.filled(lap_count, 10)
 }
 
 test "memory doesn't grow while there's only noise" {

@@ -115,6 +115,7 @@ fn joined(reports: [Report]) -> Report {
     labels: reports.flat_map(report => report.labels),
     silent: reports.flat_map(report => report.silent),
     clicking: reports[reports.size - 1].clicking,
+    gone: reports.flat_map(report => report.gone),
     present: reports[reports.size - 1].present,
   }
 }

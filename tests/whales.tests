@@ -1,4 +1,4 @@
-// Joining trains into whales, on exact clicks.
+// Joining trains into whales, and seeing those go, on exact clicks.
 
 import /clicktrains { Separator }
 import /core/click { Click }
@@ -88,4 +88,88 @@ test "in a tie a train joins the lowest numbered whale" {
   // Here whale 0 is the later to pause.
   last_click = Click { time_us: 10 * second, strength_db: 130.0, difference_us: 1000.0 }
   expect whales_of(first_two + [last_click] + run(30 * second, 1000.0, 150.0)) == [0, 1, 0]
+}
+
+// The whale of a run from 0 seconds with a difference of 0.
+const paused = Whale {
+  id: 0,
+  first_click_us: 0,
+  last_click_us: 9 * second,
+  click_count: 10,
+  train_count: 1,
+  bearing_degrees: 90.0,
+  is_pausing: true,
+}
+
+test "a whale is gone once the longest pause is settled, whatever strays and echoes came in it" {
+  difference_us = each(0.0, 1000.0)
+  var separator = Separator.new(usual)
+  _ = separator.push(
+    run(0, difference_us) + [
+      Click { time_us: 40 * second, strength_db: 130.0, difference_us },
+      Click { time_us: 40_015_000, strength_db: 124.0, difference_us },
+    ]
+  )
+
+  before = separator.advance(84 * second)
+  expect before.labels.map(label => label.verdict) == [:unassigned, :echo(10)]
+  expect before.gone.is_empty() and before.present.size == 1
+  expect Whale { ..before.present[0], bearing_degrees: 90.0 } == paused
+
+  after = separator.advance(84 * second + 1)
+  expect after.gone == before.present and after.present.is_empty()
+
+  nothing = Report { labels: [], silent: [], clicking: [], gone: [], present: [] }
+  expect separator.push([]) == nothing and separator.advance(999 * second) == nothing
+  expect separator.finish() == nothing
+}
+
+test "a whale that comes back at the last moment isn't gone while that click waits" {
+  var separator = Separator.new(usual)
+  _ = separator.push(run(0, 0.0) + run(69 * second, 0.0))
+  expect separator.advance(84 * second).present == [paused]
+
+  after = separator.advance(84 * second + 1)
+  expect after.gone.is_empty()
+  expect after.present == [
+    Whale {
+      ..paused,
+      last_click_us: 69 * second,
+      click_count: 11,
+      train_count: 2,
+      is_pausing: false,
+    },
+  ]
+}
+
+test "at the end of listening, a whale is gone after just the longest pause" {
+  difference_us = each(0.0, 1000.0)
+  late_us = each(0, 1)
+  var separator = Separator.new(usual)
+  _ = separator.push(run(0, difference_us))
+  present = separator.advance(69 * second + late_us).present
+  expect present.map(whale => whale.is_pausing) == [true]
+
+  last = separator.finish()
+  expect (last.present, last.gone) == if late_us == 0 { (present, []) } else { ([], present) }
+}
+
+test "a whale whose train is cut off isn't gone, however short the longest pause" {
+  var separator = Separator.new(Settings { ..usual, max_pause_us: 1 })
+  _ = separator.push(run(0, 0.0))
+  _ = separator.advance(10 * second)
+  last = separator.finish()
+  expect last.gone.is_empty() and last.present == [Whale { ..paused, is_pausing: false }]
+}
+
+test "whales that go in one call are in the order of their last clicks, and then by number" {
+  // Whale 0 clicks the longest. Whales 1 and 2 stop together, and whale 2's click is pushed first.
+  clicks = run(0, 0.0)
+    + run(10 * second, 0.0)
+    + run(second, 1000.0)[1..]
+    + run(second, -1000.0)
+    + [Click { time_us: each(80, 999) * second, strength_db: 130.0, difference_us: 0.0 }]
+  (early, late) = reports_on(clicks)
+  expect (early.gone + late.gone).map(whale => whale.id) == [1, 2, 0]
+  expect early.gone.is_empty() or late.gone.is_empty()
 }
