@@ -4,6 +4,7 @@ import /clicktrains { Separator }
 import /core/click { Click }
 import /core/report { Label, Report, Train }
 import /core/settings { Settings }
+import ./model { Model }
 import ./sea { Noise, Whale, sounds }
 
 // There are few values of each kind, so that runs collide, and gaps often fall right on a limit.
@@ -57,7 +58,13 @@ fn clicks_of(runs: [Run]) -> List<Click> {
 fn in_one_batch(clicks: [Click], settings: Settings) -> Report {
   var separator = Separator.new(settings)
   early = separator.push(clicks)
-  joined([early, separator.finish()])
+  late = separator.finish()
+
+  var model = Model.new(settings)
+  end_us = clicks.last()?.time_us else 0
+  model.expect_report(early, end_us)
+  model.expect_last_report(late, end_us)
+  joined([early, late])
 }
 
 // It also advances the clock between clicks, and makes calls that are refused.

@@ -4,6 +4,7 @@ import /clicktrains { Separator }
 import /core/click { Click }
 import /core/report { Report, Whale }
 import /core/settings { Settings }
+import ./model { Model }
 
 const second = 1_000_000
 const usual = Settings { spacing_m: 3.0 }
@@ -172,4 +173,77 @@ test "whales that go in one call are in the order of their last clicks, and then
   (early, late) = reports_on(clicks)
   expect (early.gone + late.gone).map(whale => whale.id) == [1, 2, 0]
   expect early.gone.is_empty() or late.gone.is_empty()
+}
+
+// There are few values of each kind, so that bearings tie, and pauses often fall right on a limit.
+table Wait      | us: Int {
+  tie           | 0
+  instant       | 1
+  beat          | 1_000_000
+  minimum_pause | 9_250_000
+  short_pause   | 19_000_000
+  settled_pause | 34_000_000
+  usual_pause   | 69_000_000
+}
+
+table Source      | difference_us: F64 | strength_db: F64 {
+  abeam           | 0.0                | 130.0
+  loud_abeam      | 0.0                | 150.0
+  before_the_beam | 400.0              | 130.0
+  behind_the_beam | -400.0             | 130.0
+  ahead           | 2000.0             | 130.0
+}
+
+table Limits | pause_us: Int | swing_degrees: F64 {
+  defaults   | 60_000_000    | 15.0
+  short      | 10_000_000    | 90.0
+  shortest   | 1             | 180.0
+  longest    | 3_600_000_000 | 0.0
+}
+
+fn Limits.settings(self) -> Settings {
+  Settings { ..usual, max_pause_us: @pause_us, max_swing_degrees: @swing_degrees }
+}
+
+// A run begins some time after the previous run began.
+data Run { wait: Wait, source: Source }
+
+// This is enough runs to collide in every way, and few enough to be quick.
+type Runs = List<Run> where it.size <= 16
+
+fn clicks_of(runs: [Run]) -> List<Click> {
+  var clicks = List<Click>(), start_us = 0
+  for each in runs {
+    start_us += each.wait.us
+    clicks += run(start_us, each.source.difference_us, each.source.strength_db)
+  }
+
+  clicks.sorted_by(click => click.time_us)
+}
+
+type BatchSize = Int where 1 <= it <= 40
+
+test "each report's whales are the model's, however the clicks are batched" (
+  runs: Runs,
+  limits: Limits,
+  batch_size: BatchSize,
+  last_wait: Wait,
+) {
+  settings = limits.settings()
+  var separator = Separator.new(settings), model = Model.new(settings), now = 0
+  for batch in clicks_of(runs).chunks(batch_size) {
+    model.expect_report(separator.advance(batch[0].time_us), batch[0].time_us)
+    now = batch[batch.size - 1].time_us
+    model.expect_report(separator.push(batch), now)
+  }
+
+  now += last_wait.us
+  model.expect_report(separator.advance(now), now)
+  model.expect_last_report(separator.finish(), now)
+}
+
+test "the limits on a pause change no verdict" (runs: Runs, limits: Limits) {
+  (early, late) = reports_on(clicks_of(runs), limits.settings())
+  (usual_early, usual_late) = reports_on(clicks_of(runs))
+  expect early.labels == usual_early.labels and late.labels == usual_late.labels
 }
