@@ -1,12 +1,13 @@
 //! Reads a detector's clicks from standard input, and says how many whales were diving.
 use std::error::Error;
 use std::io::{self, BufRead, Write};
+use std::ops::RangeInclusive;
 use std::process::ExitCode;
-use stet_clicktrains::{Click, Label, Report, Separator, Settings, Train, Verdict};
+use stet_clicktrains::{Click, Label, Report, Separator, Settings, Train, Verdict, Whale};
 
 type Result<T> = std::result::Result<T, Box<dyn Error>>;
 
-const USAGE: &str = "usage: listen SPACING_METERS [--clicks] < clicks.csv";
+const USAGE: &str = "usage: listen SPACING_METERS [--clicks] [--whales] < clicks.csv";
 const HEADER: &str = "time_us,strength_db,difference_us";
 
 /// A spreadsheet puts this at the start of a file that it saves.
@@ -24,14 +25,18 @@ fn main() -> ExitCode {
 
 fn run() -> Result<()> {
     let args: Vec<String> = std::env::args().skip(1).collect();
-    let (spacing, shows_clicks) = match &args[..] {
-        [spacing] => (spacing, false),
-        [spacing, flag] if flag == "--clicks" => (spacing, true),
-        _ => return Err(USAGE.into()),
-    };
+    let (spacing, flags) = args.split_first().ok_or(USAGE)?;
+    let (mut shows_clicks, mut shows_whales) = (false, false);
+    for flag in flags {
+        match flag.as_str() {
+            "--clicks" if !shows_clicks => shows_clicks = true,
+            "--whales" if !shows_whales => shows_whales = true,
+            _ => return Err(USAGE.into()),
+        }
+    }
     let spacing_m = spacing.parse().map_err(|_| USAGE)?;
     let mut separator = Separator::new(&Settings::with_defaults(spacing_m))?;
-    let mut log = Log { out: io::stdout().lock(), shows_clicks, trains: Vec::new() };
+    let mut log = Log { out: io::stdout().lock(), shows_clicks, shows_whales, spans: Vec::new() };
 
     for (index, line) in io::stdin().lock().lines().enumerate() {
         let line = line?;
@@ -65,26 +70,45 @@ fn push_line(separator: &mut Separator, line: &str) -> Result<Report> {
 struct Log<W> {
     out: W,
     shows_clicks: bool,
-    /// The trains that have been written so far.
-    trains: Vec<Train>,
+    /// Whether it writes whales in place of trains.
+    shows_whales: bool,
+    /// From the first click to the last, for each train or whale that has been written so far.
+    spans: Vec<RangeInclusive<i64>>,
 }
 
 impl<W: Write> Log<W> {
     fn write(&mut self, report: &Report) -> Result<()> {
         if self.shows_clicks {
-            report.labels.iter().try_for_each(|label| self.write_click(label))?;
+            report.labels.iter().try_for_each(|label| self.write_click(label, report))?;
         }
-        report.silent.iter().try_for_each(|train| self.write_train(train, "fell silent"))
+        if self.shows_whales {
+            report.gone.iter().try_for_each(|whale| self.write_whale(whale, "gone since"))
+        } else {
+            report.silent.iter().try_for_each(|train| self.write_train(train, "fell silent"))
+        }
     }
 
     fn close(mut self, last: &Report) -> Result<()> {
         self.write(last)?;
-        last.clicking.iter().try_for_each(|train| self.write_train(train, "still clicking"))?;
-        Ok(writeln!(self.out, "most whales at once: {}", most_at_once(&self.trains))?)
+        if self.shows_whales {
+            for whale in &last.present {
+                let fate = if whale.is_pausing { "pausing since" } else { "still clicking at" };
+                self.write_whale(whale, fate)?;
+            }
+            Ok(writeln!(self.out, "most whales diving at once: {}", most_at_once(&self.spans))?)
+        } else {
+            last.clicking.iter().try_for_each(|train| self.write_train(train, "still clicking"))?;
+            Ok(writeln!(self.out, "most whales at once: {}", most_at_once(&self.spans))?)
+        }
     }
 
-    fn write_click(&mut self, label: &Label) -> Result<()> {
+    fn write_click(&mut self, label: &Label, report: &Report) -> Result<()> {
         let verdict = match label.verdict {
+            Verdict::InTrain { id, bearing_degrees } if self.shows_whales => {
+                let mut trains = report.silent.iter().chain(&report.clicking);
+                let train = trains.find(|train| train.id == id).expect("a report lists its trains");
+                format!("train {id}, whale {}, bearing {bearing_degrees:.0}", train.whale)
+            }
             Verdict::InTrain { id, bearing_degrees } => {
                 format!("train {id}, bearing {bearing_degrees:.0}")
             }
@@ -100,7 +124,7 @@ impl<W: Write> Log<W> {
     }
 
     fn write_train(&mut self, train: &Train, fate: &str) -> Result<()> {
-        self.trains.push(train.clone());
+        self.spans.push(train.first_click_us..=train.last_click_us);
         let Train { id, click_count, bearing_degrees, .. } = train;
         let (first, last) = (seconds(train.first_click_us), seconds(train.last_click_us));
         Ok(writeln!(
@@ -108,17 +132,24 @@ impl<W: Write> Log<W> {
             "train {id}: {click_count} clicks from {first:.1} s, {fate} at {last:.1} s, bearing {bearing_degrees:.0}"
         )?)
     }
+
+    fn write_whale(&mut self, whale: &Whale, fate: &str) -> Result<()> {
+        self.spans.push(whale.first_click_us..=whale.last_click_us);
+        let Whale { id, click_count, train_count, bearing_degrees, .. } = whale;
+        let trains = if *train_count == 1 { "train" } else { "trains" };
+        let (first, last) = (seconds(whale.first_click_us), seconds(whale.last_click_us));
+        Ok(writeln!(
+            self.out,
+            "whale {id}: {click_count} clicks in {train_count} {trains} from {first:.1} s, {fate} {last:.1} s, bearing {bearing_degrees:.0}"
+        )?)
+    }
 }
 
-/// A whale starts a new train after each pause, so it's the overlapping trains that count the whales.
-fn most_at_once(trains: &[Train]) -> usize {
-    let clicking_at = |time| {
-        trains
-            .iter()
-            .filter(|train| (train.first_click_us..=train.last_click_us).contains(&time))
-            .count()
-    };
-    trains.iter().map(|train| clicking_at(train.first_click_us)).max().unwrap_or(0)
+/// One whale may make many trains, and is a new whale on its next dive. So it's those that overlap
+/// that count.
+fn most_at_once(spans: &[RangeInclusive<i64>]) -> usize {
+    let count_at = |time| spans.iter().filter(|span| span.contains(time)).count();
+    spans.iter().map(|span| count_at(span.start())).max().unwrap_or(0)
 }
 
 fn seconds(microseconds: i64) -> f64 {

@@ -116,6 +116,11 @@ fn an_hour_with_pauses_counts_each_whale_once() {
     assert_eq!(output.matches("fell silent").count(), 4);
     assert_eq!(output.matches("still clicking").count(), 4);
     assert!(output.ends_with("most whales at once: 4\n"));
+
+    let output = listen(&["3", "--whales"], &input).unwrap();
+    assert_eq!(output.lines().count(), 5);
+    assert_eq!(output.matches("in 2 trains").count(), 4);
+    assert!(output.ends_with("most whales diving at once: 4\n"));
 }
 
 #[test]
@@ -134,4 +139,83 @@ fn echoes_on_a_wide_array_are_not_a_second_whale() {
 #[test]
 fn the_widest_spacing_is_accepted() {
     assert_eq!(listen(&["1000000"], "").unwrap(), "most whales at once: 0\n");
+}
+
+/// Each run is ten clicks a second apart, given by its first time and its arrival difference.
+fn runs(starts: &[(i64, i64)]) -> String {
+    let mut clicks: Vec<_> = starts
+        .iter()
+        .flat_map(|&(from, difference)| (0..10).map(move |n| (from + n * 1_000_000, difference)))
+        .collect();
+    clicks.sort();
+    clicks.iter().map(|(time, difference)| format!("{time},130,{difference}\n")).collect()
+}
+
+fn taking_turns() -> String {
+    runs(&[(0, 1000), (15_000_000, -1000), (30_000_000, 1000), (45_000_000, -1000)])
+}
+
+#[test]
+fn whales_can_be_shown_in_place_of_trains() {
+    assert_eq!(
+        listen(&["3", "--whales"], &taking_turns()).unwrap(),
+        "whale 0: 20 clicks in 2 trains from 0.0 s, pausing since 39.0 s, bearing 60\n\
+         whale 1: 20 clicks in 2 trains from 15.0 s, still clicking at 54.0 s, bearing 120\n\
+         most whales diving at once: 2\n"
+    );
+    assert_eq!(
+        listen(&["3"], &taking_turns()).unwrap(),
+        "train 0: 10 clicks from 0.0 s, fell silent at 9.0 s, bearing 60\n\
+         train 1: 10 clicks from 15.0 s, fell silent at 24.0 s, bearing 120\n\
+         train 2: 10 clicks from 30.0 s, fell silent at 39.0 s, bearing 60\n\
+         train 3: 10 clicks from 45.0 s, still clicking at 54.0 s, bearing 120\n\
+         most whales at once: 1\n"
+    );
+    assert_eq!(listen(&["3", "--whales"], "").unwrap(), "most whales diving at once: 0\n");
+}
+
+#[test]
+fn a_click_names_its_whale_only_if_whales_are_shown() {
+    let run = |args: &[&str]| listen(args, &taking_turns()).unwrap();
+    let both = run(&["3", "--clicks", "--whales"]);
+    assert!(both.contains("\nclick 20 at 30.000 s: train 2, whale 0, bearing 60\n"));
+    assert_eq!(both, run(&["3", "--whales", "--clicks"]));
+    assert!(run(&["3", "--clicks"]).contains("\nclick 20 at 30.000 s: train 2, bearing 60\n"));
+}
+
+#[test]
+fn an_unknown_or_repeated_flag_is_refused() {
+    for flags in [["--whales", "--whale"], ["--whales", "--whales"], ["--clicks", "--clicks"]] {
+        assert!(listen(&["3", flags[0], flags[1]], "").unwrap_err().starts_with("listen: usage:"));
+    }
+}
+
+#[test]
+fn a_whale_that_pauses_for_too_long_is_gone() {
+    let run = |second_us| listen(&["3", "--whales"], &runs(&[(0, 1000), (second_us, 1000)]));
+    assert_eq!(
+        run(69_000_000).unwrap(),
+        "whale 0: 20 clicks in 2 trains from 0.0 s, still clicking at 78.0 s, bearing 60\n\
+         most whales diving at once: 1\n"
+    );
+    assert_eq!(
+        run(69_000_001).unwrap(),
+        "whale 0: 10 clicks in 1 train from 0.0 s, gone since 9.0 s, bearing 60\n\
+         whale 1: 10 clicks in 1 train from 69.0 s, still clicking at 78.0 s, bearing 60\n\
+         most whales diving at once: 1\n"
+    );
+}
+
+#[test]
+fn a_whale_is_shown_as_it_goes() {
+    let output = listen(&["3", "--whales", "--clicks"], &runs(&[(0, 1000), (99_000_000, 1000)]));
+    assert!(output.unwrap().contains("gone since 9.0 s, bearing 60\nclick 10 at 99.000 s"));
+}
+
+#[test]
+fn a_whale_is_diving_at_both_its_first_click_and_its_last() {
+    for (second_us, most) in [(9_000_000, 2), (9_000_001, 1)] {
+        let output = listen(&["3", "--whales"], &runs(&[(0, 1000), (second_us, -1000)])).unwrap();
+        assert!(output.ends_with(&format!("most whales diving at once: {most}\n")), "{output}");
+    }
 }
