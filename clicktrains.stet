@@ -7,10 +7,10 @@ import ./core/background { Background }
 import ./core/click { Click, Heard, Time }
 import ./core/hearing { Hearing }
 import ./core/ledger { Ledger }
-import ./core/report { Label, Report, Train }
+import ./core/report { Label, Report, Train, Whale }
 import ./core/rules {
-  are_consistent, are_long_enough, is_in_order, keeps_the_rules, labels_each_once, longest_gap_us,
-  may_all_go_on,
+  are_consistent, are_long_enough, follows_every_whale, is_in_order, keeps_the_rules,
+  labels_each_once, longest_gap_us, may_all_go_on,
 }
 import ./core/search { Search, begun_tracks_go_on }
 import ./core/settings { BadSettings, Settings }
@@ -37,6 +37,7 @@ pub type Separator {
   pushed: ProofOnly<List<Click>> = proof_only([]),
   labeled: ProofOnly<List<Label>> = proof_only([]),
   silenced: ProofOnly<List<Train>> = proof_only([]),
+  departed: ProofOnly<List<Whale>> = proof_only([]),
 }
   claim every method except [finish] { identical(@settings, old @settings) }
   claim every pub method except [finish] {
@@ -58,6 +59,7 @@ pub type Separator {
   claim identical(@waiting.items(), @hearing.history[@ledger.all_labels.size..])
   claim identical(@ledger.all_labels, @labeled + @ledger.labels)
   claim identical(@ledger.all_silent, @silenced + @ledger.silent)
+  claim identical(@ledger.pod.all_gone, @departed + @ledger.pod.gone)
 
 export fn Separator.new(settings: Settings) -> Separator fails BadSettings {
   claim succeeds == are_consistent(settings)
@@ -68,6 +70,7 @@ export fn Separator.new(settings: Settings) -> Separator fails BadSettings {
       and result.pushed.is_empty()
       and result.labeled.is_empty()
       and result.silenced.is_empty()
+      and result.departed.is_empty()
   }
 
   settings.check()
@@ -131,6 +134,13 @@ export fn Separator.finish(take self) -> Report {
     result.clicking,
     old @settings,
   )
+  claim follows_every_whale(
+    old @silenced + result.silent,
+    result.clicking,
+    old @departed + result.gone,
+    result.present,
+    old @settings,
+  )
   claim if (old self).is_listening() {
     may_all_go_on(result.clicking, old @now, old @settings)
       and are_long_enough(result.clicking, old @settings)
@@ -151,7 +161,9 @@ export fn Separator.finish(take self) -> Report {
 spec fn Separator.has_reported(self, report: Report, before: Separator) -> Bool {
   identical(@labeled, before.labeled + report.labels)
     and identical(@silenced, before.silenced + report.silent)
+    and identical(@departed, before.departed + report.gone)
     and keeps_the_rules(@pushed, @labeled, @silenced, report.clicking, @settings)
+    and follows_every_whale(@silenced, report.clicking, @departed, report.present, @settings)
     and every at in @labeled.size..@pushed.size {
       @now - @pushed[at].time_us <= @settings.settle_delay_us
     }
@@ -178,6 +190,7 @@ spec fn Separator.has_same_history(self, before: Separator) -> Bool {
   identical(@pushed, before.pushed)
     and identical(@labeled, before.labeled)
     and identical(@silenced, before.silenced)
+    and identical(@departed, before.departed)
 }
 
 fn check_order(clicks: [Click], now: Time) {
@@ -194,6 +207,7 @@ fn Separator.take_in(edit self, click: Click) {
   claim if (old self).is_listening() { @is_listening() }
   claim @now == old @now and identical(@pushed, old @pushed + [click])
   claim identical(@labeled, old @labeled) and identical(@silenced, old @silenced)
+  claim identical(@departed, old @departed)
 
   heard = @hearing.hear(click)
   @search.add(heard, @background.add(heard))
@@ -248,5 +262,6 @@ fn Separator.report(edit self) -> Report {
   report = @ledger.report()
   @labeled = proof_only(@labeled + report.labels)
   @silenced = proof_only(@silenced + report.silent)
+  @departed = proof_only(@departed + report.gone)
   report
 }

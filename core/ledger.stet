@@ -5,8 +5,9 @@ import ./click { Heard }
 import ./pod { Pod }
 import ./report { Label, Report, Train, Verdict }
 import ./rules {
-  are_long_enough, close_clicks_are_apart, echoes_are_marked, gaps_are_short, has_no_later_click,
-  has_train, lists_every_train, no_echo_starts_a_train, silence_is_final, sums_up, train_of, trails,
+  are_long_enough, close_clicks_are_apart, echoes_are_marked, follows_every_whale, gaps_are_short,
+  has_no_later_click, has_train, lists_every_train, no_echo_starts_a_train, silence_is_final,
+  sums_up, train_of, trails,
 }
 import ./search { Begun, Place, begun_after, may_settle }
 import ./settings { Settings }
@@ -59,6 +60,14 @@ pub type Ledger {
   claim every id in 0..@train_count {
     has_train(@all_silent, id) or any each in @open { each.train.id == id }
   }
+  // The pod has the same trains.
+  claim identical(@pod.settings, @settings) and identical(@pod.silent, @all_silent)
+  claim every each in @open {
+    @pod.going.get(each.train.whale) is some(train) and identical(train, each.train)
+  }
+  claim every id, _ in @pod.going {
+    any each in @open { each.train.whale == id }
+  }
 
 // Each track that the search has begun is an open train, with the same count and last click.
 pub spec fn Ledger.agrees_with(self, begun: SpecMap<Size, Begun>) -> Bool {
@@ -107,6 +116,7 @@ pub fn Ledger.record(
   claim (old @silent).size <= @silent.size
     and identical(@silent[..(old @silent).size], old @silent)
     and identical(@all_silent, old @all_silent + @silent[(old @silent).size..])
+  claim identical(@pod.gone, old @pod.gone) and identical(@pod.all_gone, old @pod.all_gone)
 
   var verdict: Verdict = if heard.echo_of is some(source) { :echo(source) } else { :unassigned }
   if proposed is some(place) {
@@ -151,6 +161,7 @@ pub fn Ledger.see_off(edit self, moment_us: Int) { @pod.see_off(moment_us) }
 // Hands over what has been recorded since the last report.
 pub fn Ledger.report(edit self) -> Report {
   claim lists_every_train(@all_labels, @all_silent, result.clicking)
+  claim follows_every_whale(@all_silent, result.clicking, @pod.all_gone, result.present, @settings)
 
   Report {
     labels: replace(edit @labels, []),

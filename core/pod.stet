@@ -2,15 +2,48 @@
 
 import ./click { Time }
 import ./report { Train, Whale }
+import ./rules { has_whale, is_made_of, lists_each_whale_once, may_join, swing_from, trains_of }
 import ./settings { Settings }
 
 pub type Pod {
   pub readonly settings: Settings,
-  // These are in the order of their numbers.
   pub readonly present: List<Whale> = [],
-  whale_count: Size = 0,
+  pub readonly whale_count: Size = 0,
   // The whales that have gone and haven't been reported yet.
   pub readonly gone: List<Whale> = [],
+  // For the claims: every whale that has gone, every train that has fallen silent, and the train
+  // that each clicking whale has going.
+  pub readonly all_gone: ProofOnly<List<Whale>> = proof_only([]),
+  pub readonly silent: ProofOnly<List<Train>> = proof_only([]),
+  pub readonly going: ProofOnly<SpecMap<Size, Train>> = proof_only(SpecMap()),
+}
+  claim lists_each_whale_once(@all_gone, @present)
+  claim every whale in @present { whale.id < @whale_count and @accounts_for(whale) }
+  claim every whale in @all_gone { whale.id < @whale_count and @accounts_for(whale) }
+  claim every id in 0..@whale_count { has_whale(@all_gone, id) or has_whale(@present, id) }
+  claim every train in @silent { train.whale < @whale_count }
+  claim every id, train in @going { train.whale == id and has_whale(@present, id) }
+
+spec fn Pod.accounts_for(self, whale: Whale) -> Bool {
+  if @going.get(whale.id) is some(train) {
+    not whale.is_pausing and is_made_of(whale, trains_of(whale.id, @silent) + [train], @settings)
+  } else {
+    whale.is_pausing and is_made_of(whale, trains_of(whale.id, @silent), @settings)
+  }
+}
+
+// The click either carries on its whale's train, or begins one that may have this whale.
+spec fn Pod.may_add(self, train: Train) -> Bool {
+  if @going.get(train.whale) is some(was) {
+    train.first_click_us == was.first_click_us and train.click_count == was.click_count + 1
+  } else {
+    train.first_click_us == train.last_click_us
+      and train.click_count == 1
+      and (train.whale == @whale_count or any whale in @present {
+        whale.id == train.whale
+          and may_join(whale, train.first_click_us, train.bearing_degrees, @settings)
+      })
+  }
 }
 
 pub fn Pod.new(settings: Settings) -> Pod { Pod { settings } }
@@ -18,6 +51,21 @@ pub fn Pod.new(settings: Settings) -> Pod { Pod { settings } }
 // Returns the number of the whale that a train belongs to, given its first click. If no whale fits,
 // that's the next number.
 pub fn Pod.whale_for(self, time_us: Time, bearing_degrees: F64) -> Size {
+  spec candidates = @present.filter(whale => may_join(whale, time_us, bearing_degrees, @settings))
+  claim if candidates.is_empty() {
+    result == @whale_count
+  } else {
+    any chosen in candidates {
+      chosen.id == result and every other in candidates {
+        swing_from(chosen, bearing_degrees) <= swing_from(other, bearing_degrees)
+          and (chosen.id <= other.id
+            or swing_from(chosen, bearing_degrees) < swing_from(other, bearing_degrees))
+      }
+    }
+  }
+
+  claim not @going.has(result)
+
   fitting = @present.filter(whale => fits(whale, time_us, bearing_degrees, @settings))
 
   // In a tie this takes the first, which has the lowest number.
@@ -26,19 +74,34 @@ pub fn Pod.whale_for(self, time_us: Time, bearing_degrees: F64) -> Size {
 
 // Gives a train's latest click to its whale.
 pub fn Pod.add_click(edit self, train: Train, has_fallen_silent: Bool) {
-  index = @present.find_where(whale => whale.id == train.whale) else {
+  proved require @may_add(train)
+
+  if @present.find_where(whale => whale.id == train.whale) is some(index) {
+    carry_on(edit @present[index], train, has_fallen_silent)
+  } else {
     @present.push(begun_by(train, has_fallen_silent))
     @whale_count += 1
-    return
   }
 
-  carry_on(edit @present[index], train, has_fallen_silent)
+  if has_fallen_silent {
+    @silent = proof_only(@silent + [train])
+    @going = proof_only(@going.without(train.whale))
+  } else {
+    @going = proof_only(@going.with_entry(train.whale, train))
+  }
 }
 
 // Finds the whales that have gone, given that every click before this moment is settled.
 pub fn Pod.see_off(edit self, moment_us: Int) {
-  leaving = @present.filter(whale => has_gone(whale, moment_us, @settings))
-  @gone.append(leaving.sorted_by(whale => (whale.last_click_us, whale.id)))
+  claim (old @gone).size <= @gone.size
+    and identical(@gone[..(old @gone).size], old @gone)
+    and identical(@all_gone, old @all_gone + @gone[(old @gone).size..])
+
+  leaving = @present
+    .filter(whale => has_gone(whale, moment_us, @settings))
+    .sorted_by(whale => (whale.last_click_us, whale.id))
+  @all_gone = proof_only(@all_gone + leaving)
+  @gone.append(leaving)
   @present.retain(whale => not has_gone(whale, moment_us, @settings))
 }
 
@@ -46,7 +109,7 @@ pub fn Pod.see_off(edit self, moment_us: Int) {
 pub fn Pod.report_gone(edit self) -> List<Whale> { replace(edit @gone, []) }
 
 fn has_gone(whale: Whale, moment_us: Int, settings: Settings) -> Bool {
-  whale.is_pausing and moment_us - whale.last_click_us > settings.max_pause_us
+  whale.is_pausing and moment_us > whale.last_click_us + settings.max_pause_us
 }
 
 fn fits(whale: Whale, time_us: Time, bearing_degrees: F64, settings: Settings) -> Bool {

@@ -1,7 +1,7 @@
 // The rules of NOTES.md, as the claims state them. Nothing here is shared with the code.
 
 import ./click { Click }
-import ./report { Label, Train, Verdict }
+import ./report { Label, Train, Verdict, Whale }
 import ./settings { Settings }
 
 pub spec fn is_in_order(clicks: [Click], now: Int) -> Bool {
@@ -170,4 +170,90 @@ pub spec fn keeps_the_rules(
     and are_long_enough(silent, settings)
     and silence_is_final(labels, silent)
     and lists_every_train(labels, silent, clicking)
+}
+
+// Whether a train that begins at this time and bearing fits a whale.
+pub spec fn may_join(whale: Whale, time_us: Int, bearing: F64, settings: Settings) -> Bool {
+  whale.is_pausing
+    and time_us >= whale.last_click_us + settings.min_interval_us
+    and time_us <= whale.last_click_us + settings.max_pause_us
+    and swing_from(whale, bearing) <= settings.max_swing_degrees
+}
+
+pub spec fn swing_from(whale: Whale, bearing: F64) -> F64 {
+  (bearing - whale.bearing_degrees).abs()
+}
+
+pub spec fn are_in_order(whales: [Whale]) -> Bool {
+  every at, whale in whales {
+    every earlier in 0..at { whales[earlier].id < whale.id }
+  }
+}
+
+pub spec fn trains_of(id: Size, trains: [Train]) -> [Train] {
+  trains.filter(train => train.whale == id)
+}
+
+// Rule 9. A whale's facts are those of these trains, and each of them begins after a pause.
+pub spec fn is_made_of(whale: Whale, own: [Train], settings: Settings) -> Bool {
+  whale.train_count == own.size > 0
+    and whale.click_count == own.sum(train => train.click_count)
+    and whale.first_click_us == own[0].first_click_us
+    and whale.last_click_us == own[own.size - 1].last_click_us
+    and identical(whale.bearing_degrees, own[own.size - 1].bearing_degrees)
+    and every at in 1..own.size {
+      settings.min_interval_us
+        <= own[at].first_click_us - own[at - 1].last_click_us
+        <= settings.max_pause_us
+    }
+}
+
+// Rule 9. A whale is made of its silent trains, and of one that's clicking unless it's pausing.
+pub spec fn owns_its_trains(
+  whale: Whale,
+  silent: [Train],
+  clicking: [Train],
+  settings: Settings,
+) -> Bool {
+  if whale.is_pausing {
+    is_made_of(whale, trains_of(whale.id, silent), settings)
+      and every train in clicking { train.whale != whale.id }
+  } else {
+    any train in clicking {
+      train.whale == whale.id and is_made_of(whale, trains_of(whale.id, silent) + [train], settings)
+    }
+  }
+}
+
+pub spec fn has_whale(whales: [Whale], id: Size) -> Bool {
+  any whale in whales { whale.id == id }
+}
+
+// Rule 10. No whale is listed twice, and only a pausing one is gone.
+pub spec fn lists_each_whale_once(gone: [Whale], present: [Whale]) -> Bool {
+  are_in_order(present) and every at, whale in gone {
+    whale.is_pausing
+      and every earlier in 0..at { gone[earlier].id != whale.id }
+      and every other in present { other.id != whale.id }
+  }
+}
+
+// Rules 9 and 10. Each train's whale is either gone or present, and agrees with its trains.
+pub spec fn follows_every_whale(
+  silent: [Train],
+  clicking: [Train],
+  gone: [Whale],
+  present: [Whale],
+  settings: Settings,
+) -> Bool {
+  lists_each_whale_once(gone, present)
+    and every whale in gone { owns_its_trains(whale, silent, clicking, settings) }
+    and every whale in present { owns_its_trains(whale, silent, clicking, settings) }
+    and every train in silent {
+      has_whale(gone, train.whale) or has_whale(present, train.whale)
+    }
+    and every at, train in clicking {
+      has_whale(present, train.whale)
+        and every earlier in 0..at { clicking[earlier].whale != train.whale }
+    }
 }
