@@ -9,8 +9,8 @@ import ./core/hearing { Hearing }
 import ./core/ledger { Ledger }
 import ./core/report { Label, Report, Train, Whale }
 import ./core/rules {
-  are_consistent, are_long_enough, follows_every_whale, is_in_order, keeps_the_rules,
-  labels_each_once, longest_gap_us, may_all_go_on,
+  are_consistent, are_long_enough, are_overdue, follows_every_whale, is_in_order, keep_their_whales,
+  keeps_the_rules, labels_each_once, longest_gap_us, may_all_come_back, may_all_go_on,
 }
 import ./core/search { Search, begun_tracks_go_on }
 import ./core/settings { BadSettings, Settings }
@@ -37,6 +37,7 @@ pub type Separator {
   pushed: ProofOnly<List<Click>> = proof_only([]),
   labeled: ProofOnly<List<Label>> = proof_only([]),
   silenced: ProofOnly<List<Train>> = proof_only([]),
+  listed: ProofOnly<List<Train>> = proof_only([]),
   departed: ProofOnly<List<Whale>> = proof_only([]),
 }
   claim every method except [finish] { identical(@settings, old @settings) }
@@ -60,6 +61,10 @@ pub type Separator {
   claim identical(@ledger.all_labels, @labeled + @ledger.labels)
   claim identical(@ledger.all_silent, @silenced + @ledger.silent)
   claim identical(@ledger.pod.all_gone, @departed + @ledger.pod.gone)
+  claim every train in @listed { @ledger.is_as_given(train) }
+  // No whale is kept past its time, or goes in a pause that's short enough.
+  claim may_all_come_back(@ledger.pod.present, @now - @settings.settle_delay_us, @settings)
+  claim are_overdue(@ledger.pod.all_gone, @now, @settings)
 
 export fn Separator.new(settings: Settings) -> Separator fails BadSettings {
   claim succeeds == are_consistent(settings)
@@ -70,6 +75,7 @@ export fn Separator.new(settings: Settings) -> Separator fails BadSettings {
       and result.pushed.is_empty()
       and result.labeled.is_empty()
       and result.silenced.is_empty()
+      and result.listed.is_empty()
       and result.departed.is_empty()
   }
 
@@ -141,6 +147,9 @@ export fn Separator.finish(take self) -> Report {
     result.present,
     old @settings,
   )
+  claim keep_their_whales(result.silent + result.clicking, old @listed)
+  claim are_overdue(result.gone, old @now, old @settings)
+  claim may_all_come_back(result.present, old @now, old @settings)
   claim if (old self).is_listening() {
     may_all_go_on(result.clicking, old @now, old @settings)
       and are_long_enough(result.clicking, old @settings)
@@ -161,20 +170,26 @@ export fn Separator.finish(take self) -> Report {
 spec fn Separator.has_reported(self, report: Report, before: Separator) -> Bool {
   identical(@labeled, before.labeled + report.labels)
     and identical(@silenced, before.silenced + report.silent)
+    and identical(@listed, before.listed + report.clicking)
     and identical(@departed, before.departed + report.gone)
     and keeps_the_rules(@pushed, @labeled, @silenced, report.clicking, @settings)
     and follows_every_whale(@silenced, report.clicking, @departed, report.present, @settings)
+    and keep_their_whales(report.silent + report.clicking, before.listed)
+    and may_all_come_back(report.present, @now - @settings.settle_delay_us, @settings)
     and every at in @labeled.size..@pushed.size {
       @now - @pushed[at].time_us <= @settings.settle_delay_us
     }
     and if before.is_listening() {
       may_all_go_on(report.clicking, @now - @settings.settle_delay_us, @settings)
+        and are_overdue(report.gone, @now - @settings.settle_delay_us, @settings)
     }
 }
 
-// Every open train has another click waiting. That holds from `new` until `finish` cuts some off.
+// Every open train has another click waiting, and no whale has gone while a click that could end
+// its pause was unsettled. That holds from `new` until `finish`.
 spec fn Separator.is_listening(self) -> Bool {
   every each in @ledger.open { @search.begun.has(each.first) }
+    and are_overdue(@ledger.pod.all_gone, @now - @settings.settle_delay_us, @settings)
 }
 
 spec fn Separator.cut_off_trains_may_go_on(self, now: Time) -> Bool {
@@ -190,6 +205,7 @@ spec fn Separator.has_same_history(self, before: Separator) -> Bool {
   identical(@pushed, before.pushed)
     and identical(@labeled, before.labeled)
     and identical(@silenced, before.silenced)
+    and identical(@listed, before.listed)
     and identical(@departed, before.departed)
 }
 
@@ -207,7 +223,7 @@ fn Separator.take_in(edit self, click: Click) {
   claim if (old self).is_listening() { @is_listening() }
   claim @now == old @now and identical(@pushed, old @pushed + [click])
   claim identical(@labeled, old @labeled) and identical(@silenced, old @silenced)
-  claim identical(@departed, old @departed)
+  claim identical(@listed, old @listed) and identical(@departed, old @departed)
 
   heard = @hearing.hear(click)
   @search.add(heard, @background.add(heard))
@@ -254,6 +270,9 @@ fn Separator.report(edit self) -> Report {
     may_all_go_on(result.clicking, @now, @settings) and are_long_enough(result.clicking, @settings)
   }
 
+  claim identical(result.present, old @ledger.pod.present)
+    and identical(result.gone, old @ledger.pod.gone)
+
   proof begun_tracks_go_on(@search)
   prove every _, track in @search.begun {
     @now - @settings.settle_delay_us - track.last_us <= longest_gap_us(@settings)
@@ -262,6 +281,7 @@ fn Separator.report(edit self) -> Report {
   report = @ledger.report()
   @labeled = proof_only(@labeled + report.labels)
   @silenced = proof_only(@silenced + report.silent)
+  @listed = proof_only(@listed + report.clicking)
   @departed = proof_only(@departed + report.gone)
   report
 }

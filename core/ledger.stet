@@ -26,6 +26,8 @@ pub type Ledger {
   // These two hold all that has been recorded, whether or not it's reported.
   pub readonly all_labels: ProofOnly<List<Label>> = proof_only([]),
   pub readonly all_silent: ProofOnly<List<Train>> = proof_only([]),
+  // The whale that each train was given when it began.
+  pub readonly owners: ProofOnly<List<Size>> = proof_only([]),
 }
   claim no_echo_starts_a_train(@all_labels, @settings)
   claim echoes_are_marked(@all_labels, @settings)
@@ -68,6 +70,12 @@ pub type Ledger {
   claim every id, _ in @pod.going {
     any each in @open { each.train.whale == id }
   }
+  // No train changes its whale.
+  claim @owners.size == @train_count
+  claim every each in @open { @is_as_given(each.train) }
+  claim every train in @all_silent { @is_as_given(train) }
+
+pub spec fn Ledger.is_as_given(self, train: Train) -> Bool { @owners.get(train.id) == train.whale }
 
 // Each track that the search has begun is an open train, with the same count and last click.
 pub spec fn Ledger.agrees_with(self, begun: SpecMap<Size, Begun>) -> Bool {
@@ -117,6 +125,11 @@ pub fn Ledger.record(
     and identical(@silent[..(old @silent).size], old @silent)
     and identical(@all_silent, old @all_silent + @silent[(old @silent).size..])
   claim identical(@pod.gone, old @pod.gone) and identical(@pod.all_gone, old @pod.all_gone)
+  claim every id, whale in old @owners { @owners.get(id) == whale }
+  claim every whale in @pod.present {
+    whale.last_click_us == heard.click.time_us
+      or any was in old @pod.present { identical(was, whale) }
+  }
 
   var verdict: Verdict = if heard.echo_of is some(source) { :echo(source) } else { :unassigned }
   if proposed is some(place) {
@@ -127,6 +140,7 @@ pub fn Ledger.record(
       new_train = begun_by(heard, @train_count, whale, bearing_degrees)
       @open.push(Open { first: place.first, train: new_train })
       @train_count += 1
+      @owners = proof_only(@owners + [whale])
     } else {
       carry_on(edit @open[index].train, heard, bearing_degrees)
     }
@@ -138,11 +152,20 @@ pub fn Ledger.record(
 
     train = @open[index].train
     verdict = :in_train(train.id, bearing_degrees)
+    prove every id, _ in @pod.going {
+      any each in @open { each.train.whale == id }
+    }
+
     @pod.add_click(train, place.sequel is :silence)
+
     if place.sequel is :silence {
       _ = @open.remove(index)
       prove every first, _ in begun {
         first == place.first or any each in @open { each.first == first }
+      }
+
+      prove every id, _ in old @pod.going {
+        id == train.whale or any each in @open { each.train.whale == id }
       }
 
       @silent.push(train)

@@ -2,7 +2,10 @@
 
 import ./click { Time }
 import ./report { Train, Whale }
-import ./rules { has_whale, is_made_of, lists_each_whale_once, may_join, swing_from, trains_of }
+import ./rules {
+  are_overdue, has_whale, is_made_of, lists_each_whale_once, may_all_come_back, may_join,
+  swing_from, trains_of,
+}
 import ./settings { Settings }
 
 pub type Pod {
@@ -65,6 +68,9 @@ pub fn Pod.whale_for(self, time_us: Time, bearing_degrees: F64) -> Size {
   }
 
   claim not @going.has(result)
+  claim result == @whale_count or any whale in @present {
+    whale.id == result and may_join(whale, time_us, bearing_degrees, @settings)
+  }
 
   fitting = @present.filter(whale => fits(whale, time_us, bearing_degrees, @settings))
 
@@ -75,16 +81,43 @@ pub fn Pod.whale_for(self, time_us: Time, bearing_degrees: F64) -> Size {
 // Gives a train's latest click to its whale.
 pub fn Pod.add_click(edit self, train: Train, has_fallen_silent: Bool) {
   proved require @may_add(train)
+  claim identical(@settings, old @settings)
+    and identical(@gone, old @gone)
+    and identical(@all_gone, old @all_gone)
+  claim if has_fallen_silent {
+    identical(@silent, old @silent + [train])
+      and identical(@going, (old @going).without(train.whale))
+  } else {
+    identical(@silent, old @silent)
+      and identical(@going, (old @going).with_entry(train.whale, train))
+  }
 
+  claim every whale in @present {
+    whale.last_click_us == train.last_click_us or any was in old @present { identical(was, whale) }
+  }
+
+  spec own = trains_of(train.whale, @silent) + [train]
   if @present.find_where(whale => whale.id == train.whale) is some(index) {
     carry_on(edit @present[index], train, has_fallen_silent)
+    prove is_made_of(@present[index], own, @settings)
   } else {
     @present.push(begun_by(train, has_fallen_silent))
     @whale_count += 1
+    prove own.size == 1
+  }
+
+  // Only the train's own whale has changed.
+  prove every whale in @present {
+    if whale.id == train.whale {
+      whale.is_pausing == has_fallen_silent and is_made_of(whale, own, @settings)
+    } else {
+      @accounts_for(whale)
+    }
   }
 
   if has_fallen_silent {
     @silent = proof_only(@silent + [train])
+    prove identical(trains_of(train.whale, @silent), own)
     @going = proof_only(@going.without(train.whale))
   } else {
     @going = proof_only(@going.with_entry(train.whale, train))
@@ -96,6 +129,8 @@ pub fn Pod.see_off(edit self, moment_us: Int) {
   claim (old @gone).size <= @gone.size
     and identical(@gone[..(old @gone).size], old @gone)
     and identical(@all_gone, old @all_gone + @gone[(old @gone).size..])
+  claim are_overdue(@gone[(old @gone).size..], moment_us, @settings)
+  claim may_all_come_back(@present, moment_us, @settings)
 
   leaving = @present
     .filter(whale => has_gone(whale, moment_us, @settings))

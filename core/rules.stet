@@ -257,3 +257,24 @@ pub spec fn follows_every_whale(
         and every earlier in 0..at { clicking[earlier].whale != train.whale }
     }
 }
+
+// Rule 9. A train has the whale that it had whenever it was listed before.
+pub spec fn keep_their_whales(trains: [Train], listed: [Train]) -> Bool {
+  every train in trains {
+    every was in listed {
+      if was.id == train.id { was.whale == train.whale }
+    }
+  }
+}
+
+// Each of these whales has been quiet for more than the longest pause at this moment.
+pub spec fn are_overdue(whales: [Whale], moment_us: Int, settings: Settings) -> Bool {
+  every whale in whales { moment_us - whale.last_click_us > settings.max_pause_us }
+}
+
+// None of these whales has paused for more than the longest pause at this moment.
+pub spec fn may_all_come_back(whales: [Whale], moment_us: Int, settings: Settings) -> Bool {
+  every whale in whales {
+    if whale.is_pausing { moment_us - whale.last_click_us <= settings.max_pause_us }
+  }
+}
