@@ -103,6 +103,7 @@ export fn Separator.push(edit self, clicks: [Click]) -> Report fails OutOfOrder 
   check_order(clicks, @now)
 
   for at, click in clicks {
+    // The clock is at the previous click, so the next can't turn it back.
     invariant @now == if at == 0 { old @now } else { clicks[at - 1].time_us }
 
     @move_clock(click.time_us)
