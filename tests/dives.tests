@@ -1,0 +1,82 @@
+// Dives with pauses, in the simulated sea. README.md gives figures from a hundred of each kind.
+
+import random
+import /clicktrains { Separator }
+import /core/settings { Settings }
+import ./sea { Noise, Sound, Whale, sounds }
+
+const dive_seconds = 600
+
+fn between(edit rng: random.Rng, low: F64, high: F64) -> F64 { low + (high - low) * rng.float() }
+
+// One whale, which clicks for 30 to 90 seconds at a time, and pauses for 5 to 30.
+fn spells(bearing: F64, edit rng: random.Rng) -> List<Whale> {
+  whale = Whale { bearing, interval: between(edit rng, 0.5, 1.2) }
+  var all = List<Whale>(), from = 0.0
+  while from < F64(dive_seconds) {
+    until = min(from + between(edit rng, 30.0, 90.0), F64(dive_seconds))
+    all.push(Whale { ..whale, from, until })
+    from = until + between(edit rng, 5.0, 30.0)
+  }
+
+  all
+}
+
+// Four whales, some degrees apart, among one stray click a second.
+fn dive(seed: Int, apart_degrees: F64) -> List<Sound> {
+  var rng = random.new(seed), whales = List<Whale>()
+  for n in 0..4 {
+    whales += spells(90.0 + apart_degrees * (F64(n) - 1.5), edit rng)
+  }
+
+  sounds(seed, whales, [Noise { per_second: 1.0, until: F64(dive_seconds) }])
+}
+
+// What the crew is told, if it takes a report every second.
+data Tally {
+  train_count: Size = 0,
+  whale_count: Size = 0,
+  // How many whales were present and how many trains were clicking, at each second.
+  present: List<Size> = [],
+  clicking: List<Size> = [],
+}
+
+fn tally(heard: [Sound], settings: Settings = Settings { spacing_m: 3.0 }) -> Tally {
+  var separator = Separator.new(settings), told = Tally {}
+  for second in heard.chunks_by(sound => sound.click.time_us / 1_000_000) {
+    report = separator.push(second.map(sound => sound.click))
+    told.train_count += report.silent.size
+    told.whale_count += report.gone.size
+    told.present.push(report.present.size)
+    told.clicking.push(report.clicking.size)
+  }
+
+  last = separator.finish()
+  told.train_count += last.silent.size + last.clicking.size
+  told.whale_count += last.gone.size + last.present.size
+  told
+}
+
+// One whale from 60 degrees, which is heard from another bearing after a pause.
+fn coming_back(seed: Int, pause_seconds: F64, bearing: F64) -> List<Sound> {
+  from = 60.0 + pause_seconds
+  whale = Whale { bearing: 60.0, interval: 0.8 }
+  sounds(seed, [whale, Whale { ..whale, bearing, from, until: from + 60.0 }])
+}
+
+test "four whales that pause make many trains, and are counted as four throughout" {
+  told = tally(dive(each(0..4), 30.0))
+  expect told.train_count >= 25 and told.whale_count == 4
+  expect told.present[20..].all(count => count == 4)
+}
+
+test "a whale is followed through a small turn of the boat, but not a large one" {
+  seed = each(0..4)
+  expect tally(coming_back(seed, 20.0, 72.0)).whale_count == 1
+  expect tally(coming_back(seed, 20.0, 78.0)).whale_count == 2
+}
+
+test "a whale's next dive is a new whale, which isn't present along with the old" {
+  told = tally(coming_back(each(0..4), 600.0, 60.0))
+  expect told.whale_count == 2 and told.present.max() == 1
+}
