@@ -3,7 +3,8 @@
 A library for Rust programs that untangles overlapping sperm whale clicks into separate trains, by
 rhythm, strength and direction, and sets aside the echoes from the sea surface. Your program keeps
 the two hydrophones and detects the clicks. About 15 seconds after each click, the library says which
-train it's in and at what bearing, or that it's an echo, or that it's unassigned.
+train it's in and at what bearing, or that it's an echo, or that it's unassigned. It also joins the
+trains into whales across their pauses, and says when a whale has stopped for good.
 
 ## Try it
 Build the crate, and run the small caller in hosts/rust on a simulated dive. The 3 is the distance
@@ -19,6 +20,14 @@ It prints:
     train 2: 10 clicks from 14.9 s, still clicking at 29.1 s, bearing 130
     most whales at once: 3
 
+With `--whales` after the 3, it prints whales in place of trains. A whale that has stopped for good is
+printed as it goes, with `gone since`.
+
+    whale 0: 16 clicks in 1 train from 1.9 s, pausing since 17.2 s, bearing 57
+    whale 1: 23 clicks in 1 train from 3.3 s, still clicking at 29.8 s, bearing 66
+    whale 2: 10 clicks in 1 train from 14.9 s, still clicking at 29.1 s, bearing 130
+    most whales diving at once: 3
+
 ## Call it
 Add `stet_clicktrains = { path = "dist/rust" }` to your dependencies.
 
@@ -32,7 +41,7 @@ fn main() -> Result<(), Box<dyn std::error::Error>> {
         show(separator.push(&[click])?);
     }
 
-    show(separator.advance(30_000_000)?); // Call this every second or so while the sea is quiet.
+    show(separator.advance(99_000_000)?); // Call this every second or so while the sea is quiet.
     show(separator.finish()?);
     Ok(())
 }
@@ -44,18 +53,27 @@ fn show(report: Report) {
         }
     }
     for train in report.silent {
-        println!("train {} fell silent at {} us", train.id, train.last_click_us);
+        println!("train {} of whale {} fell silent at {} us", train.id, train.whale, train.last_click_us);
     }
-    println!("{} clicking", report.clicking.len());
+    for whale in report.gone {
+        println!("whale {} is gone, last heard at {:.0} degrees", whale.id, whale.bearing_degrees);
+    }
+    println!("{} whales present", report.present.len());
 }
 ```
 
 - Push clicks in order of time. `difference_us` is a click's arrival at the rear hydrophone, less its
-  arrival at the front one. How you batch the clicks makes no difference to the verdicts.
+  arrival at the front one. How you batch the clicks makes no difference to the verdicts or
+  the whales.
 - A bearing is 0 ahead, 90 abeam and 180 astern. It's an angle from the line of the hydrophones, so it
   can't tell port from starboard, or from straight down.
-- To count whales, take `report.clicking.len()`, which is as of the settled clicks. A whale begins a new
-  train after each long pause.
+- To count whales, take `report.present.len()`, which is as of the settled clicks. It includes those
+  that are pausing, which have `is_pausing` set. `report.clicking` has only the trains that are going.
+- A whale in `report.gone` is your cue to head for the surfacing. It comes 75 seconds after the whale's
+  last click, which is `max_pause_us` and `settle_delay_us` together. Until then it's counted as present.
+- A new train joins the pausing whale of the nearest bearing, within `max_swing_degrees` (15) and
+  `max_pause_us` (60 seconds). That's a guess, so see Limits. NOTES.md has the exact rule.
+- To find a click's whale, look up its train in the same report's `silent` or `clicking`.
 - core/settings.stet explains each setting. Set `difference_jitter_us` to your detector's real error.
 - The default limits on an echo suit a level pair up to 30 meters deep, and an echo outside them may be
   counted as another whale. Set `max_echo_delay_us` by the depth.
@@ -67,7 +85,8 @@ fn show(report: Report) {
 Each click is first compared with those just before it, to see if it may be an echo. Five clicks in
 rhythm make a seed for a train. The search keeps 32 competing assignments of the waiting clicks, and
 scores each by how much better it explains them than background noise does. When a click's wait is
-over, the best assignment settles it, and those that disagree are dropped.
+over, the best assignment settles it, and those that disagree are dropped. A train is given its
+whale when its first click is settled, and that has no effect on the search.
 
 ## What's proved and what's tested
 A click *trails* an earlier one if it's within the three `max_echo` limits of it, where the limit on
@@ -88,6 +107,17 @@ the shift follows the spacing unless you set it. The *longest gap* is (`max_miss
   longest gap together. `finish` lists none that has been quiet for more than the longest gap.
 - No train is reported silent twice, or has a click later than the moment that it fell silent.
 - A train that falls silent, or that `finish` lists, has at least `min_clicks` clicks.
+- Every train belongs to one whale, which is the same in every report.
+- A whale never has two trains going at once. Each of its trains begins from `min_interval_us` to
+  `max_pause_us` after the last click of the one before.
+- A whale's counts are the sums over its trains, and its first click, last click and bearing are
+  theirs. It's pausing exactly when none of them is clicking.
+- Every train's whale is either present or has been reported gone, once, and has no click after that.
+  No other whale is listed, and those present are in the order of their numbers.
+- Only a pausing whale goes, and it does so in the first call that's more than `max_pause_us` and the
+  settle delay after its last click. At `finish`, it goes exactly if more than `max_pause_us` has passed.
+- The function that chooses a train's whale takes the nearest present whale that fits, the lowest
+  numbered in a tie, and a new one only if none fits. That each train gets that choice is only tested.
 - `push` and `advance` fail exactly when time goes backward, and then they change nothing. `new` fails
   exactly when the settings contradict each other, as NOTES.md says.
 - No index, sum or check in this library's code can panic, short of a count passing 2^56.
@@ -102,6 +132,8 @@ number from Rust is tested against its range as it comes in.
 
 **Only tested:**
 - The trains are the real whales, one whale makes one train, and noise makes none.
+- The whales in each report are those that a slow model of the rules gives, with their numbers and the
+  order in which they go. That they're the real whales is tested in simulated dives.
 - A whale's echoes that are within the limits add no whale, at spacings from 0.5 to 1000 meters.
 - A train survives `max_missed` clicks, and falls silent after more, at its own pace. Its silence is
   reported with its last click's verdict.
@@ -114,6 +146,35 @@ The tests use a simulated sea, and no real recordings.
 
 ## Limits
 These figures are from simulation, with the default settings.
+
+### Joining trains into whales
+Each figure is from 100 dives. The dives of four whales last ten minutes, among one stray click a second.
+Each whale clicks for 30 to 90 seconds at a time and pauses for 5 to 30, which makes about 33 trains.
+- **Whales 30 degrees apart.** After the first 20 seconds, four are present 99.7% of the time, where
+  four trains are clicking 37% of the time. No train joins another animal's whale. In 3 dives one is
+  split in two, as when stray clicks carry its train on through a pause.
+- **Whales at like bearings.** The count holds up better than who is who, as the table shows. Two
+  animals within 15 degrees are one whale if one begins within a minute after the other stops, whatever
+  their rhythm and strength, and the first isn't reported gone.
+
+  | Degrees apart | Dives with just four whales | Time with four present | Joins to the wrong animal |
+  |-|-|-|-|
+  | 10 | 95 | 99.8% | 1 in 77 |
+  | 5 | 92 | 99.8% | 1 in 7 |
+  | 2 | 44 | 97% | 4 in 9 |
+  | 0 | 7 | 57% | not measured |
+
+- **A boat that turns during a pause.** The library doesn't know the boat's heading. A lone whale is
+  followed through a turn of 12 degrees in all 100 dives, of 14 in 96, of 16 in 3 and of 18 in none. It
+  then comes back as a new whale, so the count is one too high until the old one is wrongly reported
+  gone. With four whales 30 degrees apart, one turn at a degree a second leaves just four whales in 96
+  dives if it's of 10 degrees, in 60 if it's of 20, and in 37 if it's of 30. Hold your course, or raise
+  `max_swing_degrees` if the whales are far apart.
+- **A whale's next dive.** After a pause of 55 seconds a whale is the same one in all 100 dives. After
+  61 seconds, or ten minutes at the surface, it's a new one in all 100, even on the same bearing. So the
+  whales' numbers count dives, and not animals. Count those that are present at once.
+
+### Finding the trains
 - Twelve whales 10 degrees apart are counted rightly, as are three that differ only in rhythm, though
   those may swap trains. Four such whales are mostly counted as one or two. Two with a like rhythm and
   strength swap trains in 1 of 5 slow crossings of their bearings.
