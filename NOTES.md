@@ -1,7 +1,10 @@
 # Notes
 
 ## Open questions about the spec
-None.
+- May the echo of an ignored click start a train, if the echo's own bearing is outside the sector? The
+  sector's ticket sorts the other clicks as though an ignored one had never been heard, which says yes.
+  Rules 2 and 7 say no, and the ticket doesn't name them, so they're kept. Otherwise a sounder near the
+  sector's edge would still be counted as a whale, by its echoes.
 
 ## Rules that must always hold
 1. Every click that we push comes back once, in order, as part of one train, an echo or unassigned.
@@ -18,8 +21,19 @@ None.
 10. Every whale is either present or has been reported gone, once, and has no click after that.
 11. Following the whales changes no verdict and no train, and how the clicks are batched makes no
     difference to the whales.
+12. An ignored click is never in a train, and so never counts toward a whale.
+13. With no sector set, no click is ignored.
 
 ## Other rules that a user would notice
+- `ignored_sector` has a lower and an upper bearing, each from 0 to 180, which may be equal. A lower
+  bearing above the upper is refused. Unless it's set, there is no sector.
+- A click is ignored if the unrounded bearing of its own arrival difference is in the sector, both ends
+  included. For this, a difference that's wider than the spacing allows, by any amount, is 0 or 180.
+- An ignored click keeps its number, has to be pushed in order and moves the clock. It comes back in its
+  turn as unassigned, even if it trails another click, and no echo names it.
+- The other clicks are sorted as though the ignored ones had never been heard, with one exception: a
+  click that trails an ignored one is never among a train's first `min_clicks`. It can carry a train on
+  like any other click, and isn't called an echo unless it also trails a click that's not ignored.
 - A pause begins a new train. When that train's first click is settled, an earlier whale fits it if the
   whale's latest train has fallen silent, the time from its last click is from `min_interval_us` to
   `max_pause_us`, and the two clicks' unrounded bearings differ by at most `max_swing_degrees`.
@@ -66,3 +80,6 @@ None.
 - With `--whales`, before or after `--clicks`, the caller prints whales in place of trains: each as it
   goes, and then those still present. Its last line is the most that were diving at once, where a whale
   is diving from its first click to its last, both included.
+- `--ignore FROM TO` sets the caller's sector. It comes after the spacing, before or after the other
+  options, and once at most. If a bearing is missing or refused, the caller says so on standard error
+  and fails, with nothing on standard output.
