@@ -77,12 +77,13 @@ pub spec fn longest_gap_us(settings: Settings) -> Int {
   (2 * settings.max_missed + 3) * settings.max_interval_us / 2
 }
 
-// The intervals span a range, and a click waits long enough for the slowest train to show itself,
-// or to be seen to end.
+// The intervals span a range, a click waits long enough for the slowest train to show itself or to
+// be seen to end, and the sector's ends are in order.
 pub spec fn are_consistent(settings: Settings) -> Bool {
   settings.min_interval_us < settings.max_interval_us
     and settings.settle_delay_us >= (settings.min_clicks - 1) * settings.max_interval_us
     and settings.settle_delay_us >= longest_gap_us(settings)
+    and if settings.ignored_sector is some(sector) { sector.lower_degrees <= sector.upper_degrees }
 }
 
 // Whether clicks at these times may follow one another in a train.

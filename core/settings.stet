@@ -11,6 +11,12 @@ pub type Amount = F64 where 0.000_001 <= it <= 1_000_000.0
 // The angle between two bearings, in degrees.
 pub type Swing = F64 where 0.0 <= it <= 180.0
 
+// The angle from the line of the hydrophones, in degrees: 0 ahead, 90 abeam and 180 astern.
+pub type Bearing = F64 where 0.0 <= it <= 180.0
+
+// The bearings from the lower to the upper, both included, on either side of the boat.
+pub data Sector { lower_degrees: Bearing, upper_degrees: Bearing }
+
 pub type MissCount = Int where 0 <= it <= 100
 
 // It takes three clicks to show a rhythm.
@@ -57,6 +63,8 @@ pub data Settings {
   max_pause_us: Span = 60_000_000,
   // How far a whale's bearing can change during a pause.
   max_swing_degrees: Swing = 15.0,
+  // Clicks from these bearings are left unassigned. Set it to where the boat's own sounder lies.
+  ignored_sector: Sector? = none,
 }
 
 // The arrival difference of a sound from dead ahead.
@@ -78,12 +86,15 @@ pub type BadSettings =
   | no_interval_range
   // The settle delay is too short for the slowest train to show itself, or to be seen to end.
   | delay_too_short(needed_us: Int)
+  // The ignored sector's lower bearing is above its upper.
+  | backward_sector
 
 BadSettings is Shown {
   fn text(self) -> Text {
     match self {
       :no_interval_range => "min_interval_us has to be below max_interval_us"
       :delay_too_short(needed_us) => "settle_delay_us has to be at least {needed_us}"
+      :backward_sector => "the ignored sector's lower bearing can't be above its upper"
     }
   }
 }
@@ -93,4 +104,8 @@ pub fn Settings.check(self) fails BadSettings {
 
   needed_us = max((@min_clicks - 1) * @max_interval_us, @patience_us(@max_interval_us))
   if @settle_delay_us < needed_us { fail :delay_too_short(needed_us) }
+
+  if @ignored_sector is some(sector) and sector.lower_degrees > sector.upper_degrees {
+    fail :backward_sector
+  }
 }

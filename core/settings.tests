@@ -15,3 +15,13 @@ test "the delay has to cover the slowest train's longest gap, and its first clic
   )
   expect Settings { ..towed, min_clicks: 8 }.check() fails :delay_too_short(17_500_000)
 }
+
+fn check_sector(lower_degrees: Bearing, upper_degrees: Bearing) {
+  Settings { ..towed, ignored_sector: Sector { lower_degrees, upper_degrees } }.check()
+}
+
+test "a sector's bearings may be equal, but not backward" {
+  check_sector(0.0, 180.0)
+  check_sector(90.0, 90.0)
+  expect check_sector(20.0, 10.0) fails :backward_sector
+}

@@ -1,5 +1,7 @@
 //! Calls the library as a crew's own program would.
-use stet_clicktrains::{stet, BadSettings, Click, OutOfOrder, Separator, Settings, Verdict};
+use stet_clicktrains::{
+    stet, BadSettings, Click, OutOfOrder, Sector, Separator, Settings, Verdict,
+};
 
 fn separator() -> Separator {
     Separator::new(&Settings::with_defaults(3.0)).unwrap()
@@ -98,4 +100,21 @@ fn a_longest_pause_or_a_widest_swing_that_is_out_of_range_is_refused() {
         assert!(matches!(new(60_000_000, swing), Err(stet::Error::Call(_))));
     }
     assert!(new(1, 0.0).is_ok() && new(3_600_000_000, 180.0).is_ok());
+}
+
+#[test]
+fn a_sector_that_is_backward_or_out_of_range_is_refused() {
+    let new = |lower_degrees, upper_degrees| {
+        Separator::new(&Settings {
+            ignored_sector: Some(Sector { lower_degrees, upper_degrees }),
+            ..Settings::with_defaults(3.0)
+        })
+    };
+    assert!(matches!(new(20.0, 10.0), Err(stet::Error::Failed(BadSettings::BackwardSector))));
+    for bad in [-1.0, 181.0, f64::NAN, f64::INFINITY] {
+        assert!(matches!(new(bad, 20.0), Err(stet::Error::Call(_))));
+        assert!(matches!(new(0.0, bad), Err(stet::Error::Call(_))));
+    }
+    assert!(new(0.0, 0.0).is_ok() && new(0.0, 180.0).is_ok() && new(180.0, 180.0).is_ok());
+    assert!(Settings::with_defaults(3.0).ignored_sector.is_none());
 }
