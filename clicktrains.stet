@@ -227,8 +227,13 @@ fn Separator.take_in(edit self, click: Click) {
   claim identical(@listed, old @listed) and identical(@departed, old @departed)
 
   heard = @hearing.hear(click)
-  @search.add(heard, @background.add(heard))
-  @background.forget(@search.explained())
+  if heard.is_ignored {
+    @search.skip(heard)
+  } else {
+    @search.add(heard, @background.add(heard))
+    @background.forget(@search.explained())
+  }
+
   @waiting.push_back(heard)
   @pushed = proof_only(@pushed + [click])
 }

@@ -25,6 +25,8 @@ pub data Click {
 pub data Heard {
   number: Size,
   click: Click,
+  // Whether it came from the ignored sector. If so, it isn't compared with any earlier click.
+  is_ignored: Bool = false,
   // The number of an earlier click that this one may be an echo of.
   echo_of: Size? = none,
   // Whether clicks like it are coming in a burst, as they do in a whale's creak.

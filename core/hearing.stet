@@ -1,5 +1,5 @@
-// Numbers each click, and compares it with those just before it to see whether it may be an echo,
-// or part of a burst.
+// Numbers each click. Unless it's from the ignored sector, it's compared with those just before it
+// to see whether it may be an echo, or part of a burst.
 
 import ./click { Click, Heard, Time }
 import ./direction { source_spread_us }
@@ -64,11 +64,15 @@ pub fn Hearing.hear(edit self, click: Click) -> Heard {
   first_kept = @recent.find_where(earlier => click.time_us - earlier.click.time_us <= memory)
   @recent.remove_range(0, first_kept else @recent.size)
 
-  heard = Heard {
-    number: @count,
-    click,
-    echo_of: find_source(click, @recent, @settings),
-    is_crowded: is_crowded(click, @recent, @settings),
+  heard = if is_in_ignored_sector(click, @settings) {
+    Heard { number: @count, click, is_ignored: true }
+  } else {
+    Heard {
+      number: @count,
+      click,
+      echo_of: find_source(click, @recent, @settings),
+      is_crowded: is_crowded(click, @recent, @settings),
+    }
   }
 
   @recent.push(heard)
@@ -76,6 +80,16 @@ pub fn Hearing.hear(edit self, click: Click) -> Heard {
   @latest_us = click.time_us
   @history = proof_only(@history + [heard])
   heard
+}
+
+fn is_in_ignored_sector(click: Click, settings: Settings) -> Bool {
+  sector = settings.ignored_sector else return false
+  cosine = (click.difference_us / settings.widest_difference_us()).clamp(-1.0, 1.0)
+
+  // By `acos`, a click from just 60 or 120 degrees would be a hair outside a sector that ends
+  // there.
+  bearing_degrees = 90.0 - cosine.asin().to_degrees()
+  sector.lower_degrees <= bearing_degrees <= sector.upper_degrees
 }
 
 // Of the clicks that this one may echo, picks the nearest in direction. One that's an echo itself
@@ -89,7 +103,8 @@ fn find_source(click: Click, recent: [Heard], settings: Settings) -> Size? {
     every earlier in recent { not trails(click, earlier.click, settings) }
   }
 
-  sources = recent.filter(earlier => may_echo(click, earlier.click, settings))
+  sources =
+    recent.filter(earlier => not earlier.is_ignored and may_echo(click, earlier.click, settings))
   source = try sources.min_by(earlier => (earlier.echo_of is not none, shift(click, earlier.click)))
   source.number
 }
@@ -102,7 +117,8 @@ fn may_echo(click: Click, earlier: Click, settings: Settings) -> Bool {
 
 fn is_crowded(click: Click, recent: [Heard], settings: Settings) -> Bool {
   alike = recent.filter(
-    earlier => click.time_us - earlier.click.time_us < burst_span_us(settings)
+    earlier => not earlier.is_ignored
+      and click.time_us - earlier.click.time_us < burst_span_us(settings)
       and is_alike(click, earlier.click, settings)
   )
   is_in_throng(click, alike, settings) or has_burst_rhythm(click, alike, settings)

@@ -79,6 +79,13 @@ pub fn Search.add(edit self, heard: Heard, background: Clutter) {
   @hypotheses = strongest(branches, heard.click.time_us, @settings)
 }
 
+// Lets a click's number go by. No hypothesis gains it, or is ranked again because of it.
+pub fn Search.skip(edit self, heard: Heard) {
+  proved require heard.number == @history().size
+
+  @seeds.skip(heard)
+}
+
 // The numbers of the waiting clicks that are in the leading hypothesis's tracks.
 pub fn Search.explained(self) -> Set<Size> {
   var numbers = Set<Size>()

@@ -41,6 +41,9 @@ pub fn Seeds.add(edit self, heard: Heard, background: Clutter, first_waiting: Si
   ripe
 }
 
+// Lets a click's number go by, and changes no run.
+pub fn Seeds.skip(edit self, heard: Heard) { @history = proof_only(@history + [heard]) }
+
 pub spec fn is_seed(run: Track, history: [Heard], first_waiting: Int, settings: Settings) -> Bool {
   run.is_sound(history, settings)
     and run.is_whole()

@@ -1,8 +1,30 @@
-// A slow model of the whales, from the words of NOTES.md. It works them all out afresh from the
-// verdicts at each report, and never forgets one.
+// A slow model of the echoes, the ignored clicks and the whales, from the words of NOTES.md. It
+// works the whales out afresh from the verdicts at each report, and never forgets one.
 
+import /core/click { Click }
 import /core/report { Label, Report, Train, Whale }
 import /core/settings { Settings }
+
+pub fn trails(click: Click, earlier: Click, settings: Settings) -> Bool {
+  widest_shift_us = settings.max_echo_shift_us else max(200.0 * settings.spacing_m / 3.0, 200.0)
+  click.time_us <= earlier.time_us + settings.max_echo_delay_us
+    and (earlier.difference_us - click.difference_us).abs() <= widest_shift_us
+    and click.strength_db - earlier.strength_db <= settings.max_echo_gain_db
+}
+
+pub fn is_ignored(click: Click, settings: Settings) -> Bool {
+  sector = settings.ignored_sector else return false
+  widest_us = settings.spacing_m / settings.sound_speed_m_per_s * 1e6
+  bearing = if click.difference_us >= widest_us {
+    0.0
+  } else if click.difference_us <= -widest_us {
+    180.0
+  } else {
+    90.0 - (click.difference_us / widest_us).asin().to_degrees()
+  }
+
+  not (bearing < sector.lower_degrees or bearing > sector.upper_degrees)
+}
 
 // All that the host has been told so far.
 pub type Model {

@@ -3,8 +3,8 @@
 import /clicktrains { Separator }
 import /core/click { Click }
 import /core/report { Label, Report, Train }
-import /core/settings { Settings }
-import ./model { Model }
+import /core/settings { Sector, Settings }
+import ./model { Model, is_ignored, trails }
 import ./sea { Noise, Whale, sounds }
 
 // There are few values of each kind, so that runs collide, and gaps often fall right on a limit.
@@ -127,13 +127,6 @@ fn joined(reports: [Report]) -> Report {
   }
 }
 
-fn trails(click: Click, earlier: Click, settings: Settings) -> Bool {
-  widest_shift_us = settings.max_echo_shift_us else max(200.0 * settings.spacing_m / 3.0, 200.0)
-  click.time_us <= earlier.time_us + settings.max_echo_delay_us
-    and (earlier.difference_us - click.difference_us).abs() <= widest_shift_us
-    and click.strength_db - earlier.strength_db <= settings.max_echo_gain_db
-}
-
 fn expect_rules(clicks: [Click], settings: Settings) {
   report = in_one_batch(clicks, settings)
   expect one_by_one(clicks, settings) == report
@@ -142,6 +135,11 @@ fn expect_rules(clicks: [Click], settings: Settings) {
   var members = Map<Size, List<Label>>()
   for number, label in report.labels {
     expect label.number == number
+    if is_ignored(label.click, settings) {
+      expect label.verdict == :unassigned
+      continue
+    }
+
     match label.verdict {
       :in_train(id, bearing) => {
         expect 0.0 <= bearing <= 180.0
@@ -149,6 +147,7 @@ fn expect_rules(clicks: [Click], settings: Settings) {
       }
       :echo(source) => {
         expect source < number and trails(label.click, clicks[source], settings)
+        expect not is_ignored(clicks[source], settings)
       }
       :unassigned => { expect not may_be_echo(number, clicks, settings) }
     }
@@ -170,7 +169,9 @@ fn expect_rules(clicks: [Click], settings: Settings) {
 }
 
 fn may_be_echo(number: Size, clicks: [Click], settings: Settings) -> Bool {
-  clicks[..number].any(earlier => trails(clicks[number], earlier, settings))
+  clicks[..number].any(
+    earlier => trails(clicks[number], earlier, settings) and not is_ignored(earlier, settings)
+  )
 }
 
 fn expect_summary(train: Train, members: [Label]) {
@@ -203,6 +204,19 @@ test "the rules hold for runs of clicks that collide" (runs: Runs, tuning: Tunin
     max_missed: tuning.max_missed,
     max_hypotheses: tuning.max_hypotheses,
   })
+}
+
+// The sources are at 75.5, 73.7 and 180 degrees, so a sector's edge can fall between a click and
+// its echo.
+table Ignored | lower_degrees: F64 | upper_degrees: F64 {
+  near        | 75.0               | 80.0
+  beside_it   | 0.0                | 75.0
+  astern      | 180.0              | 180.0
+}
+
+test "the rules hold when some of the runs are ignored" (runs: Runs, ignored: Ignored) {
+  sector = Sector { lower_degrees: ignored.lower_degrees, upper_degrees: ignored.upper_degrees }
+  expect_rules(clicks_of(runs), Settings { spacing_m: 3.0, ignored_sector: sector })
 }
 
 test "the rules hold in a busy sea" (seed: Int) {

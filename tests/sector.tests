@@ -1,0 +1,176 @@
+// Ignoring the clicks from one sector of bearings.
+
+import /clicktrains { OutOfOrder, Separator }
+import /core/click { Click }
+import /core/report { Label, Report, Verdict }
+import /core/settings { Bearing, Sector, Settings }
+import ./model { is_ignored }
+import ./sea { Noise, Whale, sounds }
+
+const second = 1_000_000
+const usual = Settings { spacing_m: 3.0 }
+
+fn ignoring(lower_degrees: Bearing, upper_degrees: Bearing) -> Settings {
+  Settings { ..usual, ignored_sector: Sector { lower_degrees, upper_degrees } }
+}
+
+// Ten clicks, a second apart. A difference of 1000 is a bearing of 60, and 1950 is one of 12.84.
+fn run(from_us: Int, difference_us: F64, strength_db: F64 = 130.0) -> List<Click> {
+  List.filled_by(10, n => Click { time_us: from_us + n * second, strength_db, difference_us })
+}
+
+// Returns the report of the end of listening, with every label and every silent train.
+fn report_on(clicks: [Click], settings: Settings) -> Report {
+  var separator = Separator.new(settings)
+  early = separator.push(clicks.sorted_by(click => click.time_us))
+  late = separator.finish()
+  Report { ..late, labels: early.labels + late.labels, silent: early.silent + late.silent }
+}
+
+fn verdicts_on(clicks: [Click], settings: Settings) -> List<Verdict> {
+  report_on(clicks, settings).labels.map(label => label.verdict)
+}
+
+test "a sounder in the sector isn't counted as a whale" {
+  clicks = run(0, 1000.0) + run(500_000, 1950.0)
+  expect report_on(clicks, usual).present.size == 2
+  expect report_on(clicks, ignoring(0.0, 20.0)).present == report_on(run(0, 1000.0), usual).present
+}
+
+// Returns whether a run is all unassigned. If it isn't, it has to be one train.
+fn ignores_run(difference_us: F64, settings: Settings) -> Bool {
+  report = report_on(run(0, difference_us), settings)
+  if report.labels.count(label => label.verdict == :unassigned) == 10 { return true }
+  expect report.clicking.map(train => train.click_count) == [10]
+  false
+}
+
+test ignores_run {
+  // Both ends are included, and the bearing isn't rounded.
+  0.0, ignoring(80.0, 90.0)       => true
+  0.0, ignoring(90.0, 100.0)      => true
+  0.0, ignoring(90.0, 90.0)       => true
+  0.0, ignoring(90.1, 100.0)      => false
+  0.0, ignoring(80.0, 89.999_999) => false
+  1000.0, ignoring(60.0, 60.0)    => true
+  -1000.0, ignoring(120.0, 120.0) => true
+  1950.0, ignoring(12.83, 12.84)  => true
+  1950.0, ignoring(12.84, 13.0)   => false
+  // A difference that's too wide is from dead ahead or dead astern.
+  2050.0, usual                   => false
+  2050.0, ignoring(0.0, 0.0)      => true
+  2050.0, ignoring(0.001, 180.0)  => false
+  -2050.0, ignoring(0.0, 0.0)     => false
+  -2050.0, ignoring(170.0, 180.0) => true
+  -2050.0, ignoring(180.0, 180.0) => true
+  // The bearing follows the spacing and the speed of sound.
+  1000.0, Settings { ..ignoring(0.0, 20.0), spacing_m: 1.5 } => true
+  1000.0, Settings { ..ignoring(0.0, 20.0), sound_speed_m_per_s: 3000.0 } => true
+}
+
+type InnerBearing = F64 where 0.01 <= it <= 179.99
+
+test "a narrow sector holds just the clicks from its own bearing" (bearing: InnerBearing) {
+  difference_us = 2000.0 * bearing.to_radians().cos()
+  expect ignores_run(difference_us, ignoring(bearing - 0.001, bearing + 0.001))
+  expect not ignores_run(difference_us, ignoring(0.0, bearing - 0.001))
+  expect not ignores_run(difference_us, ignoring(bearing + 0.001, 180.0))
+}
+
+test "an ignored click is no echo, and no echo names it" {
+  // A difference of 1900 is just inside the sector, and 1850 is just outside it.
+  differences = each((1950.0, 1950.0), (1850.0, 1900.0), (1900.0, 1850.0), (9000.0, 9000.0))
+  clicks = [
+    Click { time_us: 0, strength_db: 130.0, difference_us: differences.0 },
+    Click { time_us: 15_000, strength_db: 124.0, difference_us: differences.1 },
+  ]
+
+  expect verdicts_on(clicks, usual) == [:unassigned, :echo(0)]
+  expect verdicts_on(clicks, ignoring(0.0, 20.0)) == [:unassigned, :unassigned]
+}
+
+test "a click is ignored by its own bearing, so a train that moves into the sector falls silent" {
+  clicks = List.filled_by(20, n => Click {
+    time_us: n * second,
+    strength_db: 130.0,
+    difference_us: 1000.0 + 10.0 * F64(n),
+  })
+
+  report = report_on(clicks, ignoring(0.0, 56.5))
+  expect report.silent.map(train => (train.click_count, train.last_click_us)) == [(11, 10 * second)]
+  expect report.labels[11..].all(label => label.verdict == :unassigned)
+}
+
+test "an ignored click moves the clock, has to be in order and waits for its turn" {
+  var separator = Separator.new(ignoring(0.0, 20.0))
+  _ = separator.push(run(0, 1000.0))
+
+  ping = Click { time_us: 85 * second, strength_db: 130.0, difference_us: 1950.0 }
+  report = separator.push([ping])
+  expect report.gone.map(whale => whale.id) == [0] and report.labels.size == 10
+  expect separator.push([Click { ..ping, time_us: 84 * second }]) fails OutOfOrder {
+    time_us: 84_000_000,
+    latest_us: 85_000_000,
+  }
+
+  label = Label { number: 10, click: ping, verdict: :unassigned }
+  if each(true, false) {
+    expect separator.finish().labels == [label]
+  } else {
+    expect separator.advance(100 * second).labels.is_empty()
+    expect separator.advance(100 * second + 1).labels == [label]
+  }
+}
+
+// Each report has to match that of a separator with no sector, which is told only the time of an
+// ignored click.
+fn expect_as_if_unheard(clicks: [Click], settings: Settings) {
+  var separator = Separator.new(settings)
+  var plain = Separator.new(Settings { ..settings, ignored_sector: none })
+  var numbers = List<Size>()
+  for number, click in clicks {
+    expected = if is_ignored(click, settings) {
+      plain.advance(click.time_us)
+    } else {
+      numbers.push(number)
+      plain.push([click])
+    }
+
+    expect without_ignored(separator.push([click]), settings) == renumbered(expected, numbers)
+  }
+
+  expect without_ignored(separator.finish(), settings) == renumbered(plain.finish(), numbers)
+}
+
+fn without_ignored(report: Report, settings: Settings) -> Report {
+  Report { ..report, labels: report.labels.filter(label => not is_ignored(label.click, settings)) }
+}
+
+fn renumbered(report: Report, numbers: [Size]) -> Report {
+  labels = report.labels.map(label => Label {
+    number: numbers[label.number],
+    click: label.click,
+    verdict: if label.verdict is :echo(source) { :echo(numbers[source]) } else { label.verdict },
+  })
+
+  Report { ..report, labels }
+}
+
+// With few hypotheses, any change in their ranking is likelier to show.
+type Hypotheses = Int where 1 <= it <= 8
+
+test "the other clicks are sorted as though the ignored ones had never been heard" (
+  seed: Int,
+  max_hypotheses: Hypotheses,
+) {
+  // Around the sector's edge are a whale that crosses it, a burst just inside and a whale outside.
+  whales = [
+    Whale { bearing: 66.0, interval: 0.7, turn_per_second: -0.4, until: 30.0, miss_chance: 0.2 },
+    Whale { bearing: 59.0, interval: 0.12, from: 5.0, until: 15.0 },
+    Whale { bearing: 61.0, interval: 0.5, from: 8.0, until: 25.0 },
+    Whale { bearing: 20.0, interval: 1.0, until: 40.0 },
+  ]
+
+  clicks = sounds(seed, whales, [Noise { per_second: 3.0, until: 40.0 }]).map(sound => sound.click)
+  expect_as_if_unheard(clicks, Settings { ..ignoring(0.0, 60.0), max_hypotheses })
+}
