@@ -29,6 +29,8 @@ pub data Heard {
   is_ignored: Bool = false,
   // The number of an earlier click that this one may be an echo of.
   echo_of: Size? = none,
+  // Whether it may be an echo of an ignored click, which `echo_of` never names.
+  trails_ignored: Bool = false,
   // Whether clicks like it are coming in a burst, as they do in a whale's creak.
   is_crowded: Bool = false,
 }

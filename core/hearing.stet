@@ -71,6 +71,9 @@ pub fn Hearing.hear(edit self, click: Click) -> Heard {
       number: @count,
       click,
       echo_of: find_source(click, @recent, @settings),
+      trails_ignored: @recent.any(
+        earlier => earlier.is_ignored and may_echo(click, earlier.click, @settings)
+      ),
       is_crowded: is_crowded(click, @recent, @settings),
     }
   }

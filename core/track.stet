@@ -65,7 +65,8 @@ pub data Fit {
 
 // Returns none for a click that may be an echo, or that came from no direction.
 pub fn Track.start(heard: Heard, settings: Settings) -> Track? {
-  if heard.echo_of is not none or not has_direction(heard, settings) { return none }
+  if heard.echo_of is not none or heard.trails_ignored { return none }
+  if not has_direction(heard, settings) { return none }
   direction = Direction.new(heard.click.difference_us, settings)
   Track {
     first: heard.number,

@@ -186,7 +186,7 @@ fn expect_train(train: Train, members: [Label], clicks: [Click], settings: Setti
   expect_summary(train, members)
   expect members.size >= settings.min_clicks
   expect not members[..settings.min_clicks].any(
-    label => may_be_echo(label.number, clicks, settings)
+    label => clicks[..label.number].any(earlier => trails(label.click, earlier, settings))
   )
   for index in 1..members.size {
     expect settings.min_interval_us

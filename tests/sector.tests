@@ -4,7 +4,7 @@ import /clicktrains { OutOfOrder, Separator }
 import /core/click { Click }
 import /core/report { Label, Report, Verdict }
 import /core/settings { Bearing, Sector, Settings }
-import ./model { is_ignored }
+import ./model { is_ignored, trails }
 import ./sea { Noise, Whale, sounds }
 
 const second = 1_000_000
@@ -89,6 +89,25 @@ test "an ignored click is no echo, and no echo names it" {
   expect verdicts_on(clicks, ignoring(0.0, 20.0)) == [:unassigned, :unassigned]
 }
 
+test "the echoes of ignored clicks start no train, even from outside the sector" {
+  // A missed ping leaves its echo with nothing to trail, and that mustn't start one either.
+  pings = run(0, 1900.0)[each(0, 1, 4)..]
+  clicks = pings + run(15_000, 1850.0, 124.0)
+  expect verdicts_on(clicks, ignoring(0.0, 20.0)) == List.filled(clicks.size, Verdict.unassigned)
+}
+
+test "a run that's just beyond a limit on the echoes of ignored clicks is a train" {
+  beyond = each(run(40_001, 1850.0), run(15_000, 1699.0), run(15_000, 1850.0, 133.1))
+  report = report_on(run(0, 1900.0) + beyond, ignoring(0.0, 20.0))
+  expect report.clicking.map(train => train.click_count) == [10]
+}
+
+test "a train that has begun goes on with clicks that trail ignored ones" {
+  clicks = run(0, 1900.0)[5..] + run(15_000, 1850.0)
+  expect report_on(clicks, ignoring(0.0, 20.0)).present
+    == report_on(run(15_000, 1850.0), usual).present
+}
+
 test "a click is ignored by its own bearing, so a train that moves into the sector falls silent" {
   clicks = List.filled_by(20, n => Click {
     time_us: n * second,
@@ -156,6 +175,22 @@ fn renumbered(report: Report, numbers: [Size]) -> Report {
   Report { ..report, labels }
 }
 
+// Leaves out the one exception, which is a click outside the sector that trails one inside it.
+fn without_escaped_echoes(clicks: [Click], settings: Settings) -> List<Click> {
+  var kept = List<Click>(), ignored = List<Click>()
+  for click in clicks {
+    if is_ignored(click, settings) {
+      ignored.push(click)
+    } else if ignored.any(earlier => trails(click, earlier, settings)) {
+      continue
+    }
+
+    kept.push(click)
+  }
+
+  kept
+}
+
 // With few hypotheses, any change in their ranking is likelier to show.
 type Hypotheses = Int where 1 <= it <= 8
 
@@ -172,5 +207,6 @@ test "the other clicks are sorted as though the ignored ones had never been hear
   ]
 
   clicks = sounds(seed, whales, [Noise { per_second: 3.0, until: 40.0 }]).map(sound => sound.click)
-  expect_as_if_unheard(clicks, Settings { ..ignoring(0.0, 60.0), max_hypotheses })
+  settings = Settings { ..ignoring(0.0, 60.0), max_hypotheses }
+  expect_as_if_unheard(without_escaped_echoes(clicks, settings), settings)
 }
