@@ -3,11 +3,12 @@ use std::error::Error;
 use std::io::{self, BufRead, Write};
 use std::ops::RangeInclusive;
 use std::process::ExitCode;
-use stet_clicktrains::{Click, Label, Report, Separator, Settings, Train, Verdict, Whale};
+use stet_clicktrains::{Click, Label, Report, Sector, Separator, Settings, Train, Verdict, Whale};
 
 type Result<T> = std::result::Result<T, Box<dyn Error>>;
 
-const USAGE: &str = "usage: listen SPACING_METERS [--clicks] [--whales] < clicks.csv";
+const USAGE: &str =
+    "usage: listen SPACING_METERS [--clicks] [--whales] [--ignore FROM TO] < clicks.csv";
 const HEADER: &str = "time_us,strength_db,difference_us";
 
 /// A spreadsheet puts this at the start of a file that it saves.
@@ -27,15 +28,23 @@ fn run() -> Result<()> {
     let args: Vec<String> = std::env::args().skip(1).collect();
     let (spacing, flags) = args.split_first().ok_or(USAGE)?;
     let (mut shows_clicks, mut shows_whales) = (false, false);
-    for flag in flags {
+    let mut ignored_sector = None;
+    let mut flags = flags.iter();
+    while let Some(flag) = flags.next() {
         match flag.as_str() {
             "--clicks" if !shows_clicks => shows_clicks = true,
             "--whales" if !shows_whales => shows_whales = true,
+            "--ignore" if ignored_sector.is_none() => {
+                let lower_degrees = parse_bearing(flags.next())?;
+                let upper_degrees = parse_bearing(flags.next())?;
+                ignored_sector = Some(Sector { lower_degrees, upper_degrees });
+            }
             _ => return Err(USAGE.into()),
         }
     }
     let spacing_m = spacing.parse().map_err(|_| USAGE)?;
-    let mut separator = Separator::new(&Settings::with_defaults(spacing_m))?;
+    let settings = Settings { ignored_sector, ..Settings::with_defaults(spacing_m) };
+    let mut separator = Separator::new(&settings)?;
     let mut log = Log { out: io::stdout().lock(), shows_clicks, shows_whales, spans: Vec::new() };
 
     for (index, line) in io::stdin().lock().lines().enumerate() {
@@ -52,6 +61,11 @@ fn run() -> Result<()> {
     }
 
     log.close(&separator.finish()?)
+}
+
+fn parse_bearing(arg: Option<&String>) -> Result<f64> {
+    let text = arg.ok_or("--ignore needs two bearings, and one is missing")?;
+    Ok(text.parse().map_err(|_| format!("--ignore needs two bearings, and {text:?} isn't one"))?)
 }
 
 fn push_line(separator: &mut Separator, line: &str) -> Result<Report> {

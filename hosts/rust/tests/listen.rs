@@ -1,11 +1,10 @@
 //! Runs the built caller.
 use std::io::Write;
-use std::process::{Command, Stdio};
+use std::process::{Command, Output, Stdio};
 
 const BYTE_ORDER_MARK: char = '\u{feff}';
 
-/// Returns what it printed, or its complaint if it failed.
-fn listen(args: &[&str], input: &str) -> Result<String, String> {
+fn output_of(args: &[&str], input: &str) -> Output {
     let mut child = Command::new(env!("CARGO_BIN_EXE_listen"))
         .args(args)
         .stdin(Stdio::piped())
@@ -14,7 +13,12 @@ fn listen(args: &[&str], input: &str) -> Result<String, String> {
         .spawn()
         .unwrap();
     child.stdin.take().unwrap().write_all(input.as_bytes()).unwrap();
-    let output = child.wait_with_output().unwrap();
+    child.wait_with_output().unwrap()
+}
+
+/// Returns what it printed, or its complaint if it failed.
+fn listen(args: &[&str], input: &str) -> Result<String, String> {
+    let output = output_of(args, input);
     let text = |bytes| String::from_utf8(bytes).unwrap();
     if output.status.success() {
         Ok(text(output.stdout))
@@ -217,5 +221,72 @@ fn a_whale_is_diving_at_both_its_first_click_and_its_last() {
     for (second_us, most) in [(9_000_000, 2), (9_000_001, 1)] {
         let output = listen(&["3", "--whales"], &runs(&[(0, 1000), (second_us, -1000)])).unwrap();
         assert!(output.ends_with(&format!("most whales diving at once: {most}\n")), "{output}");
+    }
+}
+
+#[test]
+fn a_sounder_in_the_ignored_sector_is_not_a_whale() {
+    let run = |args: &[&str]| listen(args, &runs(&[(0, 1000), (500_000, 1950)])).unwrap();
+    assert!(run(&["3", "--whales"]).ends_with("most whales diving at once: 2\n"));
+    for args in [["3", "--ignore", "0", "20", "--whales"], ["3", "--whales", "--ignore", "0", "20"]]
+    {
+        assert_eq!(
+            run(&args),
+            "whale 0: 10 clicks in 1 train from 0.0 s, still clicking at 9.0 s, bearing 60\n\
+             most whales diving at once: 1\n"
+        );
+    }
+}
+
+#[test]
+fn ignored_clicks_and_their_echoes_keep_their_numbers() {
+    let input: String = (0..20)
+        .map(|n| (n * 500_000, if n % 2 == 0 { 1000 } else { 1950 }))
+        .map(|(time, difference)| {
+            format!("{time},130,{difference}\n{},124,{difference}\n", time + 15_000)
+        })
+        .collect();
+    let output = listen(&["3", "--ignore", "0", "20", "--clicks"], &input).unwrap();
+    assert_eq!(
+        output.lines().take(6).collect::<Vec<_>>(),
+        [
+            "click 0 at 0.000 s: train 0, bearing 60",
+            "click 1 at 0.015 s: echo of click 0",
+            "click 2 at 0.500 s: unassigned",
+            "click 3 at 0.515 s: unassigned",
+            "click 4 at 1.000 s: train 0, bearing 60",
+            "click 5 at 1.015 s: echo of click 4",
+        ]
+    );
+}
+
+#[test]
+fn a_train_that_moves_into_the_ignored_sector_falls_silent() {
+    let input: String =
+        (0..20).map(|n| format!("{},130,{}\n", n * 1_000_000, 1000 + 10 * n)).collect();
+    assert_eq!(
+        listen(&["3", "--ignore", "0", "56.5"], &input).unwrap(),
+        "train 0: 11 clicks from 0.0 s, fell silent at 10.0 s, bearing 57\n\
+         most whales at once: 1\n"
+    );
+}
+
+#[test]
+fn a_sector_that_is_incomplete_refused_or_repeated_is_named() {
+    for (args, problem) in [
+        ("3 --ignore", "missing"),
+        ("3 --ignore 20", "missing"),
+        ("3 --ignore 20 --whales", "\"--whales\" isn't one"),
+        ("3 --ignore 20 10", "lower bearing can't be above"),
+        ("3 --ignore -1 20", "lower_degrees"),
+        ("3 --ignore 0 181", "upper_degrees"),
+        ("3 --ignore 0 NaN", "upper_degrees"),
+        ("3 --ignore 0 20 --ignore 160 180", "usage:"),
+        ("--ignore 0 20 3", "usage:"),
+    ] {
+        let output = output_of(&args.split(' ').collect::<Vec<_>>(), "");
+        let complaint = String::from_utf8(output.stderr).unwrap();
+        assert!(!output.status.success() && output.stdout.is_empty(), "{args}");
+        assert!(complaint.contains(problem), "{args}: {complaint}");
     }
 }
