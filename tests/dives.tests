@@ -2,7 +2,7 @@
 
 import random
 import /clicktrains { Separator }
-import /core/settings { Settings }
+import /core/settings { Sector, Settings }
 import ./sea { Noise, Sound, Whale, sounds }
 
 const dive_seconds = 600
@@ -79,4 +79,41 @@ test "a whale is followed through a small turn of the boat, but not a large one"
 test "a whale's next dive is a new whale, which isn't present along with the old" {
   told = tally(coming_back(each(0..4), 600.0, 60.0))
   expect told.whale_count == 2 and told.present.max() == 1
+}
+
+const ignoring_the_bow = Settings {
+  spacing_m: 3.0,
+  ignored_sector: Sector { lower_degrees: 0.0, upper_degrees: 30.0 },
+}
+
+// It pings once a second from 12 degrees, which is 225 microseconds inside that sector.
+const sounder = Whale {
+  bearing: 12.0,
+  interval: 1.0,
+  jitter: 0.0,
+  wander: 0.0,
+  until: F64(dive_seconds),
+}
+
+test "four whales and a sounder are counted as five, or as four if its sector is ignored" {
+  seed = each(0..2)
+  heard = (dive(seed, 30.0) + sounds(seed, [sounder])).sorted_by(sound => sound.click.time_us)
+  expect tally(heard).present[20..].all(count => count == 5)
+
+  told = tally(heard, ignoring_the_bow)
+  expect told.whale_count == 4 and told.present[20..].all(count => count == 4)
+}
+
+test "a sounder isn't counted by its echoes, though they come from outside the sector" {
+  near_the_edge = Whale { ..sounder, bearing: 25.0, echo_shift: -120.0 }
+  expect tally(sounds(each(0..4), [near_the_edge]), ignoring_the_bow).whale_count == 0
+}
+
+test "a whale that moves into the ignored sector is reported gone while it's still clicking" {
+  whale = Whale { bearing: 40.0, interval: 0.8, turn_per_second: -0.2, until: 180.0 }
+  heard = sounds(each(0..4), [whale])
+  expect tally(heard).present.last() == 1
+
+  told = tally(heard, ignoring_the_bow)
+  expect told.whale_count == 1 and told.present.last() == 0
 }
