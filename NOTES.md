@@ -1,10 +1,10 @@
 # Notes
 
 ## Open questions about the spec
-- May the echo of an ignored click start a train, if the echo's own bearing is outside the sector? The
+- May the echoes of ignored clicks make a train, if their own bearings are outside the sector? The
   sector's ticket sorts the other clicks as though an ignored one had never been heard, which says yes.
   Rules 2 and 7 say no, and the ticket doesn't name them, so they're kept. Otherwise a sounder near the
-  sector's edge would still be counted as a whale, by its echoes.
+  sector's edge would still be counted as a whale by its echoes, and a whale on the edge as two.
 
 ## Rules that must always hold
 1. Every click that we push comes back once, in order, as part of one train, an echo or unassigned.
@@ -31,9 +31,10 @@
   included. For this, a difference that's wider than the spacing allows, by any amount, is 0 or 180.
 - An ignored click keeps its number, has to be pushed in order and moves the clock. It comes back in its
   turn as unassigned, even if it trails another click, and no echo names it.
-- The other clicks are sorted as though the ignored ones had never been heard, with one exception: a
-  click that trails an ignored one is never among a train's first `min_clicks`. It can carry a train on
-  like any other click, and isn't called an echo unless it also trails a click that's not ignored.
+- The other clicks are sorted as though the ignored ones had never been heard, with one exception. A
+  train treats a click that trails an ignored one as any possible echo: it takes no two in a row, and
+  none among its first `min_clicks`, and they add nothing to its score. If such a click is in no train,
+  it's unassigned, unless it also trails a click that's not ignored.
 - A pause begins a new train. When that train's first click is settled, an earlier whale fits it if the
   whale's latest train has fallen silent, the time from its last click is from `min_interval_us` to
   `max_pause_us`, and the two clicks' unrounded bearings differ by at most `max_swing_degrees`.

@@ -35,6 +35,8 @@ pub data Heard {
   is_crowded: Bool = false,
 }
 
+pub fn Heard.may_be_echo(self) -> Bool { @echo_of is not none or @trails_ignored }
+
 // How much of the background is like a click.
 pub data Clutter {
   // The log of the density of other clicks like it, per second, per decibel and per microsecond of

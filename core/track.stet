@@ -65,8 +65,7 @@ pub data Fit {
 
 // Returns none for a click that may be an echo, or that came from no direction.
 pub fn Track.start(heard: Heard, settings: Settings) -> Track? {
-  if heard.echo_of is not none or heard.trails_ignored { return none }
-  if not has_direction(heard, settings) { return none }
+  if heard.may_be_echo() or not has_direction(heard, settings) { return none }
   direction = Direction.new(heard.click.difference_us, settings)
   Track {
     first: heard.number,
@@ -97,7 +96,7 @@ pub fn Track.fits(self, heard: Heard, background: Clutter, settings: Settings) -
 
   // One may be a real click that fell just behind another whale's. But a track that took more could
   // live on another whale's echoes after its own had stopped.
-  if heard.echo_of is not none and @last.echo_of is not none { return [] }
+  if heard.may_be_echo() and @last.may_be_echo() { return [] }
 
   predicted = @direction.after(seconds(gap_us), settings)
   shift_us = click.difference_us - predicted.difference_us
@@ -113,7 +112,7 @@ pub fn Track.fits(self, heard: Heard, background: Clutter, settings: Settings) -
 // fit is no sign of another whale. If they scored, two tracks could do better than one by sharing
 // a whale's clicks between them.
 fn credited(gain: F64, heard: Heard) -> F64 {
-  if heard.echo_of is not none or heard.is_crowded { min(gain, 0.0) } else { gain }
+  if heard.may_be_echo() or heard.is_crowded { min(gain, 0.0) } else { gain }
 }
 
 // Returns this track with one more click, given one of its `fits`.

@@ -109,6 +109,19 @@ test "a sounder isn't counted by its echoes, though they come from outside the s
   expect tally(sounds(each(0..4), [near_the_edge]), ignoring_the_bow).whale_count == 0
 }
 
+test "a whale on the sector's edge isn't counted twice by the echoes of its ignored clicks" {
+  whale = Whale { bearing: 30.0, interval: 1.0, echo_chance: 1.0, echo_shift: -120.0, until: 600.0 }
+  expect tally(sounds(each(0..8), [whale]), ignoring_the_bow).present.max() == 1
+}
+
+test "a train doesn't live on a sounder's echoes after its own whale has stopped" {
+  near_the_edge = Whale { ..sounder, bearing: 25.0, echo_chance: 1.0, echo_shift: -120.0 }
+  whale = Whale { bearing: 32.0, interval: 0.8, strength: 124.0 }
+  heard = sounds(each(0..8), [Whale { ..near_the_edge, miss_chance: 0.0 }, whale])
+  told = tally(heard, ignoring_the_bow)
+  expect told.whale_count == 1 and told.present.last() == 0
+}
+
 test "a whale that moves into the ignored sector is reported gone while it's still clicking" {
   whale = Whale { bearing: 40.0, interval: 0.8, turn_per_second: -0.2, until: 180.0 }
   heard = sounds(each(0..4), [whale])

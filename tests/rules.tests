@@ -149,7 +149,11 @@ fn expect_rules(clicks: [Click], settings: Settings) {
         expect source < number and trails(label.click, clicks[source], settings)
         expect not is_ignored(clicks[source], settings)
       }
-      :unassigned => { expect not may_be_echo(number, clicks, settings) }
+      :unassigned => {
+        for earlier in clicks[..number] {
+          if trails(label.click, earlier, settings) { expect is_ignored(earlier, settings) }
+        }
+      }
     }
   }
 
@@ -169,9 +173,7 @@ fn expect_rules(clicks: [Click], settings: Settings) {
 }
 
 fn may_be_echo(number: Size, clicks: [Click], settings: Settings) -> Bool {
-  clicks[..number].any(
-    earlier => trails(clicks[number], earlier, settings) and not is_ignored(earlier, settings)
-  )
+  clicks[..number].any(earlier => trails(clicks[number], earlier, settings))
 }
 
 fn expect_summary(train: Train, members: [Label]) {
@@ -186,7 +188,7 @@ fn expect_train(train: Train, members: [Label], clicks: [Click], settings: Setti
   expect_summary(train, members)
   expect members.size >= settings.min_clicks
   expect not members[..settings.min_clicks].any(
-    label => clicks[..label.number].any(earlier => trails(label.click, earlier, settings))
+    label => may_be_echo(label.number, clicks, settings)
   )
   for index in 1..members.size {
     expect settings.min_interval_us

@@ -102,10 +102,15 @@ test "a run that's just beyond a limit on the echoes of ignored clicks is a trai
   expect report.clicking.map(train => train.click_count) == [10]
 }
 
-test "a train that has begun goes on with clicks that trail ignored ones" {
-  clicks = run(0, 1900.0)[5..] + run(15_000, 1850.0)
-  expect report_on(clicks, ignoring(0.0, 20.0)).present
-    == report_on(run(15_000, 1850.0), usual).present
+// Returns the size of each train, for a run that's just behind an ignored click at some seconds.
+fn sizes_behind_pings(seconds: [Size]) -> List<Size> {
+  clicks = seconds.map(at => run(0, 1900.0)[at]) + run(15_000, 1850.0)
+  report_on(clicks, ignoring(0.0, 20.0)).clicking.map(train => train.click_count)
+}
+
+test "a train that has begun takes clicks that trail ignored ones, but no two in a row" {
+  expect sizes_behind_pings([5, 7]) == [10]
+  expect sizes_behind_pings([6, 7]) == [9]
 }
 
 test "a click is ignored by its own bearing, so a train that moves into the sector falls silent" {
