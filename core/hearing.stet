@@ -3,7 +3,7 @@
 
 import ./click { Click, Heard, Time }
 import ./direction { source_spread_us }
-import ./rules { trails }
+import ./rules { echoes, is_ignored, trails }
 import ./settings { Settings }
 
 // Two clicks are alike if they're within this many standard deviations in direction and strength.
@@ -43,13 +43,18 @@ pub type Hearing {
     @history[at].click.time_us + @settings.max_echo_delay_us < @latest_us
   }
 
-// A click names a source exactly when it trails an earlier click, and then it trails that source.
+// A click names a source exactly when it echoes an earlier click, and then it echoes that source.
+// Unless it's ignored, one that trails any click is known as a possible echo.
 pub spec fn is_judged_right(heard: Heard, history: [Heard], settings: Settings) -> Bool {
   heard.number <= history.size
+    and heard.is_ignored == is_ignored(heard.click, settings)
+    and (heard.is_ignored
+      or heard.may_be_echo()
+      or every at in 0..heard.number { not trails(heard.click, history[at].click, settings) })
     and if heard.echo_of is some(source) {
-      source < heard.number and trails(heard.click, history[source].click, settings)
+      source < heard.number and echoes(heard.click, history[source].click, settings)
     } else {
-      every at in 0..heard.number { not trails(heard.click, history[at].click, settings) }
+      every at in 0..heard.number { not echoes(heard.click, history[at].click, settings) }
     }
 }
 
@@ -71,9 +76,7 @@ pub fn Hearing.hear(edit self, click: Click) -> Heard {
       number: @count,
       click,
       echo_of: find_source(click, @recent, @settings),
-      trails_ignored: @recent.any(
-        earlier => earlier.is_ignored and may_echo(click, earlier.click, @settings)
-      ),
+      trails_ignored: trails_ignored(click, @recent, @settings),
       is_crowded: is_crowded(click, @recent, @settings),
     }
   }
@@ -86,6 +89,8 @@ pub fn Hearing.hear(edit self, click: Click) -> Heard {
 }
 
 fn is_in_ignored_sector(click: Click, settings: Settings) -> Bool {
+  claim result == is_ignored(click, settings)
+
   sector = settings.ignored_sector else return false
   cosine = (click.difference_us / settings.widest_difference_us()).clamp(-1.0, 1.0)
 
@@ -100,16 +105,26 @@ fn is_in_ignored_sector(click: Click, settings: Settings) -> Bool {
 fn find_source(click: Click, recent: [Heard], settings: Settings) -> Size? {
   claim if result is some(number) {
     any earlier in recent {
-      earlier.number == number and trails(click, earlier.click, settings)
+      earlier.number == number and not earlier.is_ignored and trails(click, earlier.click, settings)
     }
   } else {
-    every earlier in recent { not trails(click, earlier.click, settings) }
+    every earlier in recent {
+      earlier.is_ignored or not trails(click, earlier.click, settings)
+    }
   }
 
   sources =
     recent.filter(earlier => not earlier.is_ignored and may_echo(click, earlier.click, settings))
   source = try sources.min_by(earlier => (earlier.echo_of is not none, shift(click, earlier.click)))
   source.number
+}
+
+fn trails_ignored(click: Click, recent: [Heard], settings: Settings) -> Bool {
+  claim result == any earlier in recent {
+    earlier.is_ignored and trails(click, earlier.click, settings)
+  }
+
+  recent.any(earlier => earlier.is_ignored and may_echo(click, earlier.click, settings))
 }
 
 fn may_echo(click: Click, earlier: Click, settings: Settings) -> Bool {

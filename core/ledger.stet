@@ -5,9 +5,9 @@ import ./click { Heard }
 import ./pod { Pod }
 import ./report { Label, Report, Train, Verdict }
 import ./rules {
-  are_long_enough, close_clicks_are_apart, echoes_are_marked, follows_every_whale, gaps_are_short,
-  has_no_later_click, has_train, lists_every_train, no_echo_starts_a_train, silence_is_final,
-  sums_up, train_of, trails,
+  are_long_enough, close_clicks_are_apart, echoes, echoes_are_marked, follows_every_whale,
+  gaps_are_short, has_no_later_click, has_train, ignored_are_unassigned, is_ignored,
+  lists_every_train, no_echo_starts_a_train, silence_is_final, sums_up, train_of, trails,
 }
 import ./search { Begun, Place, begun_after, may_settle }
 import ./settings { Settings }
@@ -31,6 +31,7 @@ pub type Ledger {
 }
   claim no_echo_starts_a_train(@all_labels, @settings)
   claim echoes_are_marked(@all_labels, @settings)
+  claim ignored_are_unassigned(@all_labels, @settings)
   claim close_clicks_are_apart(@all_labels, @settings)
   claim gaps_are_short(@all_labels, @settings)
   claim are_long_enough(@all_silent, @settings)
@@ -100,10 +101,15 @@ pub fn Ledger.record(
   proved require heard.number == @all_labels.size and @agrees_with(begun)
   proved require if proposed is some(place) { may_settle(heard, place, begun, @settings) }
   proved require if heard.echo_of is some(source) {
-    source < @all_labels.size and trails(heard.click, @all_labels[source].click, @settings)
+    source < @all_labels.size and echoes(heard.click, @all_labels[source].click, @settings)
   } else {
-    every label in @all_labels { not trails(heard.click, label.click, @settings) }
+    every label in @all_labels { not echoes(heard.click, label.click, @settings) }
   }
+
+  proved require heard.is_ignored == is_ignored(heard.click, @settings)
+  proved require heard.is_ignored
+    or heard.may_be_echo()
+    or every label in @all_labels { not trails(heard.click, label.click, @settings) }
 
   claim identical(@settings, old @settings) and @agrees_with(begun_after(begun, heard, proposed))
 

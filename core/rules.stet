@@ -23,6 +23,25 @@ spec fn widest_shift_us(settings: Settings) -> F64 {
   if settings.spacing_m <= 3.0 { 200.0 } else { 200.0 * settings.spacing_m / 3.0 }
 }
 
+// Whether a click's own bearing is in the sector. With no sector, none is (rule 13).
+pub spec fn is_ignored(click: Click, settings: Settings) -> Bool {
+  settings.ignored_sector is some(sector)
+    and sector.lower_degrees <= own_bearing(click, settings) <= sector.upper_degrees
+}
+
+// A difference that's wider than the spacing allows counts as the widest that it does.
+spec fn own_bearing(click: Click, settings: Settings) -> F64 {
+  widest_us = settings.spacing_m / settings.sound_speed_m_per_s * 1e6
+  90.0 - (click.difference_us / widest_us).clamp(-1.0, 1.0).asin().to_degrees()
+}
+
+// Whether a click trails an earlier one, and neither is ignored.
+pub spec fn echoes(click: Click, earlier: Click, settings: Settings) -> Bool {
+  trails(click, earlier, settings)
+    and not is_ignored(click, settings)
+    and not is_ignored(earlier, settings)
+}
+
 // Rule 1. The first clicks that were pushed have one label each, in order.
 pub spec fn labels_each_once(labels: [Label], pushed: [Click]) -> Bool {
   labels.size <= pushed.size
@@ -37,7 +56,8 @@ pub spec fn share_a_train(a: Label, b: Label) -> Bool {
   train_of(a) is not none and train_of(a) == train_of(b)
 }
 
-// Rule 2. A click that trails another is only ever in a train that had already begun.
+// Rule 2. A click that trails another, even an ignored one, is only ever in a train that had
+// already begun.
 pub spec fn no_echo_starts_a_train(labels: [Label], settings: Settings) -> Bool {
   every at, label in labels {
     if train_of(label) is not none
@@ -47,16 +67,23 @@ pub spec fn no_echo_starts_a_train(labels: [Label], settings: Settings) -> Bool 
   }
 }
 
-// Only a click that trails another is called an echo, and no such click is left unassigned.
+// Only a click that echoes another is called an echo, and no such click is left unassigned.
 pub spec fn echoes_are_marked(labels: [Label], settings: Settings) -> Bool {
   every at, label in labels {
     match label.verdict {
       :in_train(_, _) => true
-      :echo(source) => source < at and trails(label.click, labels[source].click, settings)
+      :echo(source) => source < at and echoes(label.click, labels[source].click, settings)
       :unassigned => every source in 0..at {
-        not trails(label.click, labels[source].click, settings)
+        not echoes(label.click, labels[source].click, settings)
       }
     }
+  }
+}
+
+// Rule 12.
+pub spec fn ignored_are_unassigned(labels: [Label], settings: Settings) -> Bool {
+  every label in labels {
+    if is_ignored(label.click, settings) { label.verdict is :unassigned }
   }
 }
 
@@ -166,6 +193,7 @@ pub spec fn keeps_the_rules(
   labels_each_once(labels, pushed)
     and no_echo_starts_a_train(labels, settings)
     and echoes_are_marked(labels, settings)
+    and ignored_are_unassigned(labels, settings)
     and close_clicks_are_apart(labels, settings)
     and gaps_are_short(labels, settings)
     and are_long_enough(silent, settings)

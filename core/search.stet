@@ -66,7 +66,7 @@ pub proof fn begun_tracks_go_on(search: Search) {
 pub fn Search.new(settings: Settings) -> Search { Search { settings, seeds: Seeds.new(settings) } }
 
 pub fn Search.add(edit self, heard: Heard, background: Clutter) {
-  proved require heard.number == @history().size
+  proved require heard.number == @history().size and not heard.is_ignored
   claim identical(@history(), (old self).history() + [heard])
   claim identical(@settings, old @settings) and identical(@begun, old @begun)
   claim @first_waiting == old @first_waiting
@@ -82,6 +82,9 @@ pub fn Search.add(edit self, heard: Heard, background: Clutter) {
 // Lets a click's number go by. No hypothesis gains it, or is ranked again because of it.
 pub fn Search.skip(edit self, heard: Heard) {
   proved require heard.number == @history().size
+  claim identical(@history(), (old self).history() + [heard])
+  claim identical(@settings, old @settings) and identical(@begun, old @begun)
+  claim @first_waiting == old @first_waiting
 
   @seeds.skip(heard)
 }
@@ -127,19 +130,20 @@ pub fn Search.settle(edit self, number: Size, now: Time) -> Place? {
   place
 }
 
-// A click either is a step from its train's last, or is no echo and starts one. A train that ends
-// there has enough clicks.
+// A click isn't ignored, and either is a step from its train's last, or is no echo and starts one.
+// A train that ends there has enough clicks.
 pub spec fn may_settle(
   heard: Heard,
   place: Place,
   begun: SpecMap<Size, Begun>,
   settings: Settings,
 ) -> Bool {
+  if heard.is_ignored { return false }
   if begun.get(place.first) is some(train) {
     is_step(train.last_us, heard.click.time_us, settings)
       and (place.sequel is :more_clicks or train.click_count + 1 >= settings.min_clicks)
   } else {
-    place.first == heard.number and heard.echo_of is none and place.sequel is :more_clicks
+    place.first == heard.number and not heard.may_be_echo() and place.sequel is :more_clicks
   }
 }
 
@@ -167,7 +171,7 @@ fn Hypothesis.branches(
 ) -> List<Hypothesis> {
   spec after = Shared { ..before, history: before.history + [heard] }
   proved require @is_sound(before) and identical(settings, before.settings)
-  proved require heard.number == before.history.size
+  proved require heard.number == before.history.size and not heard.is_ignored
   proved require every first, _ in before.begun { first < before.first_waiting }
   proved require every seed in seeds {
     is_seed(seed.value, after.history, before.first_waiting, settings)

@@ -22,7 +22,7 @@ pub fn Seeds.new(settings: Settings) -> Seeds { Seeds { settings } }
 // Returns the runs that this click makes long enough for a train, best first. They hold no click
 // that may be an echo, and none that's numbered below `first_waiting`.
 pub fn Seeds.add(edit self, heard: Heard, background: Clutter, first_waiting: Size) -> List<Track> {
-  proved require heard.number == @history.size
+  proved require heard.number == @history.size and not heard.is_ignored
   claim identical(@history, old @history + [heard]) and identical(@settings, old @settings)
   claim every seed in result { is_seed(seed, @history, first_waiting, @settings) }
 
@@ -58,7 +58,7 @@ fn best_extensions(
   settings: Settings,
   history: ProofOnly<List<Heard>>,
 ) -> List<Track> {
-  proved require heard.number == history.size
+  proved require heard.number == history.size and not heard.is_ignored
   proved require every run in runs { run.is_sound(history, settings) and run.is_whole() }
   claim every longer in result {
     longer.is_sound(history + [heard], settings)

@@ -2,12 +2,13 @@
 
 part of track
 
-// Its members are clicks of the history, in order and each a step from the last. It began with a
-// click that's no echo.
+// Its members are clicks of the history, in order and each a step from the last. None is ignored,
+// and it began with a click that's no echo.
 pub spec fn Track.is_sound(self, history: [Heard], settings: Settings) -> Bool {
   @members.size > 0
     and every at, member in @members {
       member.number < history.size
+        and not history[member.number].is_ignored
         and every earlier in 0..at { @members[earlier].number < member.number }
     }
     and every at in 1..@members.size {
@@ -16,7 +17,7 @@ pub spec fn Track.is_sound(self, history: [Heard], settings: Settings) -> Bool {
     and @last.click.time_us == @time_us(@members.size - 1, history)
     and @has_allowed_pace(settings)
     and @first <= @members[0].number
-    and history[@first].echo_of is none
+    and not history[@first].may_be_echo()
 }
 
 pub spec fn Track.has_allowed_pace(self, settings: Settings) -> Bool {
@@ -72,7 +73,9 @@ proof fn grows_sound(
 ) {
   about longer.carries_on(shorter, heard, settings), shorter.is_sound(history, settings)
 
-  require shorter.is_sound(history, settings) and heard.number == history.size
+  require shorter.is_sound(history, settings)
+    and heard.number == history.size
+    and not heard.is_ignored
   require longer.carries_on(shorter, heard, settings)
 
   claim longer.is_sound(history + [heard], settings)
