@@ -5,7 +5,7 @@
 import bytes
 import /clicktrains { Separator }
 import /core/click { Click }
-import /core/settings { Settings }
+import /core/settings { Sector, Settings }
 import ./sea { Noise, Whale, sounds }
 
 // This is twice as long as any click is kept, with the default settings.
@@ -72,4 +72,10 @@ test "memory doesn't grow while each train is a new whale, which then goes" {
 test "memory doesn't grow while there's only noise" {
   noises = [Noise { per_second: 2.0 }, Noise { per_second: 3.0, bearing: 20.0 }]
   expect expect_no_growth(lap_of([], noises)).is_empty()
+}
+
+test "memory doesn't grow while some or all of the clicks are ignored" {
+  sector = Sector { lower_degrees: 0.0, upper_degrees: each(30.0, 180.0) }
+  lap = lap_of([Whale { bearing: 12.0, interval: 1.0 }], [Noise { per_second: 2.0 }])
+  expect expect_no_growth(lap, Settings { spacing_m: 3.0, ignored_sector: sector }).is_empty()
 }
