@@ -28,6 +28,17 @@ printed as it goes, with `gone since`.
     whale 2: 10 clicks in 1 train from 14.9 s, still clicking at 29.1 s, bearing 130
     most whales diving at once: 3
 
+The boat's own echo sounder pings steadily, and is counted as a whale. `--ignore FROM TO` after the 3
+leaves every click from those bearings unassigned, both ends included. For a sounder near the bow, that
+might be `--ignore 0 20`. On the sample, `--ignore 120 140 --whales` drops the third whale:
+
+    whale 0: 16 clicks in 1 train from 1.9 s, pausing since 17.2 s, bearing 57
+    whale 1: 23 clicks in 1 train from 3.3 s, still clicking at 29.8 s, bearing 66
+    most whales diving at once: 2
+
+That's what it costs: **a whale in the sector isn't counted, on either side of the boat, and one that
+moves into it is reported gone.** So keep the sector narrow, but see Limits for the margin that it needs.
+
 ## Call it
 Add `stet_clicktrains = { path = "dist/rust" }` to your dependencies.
 
@@ -74,6 +85,8 @@ fn show(report: Report) {
 - A new train joins the pausing whale of the nearest bearing, within `max_swing_degrees` (15) and
   `max_pause_us` (60 seconds). That's a guess, so see Limits. NOTES.md has the exact rule.
 - To find a click's whale, look up its train in the same report's `silent` or `clicking`.
+- To ignore a sector, set `ignored_sector: Some(Sector { lower_degrees: 0.0, upper_degrees: 20.0 })`.
+  Push its clicks like any others, and they come back in their turn as unassigned.
 - core/settings.stet explains each setting. Set `difference_jitter_us` to your detector's real error.
 - The default limits on an echo suit a level pair up to 30 meters deep, and an echo outside them may be
   counted as another whale. Set `max_echo_delay_us` by the depth.
@@ -86,7 +99,8 @@ Each click is first compared with those just before it, to see if it may be an e
 rhythm make a seed for a train. The search keeps 32 competing assignments of the waiting clicks, and
 scores each by how much better it explains them than background noise does. When a click's wait is
 over, the best assignment settles it, and those that disagree are dropped. A train is given its
-whale when its first click is settled, and that has no effect on the search.
+whale when its first click is settled, and that has no effect on the search. An ignored click takes no
+part in the search or the background, and is only remembered so that its echoes make no train.
 
 ## What's proved and what's tested
 A click *trails* an earlier one if it's within the three `max_echo` limits of it, where the limit on
@@ -96,9 +110,11 @@ the shift follows the spacing unless you set it. The *longest gap* is (`max_miss
 **Proved,** over any series of calls, with any settings:
 - Every click that's accepted comes back exactly once, unchanged and in order, with one verdict. That's
   no later than the first call after its settle delay has passed, or `finish`.
-- A click that's called an echo trails the click that it names. No click that trails another is left
-  unassigned.
-- A click that trails another never starts a train.
+- An ignored click always comes back unassigned, so it's in no train and counts toward no whale. With
+  no sector, no click is ignored. That the formula for a click's own bearing is right is only tested.
+- A click that's called an echo trails the click that it names, which isn't ignored. No click that
+  trails another is left unassigned, unless one of the two is ignored.
+- A click that trails another, even an ignored one, never starts a train.
 - Clicks closer together than `min_interval_us` are never in the same train, and no gap in a train is
   more than the longest gap.
 - Every train that a verdict names has been reported silent or is listed as clicking, and not both. Its
@@ -137,6 +153,8 @@ number from Rust is tested against its range as it comes in.
 - A whale's echoes that are within the limits add no whale, at spacings from 0.5 to 1000 meters.
 - A train survives `max_missed` clicks, and falls silent after more, at its own pace. Its silence is
   reported with its last click's verdict.
+- The other clicks are sorted as though the ignored ones had never been heard, so long as none of them
+  trails an ignored one. NOTES.md has the rule for those that do.
 - The bearings are right, and batching makes no difference.
 - A train takes no two possible echoes in a row, and none among its first `min_clicks`.
 - What the separator keeps doesn't grow with the time that it has listened.
@@ -174,6 +192,17 @@ Each whale clicks for 30 to 90 seconds at a time and pauses for 5 to 30, which m
   61 seconds, or ten minutes at the surface, it's a new one in all 100, even on the same bearing. So the
   whales' numbers count dives, and not animals. Count those that are present at once.
 
+### Ignoring a sector
+Each figure is from 100 ten-minute dives, with a sector of 0 to 30 degrees.
+- With a sounder at 12 degrees, the four whales above are counted as five or more in every dive. With
+  the sector set, the most that are present is four in 97, and five in the rest.
+- Each click is judged by its own bearing, error and all, so leave a margin around the sounder. A source
+  that's 2 degrees inside the edge is never counted, but 1 degree inside it's counted in up to 20 dives.
+  Nearer the bow or the stern, the same error is more degrees, so the margin has to be wider.
+- A whale that's right on the edge loses half of its clicks, and is counted twice in up to 7 dives.
+- An echo that's outside the sector can still make a train if the detector keeps missing its click, as
+  any echo can.
+
 ### Finding the trains
 - Twelve whales 10 degrees apart are counted rightly, as are three that differ only in rhythm, though
   those may swap trains. Four such whales are mostly counted as one or two. Two with a like rhythm and
@@ -195,7 +224,7 @@ Each whale clicks for 30 to 90 seconds at a time and pauses for 5 to 30, which m
 - A whale is found among 30 stray clicks a second. At 60 it's sometimes missed, and at 200 it's lost.
   Random clicks from one bearing, once a second, make a false train every four hours or so, and one
   every three seconds makes one an hour. A thicker noise makes one as it begins, about 1 time in 100.
-- Any steady clicker, such as an echo sounder, makes a train.
+- Any steady clicker, such as an echo sounder, makes a train, unless its sector is ignored.
 - A whale that clicks at about `min_interval_us` may be counted twice or not at all, so keep that well
   under the fastest regular rhythm. One whose interval is under `max_echo_delay_us` is often not found.
 - A creak starts no train, except that a slow one with a third of its clicks missed does 1 time in 4. A
