@@ -104,10 +104,11 @@ part in the search or the background, and is only remembered so that its echoes 
 
 ## What's proved and what's tested
 A click *trails* an earlier one if it's within the three `max_echo` limits of it, where the limit on
-the shift follows the spacing unless you set it. The *longest gap* is (`max_missed` + 1.5) ×
-`max_interval_us`, which is 11.25 seconds by default.
+the shift follows the spacing unless you set it. The *settle delay* is how long a click waits for its
+verdict, 15 seconds by default. The *longest gap* is (`max_missed` + 1.5) × `max_interval_us`, which is
+11.25 seconds by default.
 
-**Proved,** over any series of calls, with any settings:
+**Proved,** for any settings and any series of calls whose numbers are within their ranges:
 - Every click that's accepted comes back exactly once, unchanged and in order, with one verdict. That's
   no later than the first call after its settle delay has passed, or `finish`.
 - An ignored click always comes back unassigned, so it's in no train and counts toward no whale. With
@@ -132,29 +133,37 @@ the shift follows the spacing unless you set it. The *longest gap* is (`max_miss
   No other whale is listed, and those present are in the order of their numbers.
 - Only a pausing whale goes, and it does so in the first call that's more than `max_pause_us` and the
   settle delay after its last click. At `finish`, it goes exactly if more than `max_pause_us` has passed.
-- The function that chooses a train's whale takes the nearest present whale that fits, the lowest
-  numbered in a tie, and a new one only if none fits. That each train gets that choice is only tested.
+- The function that chooses a new train's whale looks at the pausing whales that are within the limits on
+  a pause and on `max_swing_degrees`. It takes the nearest in bearing, the lowest numbered in a tie, and a
+  new whale only if there's none. That each train gets that choice is only tested.
 - `push` and `advance` fail exactly when time goes backward, and then they change nothing. `new` fails
   exactly when the settings contradict each other, as NOTES.md says.
 - No index, sum or check in this library's code can panic, short of a count passing 2^56.
 
-**Where the proofs stop.** They say what a train may never be, and not that any is found: a library
-that made no trains would meet them all, and so would one that counted a whale twice or ended its train
-early. An echo is only what the three limits describe, and a train that has begun may take one. The
-longest gap is the slowest train's, and a faster train's own limit is only tested in the reports. The
-proofs take Stet's standard library as given, and don't cover running out of memory or time. `stet
-release` checks them, and `stet build` doesn't. No rule rests on a check at run time, except that each
-number from Rust is tested against its range as it comes in.
+**Where the proofs stop.**
+- They don't say that the count is right. A library that made no trains would meet them all. So would one
+  that took noise for a whale, counted a whale twice or ended its train early.
+- They know an echo only as a click that trails another. A real echo can still start a train, if it's
+  outside the three limits or the detector missed its click. And a train that has begun may take an echo.
+- The longest gap is that of the slowest train allowed. That a faster one ends sooner is only tested.
+- They take Stet's standard library as given, and don't cover running out of memory or time.
+
+`stet release` checks the proofs, and `stet build` doesn't. No rule rests on a check at run time, except
+that each number from Rust is tested against its range as it comes in.
 
 **Only tested:**
-- The trains are the real whales, one whale makes one train, and noise makes none.
+- The trains are the real whales, and one whale makes one train.
+- Noise from all around, or from a single bearing, seldom makes a train. Noise from a band of bearings
+  often does, as REVIEWS.md shows.
 - The whales in each report are those that a slow model of the rules gives, with their numbers and the
   order in which they go. That they're the real whales is tested in simulated dives.
-- A whale's echoes that are within the limits add no whale, at spacings from 0.5 to 1000 meters.
+- A whale's echoes that are within the limits add no whale, at spacings from 0.5 to 1000 meters, so long
+  as their clicks are heard too.
 - A train survives `max_missed` clicks, and falls silent after more, at its own pace. Its silence is
   reported with its last click's verdict.
 - The other clicks are sorted as though the ignored ones had never been heard, so long as none of them
-  trails an ignored one. NOTES.md has the rule for those that do.
+  trails an ignored one. Those that do can't start a train, so a fast sounder can hide a whale that's just
+  outside the sector. NOTES.md has the exact rule.
 - The bearings are right, and batching makes no difference.
 - A train takes no two possible echoes in a row, and none among its first `min_clicks`.
 - What the separator keeps doesn't grow with the time that it has listened.
