@@ -235,3 +235,15 @@ test "a limit on the shift that the crew sets holds at any spacing" (
 ) {
   expect_shift_limit(Settings { spacing_m, max_echo_shift_us: limit_us }, limit_us)
 }
+
+test "a whale whose intervals go between 0.7 and 0.9 seconds is one whale" {
+  intervals_us = [800_000, 900_000, 700_000, 800_000, 700_000, 900_000, 900_000, 700_000]
+  var separator = Separator.new(Settings { spacing_m: 3.0 }), time_us = 0
+  for n in 0..100 {
+    _ = separator.push([Click { time_us, strength_db: 130.0, difference_us: 1000.0 }])
+    time_us += intervals_us[n % intervals_us.size]
+  }
+
+  whales = separator.finish().present
+  expect whales.map(whale => whale.id) == [0] and whales[0].click_count >= 90
+}
