@@ -3,7 +3,7 @@
 import random
 import /clicktrains { Separator }
 import /core/settings { Sector, Settings }
-import ./sea { Noise, Sound, Whale, sounds }
+import ./sea { Noise, Sound, Whale, listen, sounds }
 
 const dive_seconds = 600
 
@@ -79,6 +79,31 @@ test "a whale is followed through a small turn of the boat, but not a large one"
 test "a whale's next dive is a new whale, which isn't present along with the old" {
   told = tally(coming_back(each(0..4), 600.0, 60.0))
   expect told.whale_count == 2 and told.present.max() == 1
+}
+
+test "a lone whale is found, and found again after a creak, at any pace and however unsteady" {
+  seed = each(0..40)
+  var rng = random.new(seed)
+  whale = Whale {
+    bearing: between(edit rng, 20.0, 160.0),
+    interval: between(edit rng, 0.4, 1.8),
+    jitter: between(edit rng, 0.05, 0.15),
+    wander: 0.0,
+    strength_jitter: 3.0,
+    difference_jitter: 20.0,
+    echo_chance: between(edit rng, 0.0, 0.7),
+  }
+
+  creak_end = 60.0 + between(edit rng, 2.0, 10.0)
+  creak = Whale { ..whale, interval: between(edit rng, 0.05, 0.1), from: 60.0, until: creak_end }
+  again = Whale { ..whale, from: creak_end + between(edit rng, 1.0, 10.0), until: 180.0 }
+  heard = sounds(seed, [whale, again, creak])
+
+  told = tally(heard)
+  expect told.whale_count == 1 and told.present.last() == 1
+
+  outcome = listen(heard)
+  expect outcome.share_in_trains(0) >= 0.7 and outcome.share_in_trains(1) >= 0.7
 }
 
 const ignoring_the_bow = Settings {

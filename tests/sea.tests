@@ -145,6 +145,12 @@ pub fn Outcome.agreement(self, whale: Size) -> F64 {
   shares.max_by(share => share) else 0.0
 }
 
+// The share of a whale's clicks that are in any train.
+pub fn Outcome.share_in_trains(self, whale: Size) -> F64 {
+  own = @labels.filter(label => @sounds[label.number].cause == :whale(whale))
+  F64(own.count(label => label.verdict is :in_train(_, _))) / F64(own.size)
+}
+
 // The number of whales that the crew would count.
 pub fn Outcome.most_at_once(self) -> Size {
   counts = @trains.map(
