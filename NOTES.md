@@ -13,7 +13,8 @@
 4. A train survives a few missed clicks (`max_missed` in a row). After more it falls silent, once and
    for good.
 5. A call that's refused changes nothing.
-6. One whale is counted as one train, and noise as none.
+6. One whale is counted as one train, and noise as none. A whale isn't reported gone while it's
+   clicking regularly.
 7. A whale's echoes that are within the limits don't add a whale, at any spacing.
 8. What the separator keeps doesn't grow with the time that it has listened.
 9. Every train belongs to exactly one whale, for good. A whale never has two trains going at once, and
@@ -67,6 +68,8 @@
 - A train can change its pace suddenly, once it has held a pace for five clicks. If it slows to
   near a multiple of its interval, that's taken for missed clicks until it has happened twice in a row.
 - A train that turns out to be less steady than `rhythm_jitter` is judged by its own unsteadiness.
+- Clicks that keep a rough rhythm aren't taken for noise, so a whale doesn't hide behind its own. But
+  those of a creak are, so an unsteady whale may take some 10 seconds to be found again after one.
 - Like clicks are a creak, and start no train, if they come evenly and faster than `min_interval_us`,
   or if there are 8 of them in four such intervals, or 21 with echoes.
 - A train may go on through a creak with some of its clicks, but they add nothing to its score.

@@ -18,9 +18,11 @@ const echo_chance = 0.5
 // Clusters of like clicks are remembered for this long.
 const cluster_window_us = 15_000_000
 
-// A click is clustered if it follows another like it this closely. A whale that clicks faster than
-// this can be picked out by its rhythm alone, but a slower one would be hidden by its own clicks.
+// A click is clustered if it follows another like it this closely, and keeps no rhythm.
 const cluster_gap_us = 1_000_000
+
+// Two gaps in a row keep a rhythm if neither is more than this many times the other.
+const even_ratio = 1.35
 
 // A click that's more jitters away than this adds next to nothing to a density.
 const max_jitters = 5.0
@@ -58,7 +60,7 @@ pub fn Background.add(edit self, heard: Heard) -> Clutter {
   last_like_us = @last_like_us(heard.click)
   if heard.echo_of is none {
     @direct.push_back(heard.click)
-    @recent.push_back(Recent { heard, is_clustered: @is_clustered(heard) })
+    @recent.push_back(@judged(heard))
   }
 
   Clutter { log_density: density.ln(), has_like_stray, last_like_us }
@@ -109,9 +111,36 @@ fn Background.clustered_density(self, heard: Heard) -> F64 {
   weight / (area * seconds(age_us))
 }
 
-fn Background.is_clustered(self, heard: Heard) -> Bool {
-  @recent.any(
-    each => heard.click.time_us - each.heard.click.time_us < cluster_gap_us
-      and is_alike(heard.click, each.heard.click, @settings)
-  )
+// A click that keeps a rhythm with those like it is no sign of noise. If it counted, a whale that
+// hadn't been found yet would be hidden by its own clicks, and an unsteady one would stay hidden.
+fn Background.judged(self, heard: Heard) -> Recent {
+  gaps = @latest_like_gaps(heard.click)
+  is_random = not is_rhythm(gaps, @settings)
+  Recent {
+    heard,
+    is_clustered: is_random and gaps.first() is some(gap_us) and gap_us < cluster_gap_us,
+  }
+}
+
+// Returns up to two gaps, going back from this click through the unexplained ones like it.
+fn Background.latest_like_gaps(self, click: Click) -> List<Int> {
+  var gaps = List<Int>(), later_us = click.time_us
+  for at in reverse 0..@recent.size {
+    earlier = @recent[at].heard.click
+    if not is_alike(click, earlier, @settings) { continue }
+    gaps.push(later_us - earlier.time_us)
+    later_us = earlier.time_us
+    if gaps.size == 2 { break }
+  }
+
+  gaps
+}
+
+// Gaps near the minimum are left out, since thick noise or the start of a creak often makes them. A
+// whale that's so fast has clicks enough to be found by its rhythm alone.
+fn is_rhythm(gaps: [Int], settings: Settings) -> Bool {
+  [a, b] = gaps else return false
+  min(a, b) >= settings.min_interval_us + settings.min_interval_us / 2
+    and max(a, b) <= settings.max_interval_us
+    and F64(max(a, b)) <= even_ratio * F64(min(a, b))
 }
