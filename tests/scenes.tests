@@ -183,6 +183,17 @@ test "noise from one bearing makes no train" {
   expect_no_train([Noise { per_second: each(1.0, 3.0, 10.0), bearing: 20.0 }])
 }
 
+const reef = Noise { per_second: 1.0, bearing: 90.0, reach: 10.0, strength_jitter: 3.0 }
+
+test "noise from a band of bearings makes no train" {
+  expect_no_train([Noise { ..reef, per_second: each(1.0, 3.0), until: 600.0 }])
+}
+
+test "a whale is found in a band of noise" {
+  whale = Whale { ..lone, bearing: 90.0, strength: 125.0 }
+  expect listen(sounds(each(0..seed_count), [whale], [reef])).share_in_trains(0) >= 0.9
+}
+
 test "a whale is found on a noisy bearing" {
   expect_separated(0.85, [lone], [Noise { per_second: 2.0, bearing: lone.bearing }])
 }

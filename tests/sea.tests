@@ -35,7 +35,14 @@ pub data Whale {
 }
 
 // Clicks at random times, such as those of snapping shrimp, or of a loose shackle on one bearing.
-pub data Noise { per_second: F64, bearing: F64? = none, until: F64 = 60.0 }
+pub data Noise {
+  per_second: F64,
+  bearing: F64? = none,
+  // How many degrees they reach to either side of that bearing.
+  reach: F64 = 0.0,
+  strength_jitter: F64 = 6.0,
+  until: F64 = 60.0,
+}
 
 pub type Cause = whale(Size) | echo | noise
 
@@ -90,10 +97,9 @@ fn Noise.sounds(self, edit rng: random.Rng) -> List<Sound> {
   loop {
     time -= (1.0 - rng.float()).ln() / @per_second
     if time >= @until { return all }
-    anywhere = (2.0 * rng.float() - 1.0).acos().to_degrees()
-    all.push(
-      sound(:noise, time, 122.0 + 6.0 * rng.normal(), @bearing else anywhere, 15.0, edit rng)
-    )
+    side = 2.0 * rng.float() - 1.0
+    bearing = @bearing.map(middle => middle + side * @reach) else side.acos().to_degrees()
+    all.push(sound(:noise, time, 122.0 + @strength_jitter * rng.normal(), bearing, 15.0, edit rng))
   }
 }
 

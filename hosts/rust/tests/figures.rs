@@ -1,6 +1,6 @@
 //! The figures that the crew has asked for, each from 100 drawn runs of ten minutes. They're slow,
 //! so they're only run by slow/figures.sh.
-use stet_clicktrains::{Click, Report, Separator, Settings};
+use stet_clicktrains::{Click, Report, Sector, Separator, Settings, Verdict};
 
 const RUN_SECONDS: f64 = 600.0;
 
@@ -76,4 +76,66 @@ fn an_unsteady_whale_is_one_whale_throughout() {
             assert!(count >= 95, "{name}");
         }
     }
+}
+
+fn all_around(rng: &mut Rng) -> f64 {
+    rng.between(-2000.0, 2000.0)
+}
+
+fn abeam(rng: &mut Rng) -> f64 {
+    2000.0 * rng.between(80.0, 100.0).to_radians().cos()
+}
+
+fn noise(rng: &mut Rng, rate: f64, spread_db: f64, difference: fn(&mut Rng) -> f64) -> Vec<Click> {
+    let (mut clicks, mut time) = (Vec::new(), 0.0);
+    loop {
+        time -= rng.between(1.0, 0.0).ln() / rate;
+        if time >= RUN_SECONDS {
+            return clicks;
+        }
+        clicks.push(click(time, rng.normal(122.0, spread_db), difference(rng)));
+    }
+}
+
+#[test]
+#[ignore = "slow"]
+fn noise_is_seldom_a_whale() {
+    let check = |name, rate, spread_db, difference, settings| {
+        let name = format!("a whale in noise {name}, {rate} a second, {spread_db} dB");
+        let count = runs_in_100(&name, |rng| {
+            let report = listen(noise(rng, rate, spread_db, difference), &settings);
+            !report.present.is_empty() || !report.gone.is_empty()
+        });
+        assert!(count <= 10, "{name}");
+    };
+    check("abeam", 1.0, 3.0, abeam as fn(&mut Rng) -> f64, usual());
+    check("abeam", 3.0, 3.0, abeam, usual());
+    check("all around", 10.0, 3.0, all_around, usual());
+    check("all around", 10.0, 0.0, all_around, usual());
+
+    let ignored_sector = Some(Sector { lower_degrees: 0.0, upper_degrees: 130.0 });
+    check("outside a sector", 10.0, 6.0, all_around, Settings { ignored_sector, ..usual() });
+}
+
+/// The times of a whale's clicks, whose intervals vary by 3%.
+fn beats(rng: &mut Rng, interval: f64) -> Vec<f64> {
+    let first = rng.between(0.0, interval);
+    std::iter::successors(Some(first), |time| Some(time + rng.normal(interval, 0.03 * interval)))
+        .take_while(|&time| time < RUN_SECONDS)
+        .collect()
+}
+
+#[test]
+#[ignore = "slow"]
+fn a_whale_is_found_in_a_band_of_noise() {
+    let count = runs_in_100("nine tenths of a whale's clicks found in noise abeam", |rng| {
+        let whale: Vec<_> =
+            beats(rng, 1.0).iter().map(|&time| click(time, rng.normal(125.0, 2.0), 0.0)).collect();
+        let report = listen([whale.clone(), noise(rng, 1.0, 3.0, abeam)].concat(), &usual());
+        let found = report.labels.iter().filter(|label| {
+            matches!(label.verdict, Verdict::InTrain { .. }) && whale.contains(&label.click)
+        });
+        10 * found.count() >= 9 * whale.len()
+    });
+    assert!(count >= 95);
 }
