@@ -2,8 +2,8 @@
 // fixed seeds, and lists the seeds of those that are miscounted.
 
 import random
-import /core/settings { Settings }
-import ./sea { Whale, listen, sounds, stretched }
+import /core/settings { Sector, Settings }
+import ./sea { Noise, Whale, listen, sounds, stretched }
 
 data Dive {
   whales: List<Whale>,
@@ -154,4 +154,29 @@ test "a whale is counted and a creak isn't, whatever the spacing, the detector a
   })
 
   expect wrong == []
+}
+
+test "noise seldom adds a whale, whatever its bearings, its strengths and the ignored sector" {
+  set_time_limit(120s)
+  wrong = List.filled_by(60, seed => seed).filter(seed => {
+    var rng = random.new(seed)
+    bearing = between(edit rng, 0.0, 180.0)
+    noise = Noise {
+      per_second: 10.0.pow(between(edit rng, -0.5, 0.7)),
+      bearing,
+      reach: 90.0 * rng.float().powi(3),
+      strength_jitter: between(edit rng, 0.0, 6.0),
+      until: 300.0,
+    }
+
+    sector = Sector { lower_degrees: 0.0, upper_degrees: bearing }
+    settings = Settings {
+      spacing_m: 3.0,
+      ignored_sector: if seed % 3 == 0 { sector } else { none },
+    }
+
+    not listen(sounds(seed, [], [noise]), settings).trains.is_empty()
+  })
+
+  expect wrong.size <= 3
 }
