@@ -70,6 +70,8 @@
 - A train that turns out to be less steady than `rhythm_jitter` is judged by its own unsteadiness.
 - Clicks that keep a rough rhythm aren't taken for noise, so a whale doesn't hide behind its own. But
   those of a creak are, so an unsteady whale may take some 10 seconds to be found again after one.
+- A train has to stand out from the strays of the last 30 seconds that were near its direction and
+  strength, however the noise is spread elsewhere.
 - Like clicks are a creak, and start no train, if they come evenly and faster than `min_interval_us`,
   or if there are 8 of them in four such intervals, or 21 with echoes.
 - A train may go on through a creak with some of its clicks, but they add nothing to its score.

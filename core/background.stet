@@ -24,10 +24,21 @@ const cluster_gap_us = 1_000_000
 // Two gaps in a row keep a rhythm if neither is more than this many times the other.
 const even_ratio = 1.35
 
+// A band of noise is spread thinly, so it's measured over this long, and this many times as widely
+// in direction as one source.
+const band_window_us = 30_000_000
+const band_spreads = 5.0
+
+// A band's density is taken to be this much more than is measured, since the measure flattens its
+// peak and leaves out the clicks that keep a rhythm by chance.
+const band_margin = 1.25
+
 // A click that's more jitters away than this adds next to nothing to a density.
 const max_jitters = 5.0
 
 data Recent { heard: Heard, is_clustered: Bool }
+
+data Stray { number: Size, click: Click }
 
 pub type Background {
   settings: Settings,
@@ -35,6 +46,8 @@ pub type Background {
   times: Deque<Time> = Deque(),
   // The clicks that nothing explains so far.
   recent: Deque<Recent> = Deque(),
+  // Those of them that keep no rhythm and are in no burst, which are remembered for longer.
+  strays: Deque<Stray> = Deque(),
   // The clicks that are no echoes, whether or not they're explained.
   direct: Deque<Click> = Deque(),
 }
@@ -50,20 +63,24 @@ pub fn Background.add(edit self, heard: Heard) -> Clutter {
     @recent.pop_front()
   }
 
+  while @strays.first() is some(oldest) and now - oldest.click.time_us > band_window_us {
+    @strays.pop_front()
+  }
+
   while @direct.first() is some(oldest) and now - oldest.time_us > cluster_window_us {
     @direct.pop_front()
   }
 
   echoed = if heard.echo_of is none { 0.0 } else { @echo_density() }
-  density = @scattered_density() + @clustered_density(heard) + echoed
+  noise = max(@scattered_density() + @clustered_density(heard.click), @band_density(heard.click))
   has_like_stray = @recent.any(each => is_alike(heard.click, each.heard.click, @settings))
   last_like_us = @last_like_us(heard.click)
   if heard.echo_of is none {
     @direct.push_back(heard.click)
-    @recent.push_back(@judged(heard))
+    @remember(heard)
   }
 
-  Clutter { log_density: density.ln(), has_like_stray, last_like_us }
+  Clutter { log_density: (noise + echoed).ln(), has_like_stray, last_like_us }
 }
 
 fn Background.last_like_us(self, click: Click) -> Time? {
@@ -77,6 +94,7 @@ fn Background.last_like_us(self, click: Click) -> Time? {
 // Forgets clicks that seem to be a whale's, so that they don't hide a second whale behind it.
 pub fn Background.forget(edit self, numbers: Set<Size>) {
   @recent.retain(each => not numbers.has(each.heard.number))
+  @strays.retain(each => not numbers.has(each.number))
 }
 
 fn Background.scattered_density(self) -> F64 {
@@ -91,34 +109,62 @@ fn Background.echo_density(self) -> F64 {
 
 // Noise from one source, such as a loose shackle, keeps to a direction just as a whale does. So
 // where clicks have been falling thickly, a track has to earn its score by rhythm.
-fn Background.clustered_density(self, heard: Heard) -> F64 {
-  spread_us = source_spread_us(@settings)
-  var weight = 0.0, age_us = cluster_window_us / 2
+fn Background.clustered_density(self, click: Click) -> F64 {
+  var neighbors = Neighbors.new(click, source_spread_us(@settings), @settings)
   for each in @recent {
-    if not each.is_clustered { continue }
-    in_direction = (heard.click.difference_us - each.heard.click.difference_us) / spread_us
-    in_strength =
-      (heard.click.strength_db - each.heard.click.strength_db) / @settings.strength_jitter_db
-    distance_squared = in_direction * in_direction + in_strength * in_strength
-    if distance_squared > max_jitters * max_jitters { continue }
-    weight += (-0.5 * distance_squared).exp()
-    age_us = max(age_us, heard.click.time_us - each.heard.click.time_us)
+    if each.is_clustered { neighbors.add(each.heard.click) }
   }
 
-  // The rate is taken over the cluster's own age, so that a noise that has just begun isn't
-  // underrated.
-  area = tau * spread_us * @settings.strength_jitter_db
-  weight / (area * seconds(age_us))
+  neighbors.weight / neighbors.extent()
 }
+
+// Noise may fill just some bearings, as from shrimp on a reef, or keep to one strength. It's then
+// far thicker there than if it were scattered, though it seldom makes a cluster.
+fn Background.band_density(self, click: Click) -> F64 {
+  var neighbors = Neighbors.new(click, band_spreads * source_spread_us(@settings), @settings)
+  for each in @strays { neighbors.add(each.click) }
+
+  // One click makes no band, and a whale's first has no rhythm to keep yet.
+  band_margin * max(neighbors.weight - 1.0, 0.0) / neighbors.extent()
+}
+
+// A count of the earlier clicks around one, each weighted by how near it is.
+type Neighbors {
+  center: Click,
+  spread_us: F64,
+  spread_db: F64,
+  weight: F64 = 0.0,
+  age_us: Int = cluster_window_us / 2,
+}
+
+fn Neighbors.new(center: Click, spread_us: F64, settings: Settings) -> Neighbors {
+  Neighbors { center, spread_us, spread_db: settings.strength_jitter_db }
+}
+
+fn Neighbors.add(edit self, earlier: Click) {
+  in_direction = (@center.difference_us - earlier.difference_us) / @spread_us
+  in_strength = (@center.strength_db - earlier.strength_db) / @spread_db
+  distance_squared = in_direction * in_direction + in_strength * in_strength
+  if distance_squared > max_jitters * max_jitters { return }
+  @weight += (-0.5 * distance_squared).exp()
+  @age_us = max(@age_us, @center.time_us - earlier.time_us)
+}
+
+// The directions, strengths and time that the weight is spread over. The time is the neighbors' own
+// age, so that a noise that has just begun isn't underrated.
+fn Neighbors.extent(self) -> F64 { tau * @spread_us * @spread_db * seconds(@age_us) }
 
 // A click that keeps a rhythm with those like it is no sign of noise. If it counted, a whale that
 // hadn't been found yet would be hidden by its own clicks, and an unsteady one would stay hidden.
-fn Background.judged(self, heard: Heard) -> Recent {
+fn Background.remember(edit self, heard: Heard) {
   gaps = @latest_like_gaps(heard.click)
   is_random = not is_rhythm(gaps, @settings)
-  Recent {
-    heard,
-    is_clustered: is_random and gaps.first() is some(gap_us) and gap_us < cluster_gap_us,
+  is_clustered = is_random and gaps.first() is some(gap_us) and gap_us < cluster_gap_us
+  @recent.push_back(Recent { heard, is_clustered })
+
+  // A creak would otherwise hide its own whale and those beside it, long after it had ended.
+  if is_random and not heard.is_crowded {
+    @strays.push_back(Stray { number: heard.number, click: heard.click })
   }
 }
 

@@ -8,7 +8,7 @@ import /core/click { Click }
 import /core/settings { Sector, Settings }
 import ./sea { Noise, Whale, sounds }
 
-// This is twice as long as any click is kept, with the default settings.
+// No click is kept for longer than this, with the default settings.
 const lap_us = 30_000_000
 const lap_count = 8
 
