@@ -139,3 +139,48 @@ fn a_whale_is_found_in_a_band_of_noise() {
     });
     assert!(count >= 95);
 }
+
+/// A whale whose clicks are each missed with a chance of 1 in 5, whether or not they're echoed.
+fn often_missed(rng: &mut Rng, interval: f64, (db, us): (f64, f64), echoes: f64) -> Vec<Click> {
+    let mut clicks = Vec::new();
+    for time in beats(rng, interval) {
+        let strength_db = rng.normal(db, 2.0);
+        if rng.between(0.0, 1.0) >= 0.2 {
+            clicks.push(click(time, strength_db, rng.normal(us, 15.0)));
+        }
+        if rng.between(0.0, 1.0) < echoes {
+            clicks.push(click(time + 0.03, strength_db - 6.0, rng.normal(us - 150.0, 15.0)));
+        }
+    }
+    clicks
+}
+
+fn most_at_once(clicks: Vec<Click>) -> usize {
+    let report = listen(clicks, &usual());
+    let whales = [report.gone, report.present].concat();
+    let spans: Vec<_> = whales.iter().map(|it| it.first_click_us..=it.last_click_us).collect();
+    let count_at = |time| spans.iter().filter(|span| span.contains(time)).count();
+    spans.iter().map(|span| count_at(span.start())).max().unwrap_or(0)
+}
+
+#[test]
+#[ignore = "slow"]
+fn the_echoes_of_missed_clicks_seldom_add_a_whale() {
+    let count = runs_in_100("one whale miscounted by the echoes of its missed clicks", |rng| {
+        most_at_once(often_missed(rng, 1.0, (130.0, 1000.0), 0.8)) != 1
+    });
+    assert!(count <= 5);
+}
+
+#[test]
+#[ignore = "slow"]
+fn a_real_whale_where_echoes_might_be_is_counted() {
+    let count = runs_in_100("two often missed whales counted as two", |rng| {
+        let whales = [(130.0, 60.0_f64), (124.0, 65.0)].map(|(db, bearing)| {
+            let interval = rng.between(0.5, 1.3);
+            often_missed(rng, interval, (db, 2000.0 * bearing.to_radians().cos()), 0.0)
+        });
+        most_at_once(whales.concat()) == 2
+    });
+    assert!(count >= 95);
+}
