@@ -72,6 +72,44 @@ test "echoes within the default limits add no whale, at any spacing" {
   expect wrong == []
 }
 
+// A whale with echoes from anywhere within the limits, which are heard even if their clicks aren't.
+fn often_missed(edit rng: random.Rng) -> Whale {
+  Whale {
+    bearing: between(edit rng, 40.0, 140.0),
+    interval: between(edit rng, 0.4, 1.5),
+    miss_chance: between(edit rng, 0.1, 0.25),
+    echo_chance: between(edit rng, 0.6, 1.0),
+    echo_delay: between(edit rng, 0.002, 0.039),
+    echo_shift: between(edit rng, -160.0, 160.0),
+    echo_loss: between(edit rng, 3.0, 15.0),
+    has_orphans: true,
+    until: 300.0,
+  }
+}
+
+test "the echoes of missed clicks seldom add a whale, wherever they fall within the limits" {
+  expect miscounted(100, (edit rng) => Dive { whales: [often_missed(edit rng)] }).size <= 2
+}
+
+test "a real whale is counted where another's echoes fall" {
+  wrong = List.filled_by(30, seed => seed).filter(seed => {
+    var rng = random.new(seed)
+    whale = Whale { ..often_missed(edit rng), bearing: 60.0, echo_shift: -150.0, until: 90.0 }
+    behind = Whale {
+      bearing: 65.0,
+      interval: between(edit rng, 0.5, 1.3),
+      strength: whale.strength - whale.echo_loss,
+      from: 20.0,
+      until: 90.0,
+    }
+
+    outcome = listen(sounds(seed, [whale, behind]))
+    outcome.most_at_once() != 2 or outcome.share_in_trains(1) < 0.7
+  })
+
+  expect wrong.size <= 1
+}
+
 test "a whale is one train at any pace, even if it's three times as unsteady as the settings say" {
   wrong = miscounted(60, (edit rng) => {
     whale = Whale {

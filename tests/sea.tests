@@ -32,6 +32,10 @@ pub data Whale {
   echo_delay: F64 = 0.015,
   // The microseconds by which an echo's arrival difference is off its click's, before any error.
   echo_shift: F64 = 0.0,
+  // The decibels by which an echo is weaker than its click, before any error.
+  echo_loss: F64 = 6.0,
+  // Whether a missed click's echo can still be heard.
+  has_orphans: Bool = false,
 }
 
 // Clicks at random times, such as those of snapping shrimp, or of a loose shackle on one bearing.
@@ -64,15 +68,17 @@ fn Whale.sounds(self, index: Size, edit rng: random.Rng) -> List<Sound> {
 
     // The scenes expect whole trains, so a whale never misses more than "a few" in a row.
     missed = if missed < 3 and rng.chance(@miss_chance) { missed + 1 } else { 0 }
-    if missed == 0 and not @skipped.has(beat) {
+    is_heard = missed == 0 and not @skipped.has(beat)
+    if is_heard {
       all.push(sound(:whale(index), time, strength, bearing, @difference_jitter, edit rng))
-      if rng.chance(@echo_chance) {
-        echo_strength = strength - 6.0 + 2.0 * rng.normal()
-        var echo =
-          sound(:echo, time + @echo_delay, echo_strength, bearing, @difference_jitter, edit rng)
-        echo.click.difference_us += @echo_shift
-        all.push(echo)
-      }
+    }
+
+    if (is_heard or @has_orphans) and rng.chance(@echo_chance) {
+      echo_strength = strength - @echo_loss + 2.0 * rng.normal()
+      var echo =
+        sound(:echo, time + @echo_delay, echo_strength, bearing, @difference_jitter, edit rng)
+      echo.click.difference_us += @echo_shift
+      all.push(echo)
     }
 
     // The pace wanders, and each click is a little early or late besides.
