@@ -58,6 +58,10 @@
 - A click that trails another can still carry on a train whose rhythm it fits, since one whale may
   click just behind another. But a train takes no two such clicks in a row, and none among its first
   `min_clicks`, and they add nothing to its score.
+- A click that trails none may still be an *orphan*, the echo of a missed click. It's taken for one if
+  it's like the echoes of a third of a train's waiting clicks, unlike the train's own clicks, and comes
+  when an echo is due. That train doesn't take it, and another gains nothing by the second of two in a
+  row. If it's in no train, it's unassigned.
 - An echo may name a click that's unassigned, or another echo if no direct click is in reach.
 - The moment that a train falls silent is the time of its last click. It's reported with that click's
   verdict. A train that could still have gone on when `finish` is called is listed as clicking.

@@ -50,6 +50,8 @@ pub type Background {
   strays: Deque<Stray> = Deque(),
   // The clicks that are no echoes, whether or not they're explained.
   direct: Deque<Click> = Deque(),
+  // The echoes that are unlike their own clicks, and so could pass for another whale's.
+  echoes: Deque<Heard> = Deque(),
 }
 
 pub fn Background.new(settings: Settings) -> Background { Background { settings } }
@@ -71,16 +73,29 @@ pub fn Background.add(edit self, heard: Heard) -> Clutter {
     @direct.pop_front()
   }
 
+  while @echoes.first() is some(oldest) and now - oldest.click.time_us > cluster_window_us {
+    @echoes.pop_front()
+  }
+
   echoed = if heard.echo_of is none { 0.0 } else { @echo_density() }
   noise = max(@scattered_density() + @clustered_density(heard.click), @band_density(heard.click))
   has_like_stray = @recent.any(each => is_alike(heard.click, each.heard.click, @settings))
   last_like_us = @last_like_us(heard.click)
+  like_echoes_of = @echoes.filter_map(echo => if is_alike(heard.click, echo.click, @settings) {
+    echo.echo_of
+  } else {
+    none
+  })
+
+  is_just_after_like = last_like_us is some(at_us) and now - at_us <= @settings.max_echo_delay_us
   if heard.echo_of is none {
     @direct.push_back(heard.click)
     @remember(heard)
+  } else if not is_just_after_like {
+    @echoes.push_back(heard)
   }
 
-  Clutter { log_density: (noise + echoed).ln(), has_like_stray, last_like_us }
+  Clutter { log_density: (noise + echoed).ln(), has_like_stray, last_like_us, like_echoes_of }
 }
 
 fn Background.last_like_us(self, click: Click) -> Time? {

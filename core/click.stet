@@ -46,4 +46,8 @@ pub data Clutter {
   has_like_stray: Bool,
   // When the latest direct click like it came, even if that's a whale's.
   last_like_us: Time? = none,
+  // The numbers of the recent clicks whose echoes were like it.
+  like_echoes_of: List<Size> = [],
+  // Whether it may be the echo of a missed click. That takes the tracks, so the search fills it in.
+  is_orphan: Bool = false,
 }

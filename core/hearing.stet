@@ -162,9 +162,13 @@ fn has_burst_rhythm(click: Click, alike: [Heard], settings: Settings) -> Bool {
 fn burst_span_us(settings: Settings) -> Int { (burst_gaps + 1) * settings.min_interval_us }
 
 pub fn is_alike(click: Click, earlier: Click, settings: Settings) -> Bool {
-  shift(click, earlier) <= alike_jitters * source_spread_us(settings)
-    and (click.strength_db - earlier.strength_db).abs()
-      <= alike_jitters * settings.strength_jitter_db
+  is_slight(shift(click, earlier), click.strength_db - earlier.strength_db, settings)
+}
+
+// Whether one source's clicks can differ by this much in direction and strength.
+pub fn is_slight(shift_us: F64, change_db: F64, settings: Settings) -> Bool {
+  shift_us.abs() <= alike_jitters * source_spread_us(settings)
+    and change_db.abs() <= alike_jitters * settings.strength_jitter_db
 }
 
 fn shift(click: Click, earlier: Click) -> F64 {

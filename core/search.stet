@@ -65,11 +65,14 @@ pub proof fn begun_tracks_go_on(search: Search) {
 
 pub fn Search.new(settings: Settings) -> Search { Search { settings, seeds: Seeds.new(settings) } }
 
-pub fn Search.add(edit self, heard: Heard, background: Clutter) {
+pub fn Search.add(edit self, heard: Heard, clutter: Clutter) {
   proved require heard.number == @history().size and not heard.is_ignored
   claim identical(@history(), (old self).history() + [heard])
   claim identical(@settings, old @settings) and identical(@begun, old @begun)
   claim @first_waiting == old @first_waiting
+
+  is_orphan = @hypotheses[0].tracks.any(track => track.may_have_orphaned(heard, clutter, @settings))
+  background = Clutter { ..clutter, is_orphan }
 
   before: ProofOnly<Shared> = proof_only(@shared())
   seeds = @seeds.add(heard, background, @first_waiting).map(seed => Frozen.of(seed))

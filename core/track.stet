@@ -6,8 +6,9 @@
 part proofs/track
 
 import math { tau }
-import ./click { Clutter, Heard, Time, latest_time, seconds }
+import ./click { Click, Clutter, Heard, Time, latest_time, seconds }
 import ./direction { Direction }
+import ./hearing { is_alike, is_slight }
 import ./rules { is_step, longest_gap_us }
 import ./settings { Settings, Span }
 
@@ -21,6 +22,9 @@ const clicks_before_change = 5
 
 // A click doesn't fit if it's more standard deviations than this from what was predicted.
 const max_deviations = 4.0
+
+// An orphan comes within this many standard deviations of when an echo was due.
+const orphan_deviations = 3.0
 
 // The share of a new click in a track's running level, interval and unsteadiness.
 const strength_gain = 0.3
@@ -44,6 +48,8 @@ pub type Track {
   pub readonly click_count: Size,
   // Whether it takes the gap before its last click for missed clicks.
   pub readonly has_just_missed: Bool = false,
+  // Whether its latest click that trails none may be an orphan. A first click is taken to be one.
+  is_on_orphans: Bool = true,
   last: Heard,
   // This is none until the second click.
   interval_us: Span?,
@@ -61,6 +67,7 @@ pub data Fit {
   unsteadiness: F64,
   has_missed: Bool,
   is_new_pace: Bool,
+  is_orphan: Bool = false,
 }
 
 // Returns none for a click that may be an echo, or that came from no direction.
@@ -98,6 +105,9 @@ pub fn Track.fits(self, heard: Heard, background: Clutter, settings: Settings) -
   // live on another whale's echoes after its own had stopped.
   if heard.may_be_echo() and @last.may_be_echo() { return [] }
 
+  // Its own orphan would pull it off its whale's bearing, and leave the whale to a second track.
+  if background.is_orphan and @may_have_orphaned(heard, background, settings) { return [] }
+
   predicted = @direction.after(seconds(gap_us), settings)
   shift_us = click.difference_us - predicted.difference_us
   by_direction = log_normal(shift_us, predicted.spread_us(settings)) else return []
@@ -105,14 +115,54 @@ pub fn Track.fits(self, heard: Heard, background: Clutter, settings: Settings) -
   by_strength = log_normal(change_db, settings.strength_jitter_db) else return []
   by_likeness = by_direction + by_strength - background.log_density
   by_rhythm = @rhythm_fits(gap_us, background, settings)
-  by_rhythm.map(fit => Fit { ..fit, gain: credited(fit.gain + by_likeness, heard) })
+  by_rhythm.map(fit => Fit {
+    ..fit,
+    gain: @credited(fit.gain + by_likeness, heard, background),
+    is_orphan: background.is_orphan,
+  })
 }
 
 // An echo has its whale's rhythm and direction, and a burst has a click for any rhythm, so a good
 // fit is no sign of another whale. If they scored, two tracks could do better than one by sharing
-// a whale's clicks between them.
-fn credited(gain: F64, heard: Heard) -> F64 {
-  if heard.may_be_echo() or heard.is_crowded { min(gain, 0.0) } else { gain }
+// a whale's clicks between them. A real whale's click often looks like an orphan by chance, so it
+// takes two in a row to go without.
+fn Track.credited(self, gain: F64, heard: Heard, background: Clutter) -> F64 {
+  is_suspect = heard.may_be_echo() or heard.is_crowded or (background.is_orphan and @is_on_orphans)
+  if is_suspect { min(gain, 0.0) } else { gain }
+}
+
+// An orphan is an echo that trails no click, mostly because its own was missed. It's known by being
+// like this track's echoes and unlike its clicks, and by coming when an echo is due.
+pub fn Track.may_have_orphaned(
+  self,
+  heard: Heard,
+  background: Clutter,
+  settings: Settings,
+) -> Bool {
+  // A neighbor's clicks trail a few of this track's by chance, so it takes a good share of them.
+  echo_count = background.like_echoes_of.count(number => @holds(number))
+  if echo_count < max(@members.size / 3, 2) { return false }
+
+  gap_us = heard.click.time_us - @last.click.time_us
+  not @is_like_its_own(heard.click, gap_us, settings) and @is_echo_due(gap_us, settings)
+}
+
+fn Track.is_like_its_own(self, click: Click, gap_us: Elapsed, settings: Settings) -> Bool {
+  shift_us = click.difference_us - @direction.after(seconds(gap_us), settings).difference_us
+  is_slight(shift_us, click.strength_db - @strength_db, settings)
+    or is_alike(click, @last.click, settings)
+}
+
+// Echoes are due for a little after the track is over, until its whale's next has had time to form.
+fn Track.is_echo_due(self, gap_us: Elapsed, settings: Settings) -> Bool {
+  interval_us = @interval_us else return false
+  half_delay_us = settings.max_echo_delay_us / 2
+  beats = max((gap_us - half_delay_us + interval_us / 2) / interval_us, 0)
+  if beats > settings.max_missed + settings.min_clicks { return false }
+
+  error_us = gap_us - half_delay_us - beats * interval_us
+  spread_us = @jitter(settings) * F64(interval_us) * F64(beats).sqrt()
+  F64(error_us.abs() - half_delay_us) <= orphan_deviations * spread_us
 }
 
 // Returns this track with one more click, given one of its `fits`.
@@ -126,6 +176,7 @@ pub fn Track.extended(self, heard: Heard, fit: Fit, settings: Settings) -> Track
     score: @score + fit.gain,
     click_count: @click_count,
     has_just_missed: fit.has_missed,
+    is_on_orphans: if heard.may_be_echo() { @is_on_orphans } else { fit.is_orphan },
     last: heard,
     interval_us: fit.interval_us,
     unsteadiness: fit.unsteadiness,
@@ -235,11 +286,7 @@ fn Track.fit_same_pace(
   beats = missed + 1
   error = seconds(gap_us - beats * expected_us)
   scale = seconds(expected_us) * F64(beats).sqrt()
-
-  // Every other click of a whale makes a steadier rhythm than all of them. So if a track were held
-  // to a jitter that its whale exceeds, two tracks would explain that whale better than one.
-  jitter = max(settings.rhythm_jitter, @unsteadiness.sqrt())
-  by_timing = try log_normal(error, jitter * scale)
+  by_timing = try log_normal(error, @jitter(settings) * scale)
 
   charged = min(missed, @most_misses_charged(background, settings))
   change = interval_gain * F64(gap_us / beats - expected_us)
@@ -252,6 +299,12 @@ fn Track.fit_same_pace(
     has_missed: missed > 0,
     is_new_pace: false,
   }
+}
+
+// Every other click of a whale makes a steadier rhythm than all of them. So if a track were held to
+// a jitter that its whale exceeds, two tracks would explain that whale better than one.
+fn Track.jitter(self, settings: Settings) -> F64 {
+  max(settings.rhythm_jitter, @unsteadiness.sqrt())
 }
 
 // Takes the gap as the interval, when any in the allowed range is as likely as another.
