@@ -225,6 +225,17 @@ fn a_whale_is_diving_at_both_its_first_click_and_its_last() {
 }
 
 #[test]
+fn an_echo_after_a_gap_does_not_make_one_whale_two() {
+    let mut times: Vec<_> = (0..10).flat_map(|n| [n * 600_000, 6_900_000 + n * 500_000]).collect();
+    times.push(6_915_000);
+    times.sort();
+    let input: String = times.iter().map(|time| format!("{time},130,1000\n")).collect();
+    let output = listen(&["3", "--whales"], &input).unwrap();
+    assert_eq!(output.lines().count(), 2, "{output}");
+    assert!(output.ends_with("clicking at 11.4 s, bearing 60\nmost whales diving at once: 1\n"));
+}
+
+#[test]
 fn a_sounder_in_the_ignored_sector_is_not_a_whale() {
     let run = |args: &[&str]| listen(args, &runs(&[(0, 1000), (500_000, 1950)])).unwrap();
     assert!(run(&["3", "--whales"]).ends_with("most whales diving at once: 2\n"));
