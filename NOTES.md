@@ -58,6 +58,8 @@
 - A click that trails another can still carry on a train whose rhythm it fits, since one whale may
   click just behind another. But a train takes no two such clicks in a row, and none among its first
   `min_clicks`, and they add nothing to its score.
+- If a train begins in another's gap, the older one's next click can't be the echo of one of the new
+  one's, or have its own echo in the new one.
 - A click that trails none may still be an *orphan*, the echo of a missed click. It's taken for one if
   it's like the echoes of a third of a train's waiting clicks, unlike the train's own clicks, and comes
   when an echo is due. That train doesn't take it, and another gains nothing by the second of two in a

@@ -186,8 +186,11 @@ fn Hypothesis.branches(
   var branches: List<Hypothesis> = [self]
   for index, track in @tracks {
     for fit in track.fits(heard, background, settings) {
+      longer = track.extended(heard, fit, settings)
+      if heard.echo_of is not none and @would_double(longer) { continue }
+
       var tracks = @tracks
-      tracks[index] = Frozen.of(track.extended(heard, fit, settings))
+      tracks[index] = Frozen.of(longer)
       prove tracks[index].carries_on(track.value, heard, settings)
       prove follows_the_settled(tracks[index].value, after)
       prove Hypothesis { tracks }.is_sound(after)
@@ -196,13 +199,18 @@ fn Hypothesis.branches(
   }
 
   for seed in seeds {
-    if not @tracks.any(track => track.overlaps(seed.value)) {
+    if not @tracks.any(track => track.overlaps(seed.value)) and not @would_double(seed.value) {
       prove follows_the_settled(seed.value, after)
       branches.push(Hypothesis { tracks: @tracks + [seed] })
     }
   }
 
   branches
+}
+
+// Whether an echo would make two whales at once of this track and another.
+fn Hypothesis.would_double(self, track: Track) -> Bool {
+  @tracks.any(other => other.is_carried_past(track) or track.is_carried_past(other.value))
 }
 
 fn strongest(branches: [Hypothesis], now: Time, settings: Settings) -> List<Hypothesis> {

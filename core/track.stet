@@ -36,7 +36,11 @@ type Elapsed = Int where -latest_time <= it <= latest_time
 type Gap = Elapsed where it >= 1
 
 // One of a track's clicks, and where the whale seemed to be then.
-pub data Member { number: Size, is_crowded: Bool, direction: Direction }
+pub data Member { number: Size, echo_of: Size?, is_crowded: Bool, direction: Direction }
+
+fn member_of(heard: Heard, direction: Direction) -> Member {
+  Member { number: heard.number, echo_of: heard.echo_of, is_crowded: heard.is_crowded, direction }
+}
 
 pub type Track {
   // The number of its first click, which names the track.
@@ -76,7 +80,7 @@ pub fn Track.start(heard: Heard, settings: Settings) -> Track? {
   direction = Direction.new(heard.click.difference_us, settings)
   Track {
     first: heard.number,
-    members: [Member { number: heard.number, is_crowded: heard.is_crowded, direction }],
+    members: [member_of(heard, direction)],
     score: 0.0,
     click_count: 1,
     last: heard,
@@ -172,7 +176,7 @@ pub fn Track.extended(self, heard: Heard, fit: Fit, settings: Settings) -> Track
   direction = predicted.corrected(click.difference_us, settings)
   var longer = Track {
     first: @first,
-    members: @members + [Member { number: heard.number, is_crowded: heard.is_crowded, direction }],
+    members: @members + [member_of(heard, direction)],
     score: @score + fit.gain,
     click_count: @click_count,
     has_just_missed: fit.has_missed,
@@ -205,6 +209,15 @@ pub fn Track.overlaps(self, other: Track) -> Bool {
   claim result == not @is_apart_from(other)
 
   other.members.any(member => @holds(member.number))
+}
+
+// Whether this track only gets past a later one's start by sharing a click and its echo with it.
+// The two are then likely to be one whale's, from before and after a pause.
+pub fn Track.is_carried_past(self, later: Track) -> Bool {
+  at = @members.partition_point(member => member.number < later.first)
+  if at == 0 { return false }
+  next = @members.get(at) else return false
+  later.members.any(member => next.echo_of == member.number or member.echo_of == next.number)
 }
 
 fn Track.holds(self, number: Size) -> Bool {
