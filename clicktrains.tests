@@ -61,8 +61,11 @@ test "a train that's cut off by the end of listening isn't called silent" {
 }
 
 // Returns the size of each train, for a whale that clicks every second but misses some in a row.
-fn sizes_after_missing(missed: Size) -> List<Size> {
-  var separator = Separator.new(Settings { spacing_m: 3.0 })
+fn sizes_after_missing(
+  missed: Size,
+  settings: Settings = Settings { spacing_m: 3.0 },
+) -> List<Size> {
+  var separator = Separator.new(settings)
   clicks = List.filled_by(20, n => click_at((if n < 10 { n } else { n + missed }) * 1_000_000))
   early = separator.push(clicks)
   (early.silent + separator.advance(99_000_000).silent).map(train => train.click_count)
@@ -72,6 +75,12 @@ test sizes_after_missing {
   1 => [20]
   3 => [20]
   4 => [10, 10]
+}
+
+test "with max_missed at 5, a train survives five missed clicks and not six" {
+  settings = Settings { spacing_m: 3.0, max_missed: 5, settle_delay_us: 30_000_000 }
+  expect sizes_after_missing(5, settings) == [20]
+  expect sizes_after_missing(6, settings) == [10, 10]
 }
 
 // Returns the second at which each train falls silent, for clicks at 0 to 9 seconds and some more.

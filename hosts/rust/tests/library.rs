@@ -103,6 +103,21 @@ fn a_longest_pause_or_a_widest_swing_that_is_out_of_range_is_refused() {
 }
 
 #[test]
+fn more_than_five_misses_are_refused() {
+    let new = |max_missed| {
+        Separator::new(&Settings {
+            max_missed,
+            settle_delay_us: 30_000_000,
+            ..Settings::with_defaults(3.0)
+        })
+    };
+    for max_missed in [6, 100] {
+        assert!(matches!(new(max_missed), Err(stet::Error::Call(_))));
+    }
+    assert!(new(5).is_ok());
+}
+
+#[test]
 fn a_sector_that_is_backward_or_out_of_range_is_refused() {
     let new = |lower_degrees, upper_degrees| {
         Separator::new(&Settings {
