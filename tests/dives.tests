@@ -2,7 +2,7 @@
 
 import random
 import /clicktrains { Separator }
-import /core/settings { Sector, Settings }
+import /core/settings { MissCount, Sector, Settings }
 import ./sea { Noise, Sound, Whale, listen, sounds }
 
 const dive_seconds = 600
@@ -104,6 +104,20 @@ test "a lone whale is found, and found again after a creak, at any pace and howe
 
   outcome = listen(heard)
   expect outcome.share_in_trains(0) >= 0.7 and outcome.share_in_trains(1) >= 0.7
+}
+
+test "a whale that stops among strays is reported gone, with any max_missed that's allowed" {
+  max_missed = MissCount.of(each(0..=100)) else return
+  settings = Settings {
+    spacing_m: 3.0,
+    max_missed,
+    settle_delay_us: max((max_missed + 2) * 2_500_000, 15_000_000),
+  }
+
+  whale = Whale { bearing: 60.0, interval: 1.0 }
+  noise = Noise { per_second: 1.0, until: F64(dive_seconds) }
+  told = tally(sounds(each(0..8), [whale], [noise]), settings)
+  expect told.whale_count == 1 and told.present.last() == 0
 }
 
 const ignoring_the_bow = Settings {
