@@ -52,6 +52,7 @@
 - An echo is what the three limits describe: a click that comes soon after another, from about the same
   direction, and isn't much stronger. The pair of hydrophones has to lie level, since an upright pair
   hears the surface's echo from another direction.
+- `max_missed` is 3 unless set, and may be from 0 to 5.
 - A train survives missed clicks even if just one follows. But that lone click may be lost among strays
   or another whale's clicks of a like direction and strength, where it takes several to cross a long gap.
 - A train that noise from its own bearing carries on isn't ended, so it can outlive its whale by minutes.

@@ -100,7 +100,7 @@ test silences_after {
 }
 
 test "a steady whale survives max_missed clicks, however few follow, and never one more" {
-  max_missed = each(0, 1, 3, 6)
+  max_missed = each(0, 1, 3, 5)
   interval_us = each(250_000, 400_000, 1_000_000, 2_500_000)
   spacing_m = each(0.5, 3.0, 30.0)
   missed = each(0..=max_missed + 1)

@@ -17,7 +17,8 @@ pub type Bearing = F64 where 0.0 <= it <= 180.0
 // The bearings from the lower to the upper, both included, on either side of the boat.
 pub data Sector { lower_degrees: Bearing, upper_degrees: Bearing }
 
-pub type MissCount = Int where 0 <= it <= 100
+// More misses than this can't be told from chance, so a train could live on light noise for good.
+pub type MissCount = Int where 0 <= it <= 5
 
 // It takes three clicks to show a rhythm.
 pub type ClickCount = Int where 3 <= it <= 100
