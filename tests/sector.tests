@@ -66,6 +66,13 @@ test ignores_run {
   // The bearing follows the spacing and the speed of sound.
   1000.0, Settings { ..ignoring(0.0, 20.0), spacing_m: 1.5 } => true
   1000.0, Settings { ..ignoring(0.0, 20.0), sound_speed_m_per_s: 3000.0 } => true
+  // The ends are included even where the widest difference isn't exact.
+  400.0, Settings { ..ignoring(60.0, 70.0), spacing_m: 1.2 } => true
+  -400.0, Settings { ..ignoring(110.0, 120.0), spacing_m: 1.2 } => true
+  1800.0, Settings { ..ignoring(0.0, 0.0), spacing_m: 2.7 } => true
+  -1800.0, Settings { ..ignoring(180.0, 180.0), spacing_m: 2.7 } => true
+  400.0, Settings { ..ignoring(60.001, 70.0), spacing_m: 1.2 } => false
+  1799.0, Settings { ..ignoring(0.0, 0.0), spacing_m: 2.7 } => false
 }
 
 type InnerBearing = F64 where 0.01 <= it <= 179.99
