@@ -84,6 +84,31 @@ test "a narrow sector holds just the clicks from its own bearing" (bearing: Inne
   expect not ignores_run(difference_us, ignoring(bearing + 0.001, 180.0))
 }
 
+// On a much shorter array, ten clicks make no train even if they're not ignored.
+type Millimeters = Int where 100 <= it <= 1_000_000
+type SoundSpeed = Int where 1400 <= it <= 1600
+type Degrees = Int where 0 <= it <= 180
+
+test "a sector has both its ends at any spacing, and nothing a thousandth of a degree outside" (
+  millimeters: Millimeters,
+  speed: SoundSpeed,
+  drawn: Degrees,
+) {
+  bearing = F64(each(0, 60, 90, 120, 180, drawn))
+  difference_us = F64(millimeters * 1000) / F64(speed) * bearing.to_radians().cos()
+  array = Settings { spacing_m: F64(millimeters) / 1000.0, sound_speed_m_per_s: F64(speed) }
+  for (lower_degrees, upper_degrees, is_inside) in [
+    (bearing, 180.0, true),
+    (0.0, bearing, true),
+    (bearing + 0.001, 180.0, false),
+    (0.0, bearing - 0.001, false),
+  ] {
+    if lower_degrees > upper_degrees { continue }
+    settings = Settings { ..array, ignored_sector: Sector { lower_degrees, upper_degrees } }
+    expect ignores_run(difference_us, settings) == is_inside
+  }
+}
+
 test "an ignored click is no echo, and no echo names it" {
   // A difference of 1900 is just inside the sector, and 1850 is just outside it.
   differences = each((1950.0, 1950.0), (1850.0, 1900.0), (1900.0, 1850.0), (9000.0, 9000.0))
