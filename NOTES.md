@@ -29,7 +29,8 @@
 - `ignored_sector` has a lower and an upper bearing, each from 0 to 180, which may be equal. A lower
   bearing above the upper is refused. Unless it's set, there is no sector.
 - A click is ignored if the unrounded bearing of its own arrival difference is in the sector, both ends
-  included. For this, a difference that's wider than the spacing allows, by any amount, is 0 or 180.
+  included at every spacing. So that rounding can't lose an end, it reaches up to 0.00001 degrees
+  further. A difference that's wider than the spacing allows, by any amount, counts as 0 or 180.
 - An ignored click keeps its number, has to be pushed in order and moves the clock. It comes back in its
   turn as unassigned, even if it trails another click, and no echo names it.
 - The other clicks are sorted as though the ignored ones had never been heard, with one exception. A

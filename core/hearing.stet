@@ -22,6 +22,10 @@ const throng_intervals = 4
 const throng_direct = 7
 const throng_in_all = 20
 
+// Rounding can put a click that's on a sector's end this far outside it. It's a slack in the
+// cosine, since that's what is rounded. As an angle it's widest dead ahead, at 0.00001 degrees.
+const cosine_slack = 1e-14
+
 pub type Hearing {
   pub readonly settings: Settings,
   pub readonly latest_us: Time = 0,
@@ -93,11 +97,9 @@ fn is_in_ignored_sector(click: Click, settings: Settings) -> Bool {
 
   sector = settings.ignored_sector else return false
   cosine = (click.difference_us / settings.widest_difference_us()).clamp(-1.0, 1.0)
-
-  // By `acos`, a click from just 60 or 120 degrees would be a hair outside a sector that ends
-  // there.
-  bearing_degrees = 90.0 - cosine.asin().to_degrees()
-  sector.lower_degrees <= bearing_degrees <= sector.upper_degrees
+  sector.upper_degrees.to_radians().cos() - cosine_slack
+    <= cosine
+    <= sector.lower_degrees.to_radians().cos() + cosine_slack
 }
 
 // Of the clicks that this one may echo, picks the nearest in direction. One that's an echo itself

@@ -23,16 +23,18 @@ spec fn widest_shift_us(settings: Settings) -> F64 {
   if settings.spacing_m <= 3.0 { 200.0 } else { 200.0 * settings.spacing_m / 3.0 }
 }
 
-// Whether a click's own bearing is in the sector. With no sector, none is (rule 13).
+// Whether a click's own bearing is in the sector, give or take rounding. With no sector, none is
+// (rule 13).
 pub spec fn is_ignored(click: Click, settings: Settings) -> Bool {
   settings.ignored_sector is some(sector)
-    and sector.lower_degrees <= own_bearing(click, settings) <= sector.upper_degrees
+    and own_cosine(click, settings) <= sector.lower_degrees.to_radians().cos() + 1e-14
+    and own_cosine(click, settings) >= sector.upper_degrees.to_radians().cos() - 1e-14
 }
 
 // A difference that's wider than the spacing allows counts as the widest that it does.
-spec fn own_bearing(click: Click, settings: Settings) -> F64 {
+spec fn own_cosine(click: Click, settings: Settings) -> F64 {
   widest_us = settings.spacing_m / settings.sound_speed_m_per_s * 1e6
-  90.0 - (click.difference_us / widest_us).clamp(-1.0, 1.0).asin().to_degrees()
+  (click.difference_us / widest_us).clamp(-1.0, 1.0)
 }
 
 // Whether a click trails an earlier one, and neither is ignored.

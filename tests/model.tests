@@ -15,15 +15,18 @@ pub fn trails(click: Click, earlier: Click, settings: Settings) -> Bool {
 pub fn is_ignored(click: Click, settings: Settings) -> Bool {
   sector = settings.ignored_sector else return false
   widest_us = settings.spacing_m / settings.sound_speed_m_per_s * 1e6
-  bearing = if click.difference_us >= widest_us {
-    0.0
-  } else if click.difference_us <= -widest_us {
-    180.0
-  } else {
-    90.0 - (click.difference_us / widest_us).asin().to_degrees()
-  }
 
-  not (bearing < sector.lower_degrees or bearing > sector.upper_degrees)
+  // A difference is on an end if rounding could have moved it off.
+  difference_us = min(max(click.difference_us, -widest_us), widest_us)
+  lowest = bearing_of(difference_us + 1e-14 * widest_us, widest_us)
+  highest = bearing_of(difference_us - 1e-14 * widest_us, widest_us)
+  not (highest < sector.lower_degrees or lowest > sector.upper_degrees)
+}
+
+fn bearing_of(difference_us: F64, widest_us: F64) -> F64 {
+  if difference_us >= widest_us { return 0.0 }
+  if difference_us <= -widest_us { return 180.0 }
+  (difference_us / widest_us).acos().to_degrees()
 }
 
 // All that the host has been told so far.
