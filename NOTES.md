@@ -63,9 +63,9 @@
 - If a train begins in another's gap, the older one's next click can't be the echo of one of the new
   one's, or have its own echo in the new one.
 - A click that trails none may still be an *orphan*, the echo of a missed click. It's taken for one if
-  it's like the echoes of a third of a train's waiting clicks, unlike the train's own clicks, and comes
-  when an echo is due. That train doesn't take it, and another gains nothing by the second of two in a
-  row. If it's in no train, it's unassigned.
+  it's like the echoes that a third of a train's waiting clicks had at one delay, is unlike the train's
+  own clicks, and comes when an echo is due. That train doesn't take it, and another gains nothing by
+  the second of two in a row. If it's in no train, it's unassigned.
 - An echo may name a click that's unassigned, or another echo if no direct click is in reach.
 - The moment that a train falls silent is the time of its last click. It's reported with that click's
   verdict. A train that could still have gone on when `finish` is called is listed as clicking.
@@ -76,8 +76,8 @@
 - A train can change its pace suddenly, once it has held a pace for five clicks. If it slows to
   near a multiple of its interval, that's taken for missed clicks until it has happened twice in a row.
 - A train that turns out to be less steady than `rhythm_jitter` is judged by its own unsteadiness.
-- Clicks that keep a rough rhythm aren't taken for noise, so a whale doesn't hide behind its own. But
-  those of a creak are, so an unsteady whale may take some 10 seconds to be found again after one.
+- Clicks that keep a rough rhythm, even with some missed, aren't taken for noise. But those of a creak
+  are, so an unsteady whale may take some 10 seconds to be found again after one.
 - A train has to stand out from the strays of the last 30 seconds that were near its direction and
   strength, however the noise is spread elsewhere.
 - Like clicks are a creak, and start no train, if they come evenly and faster than `min_interval_us`,

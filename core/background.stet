@@ -1,7 +1,7 @@
 // Estimates how thickly clicks fall that belong to no train. A track has to beat that to score.
 
 import math { tau }
-import ./click { Click, Clutter, Heard, Time, seconds }
+import ./click { Click, Clutter, Echo, Heard, Time, echo_delay_spread_us, seconds }
 import ./direction { source_spread_us }
 import ./hearing { is_alike }
 import ./settings { Settings }
@@ -24,6 +24,9 @@ const cluster_gap_us = 1_000_000
 // Two gaps in a row keep a rhythm if neither is more than this many times the other.
 const even_ratio = 1.35
 
+// A longer gap keeps it too, if it's within this share of a whole number of beats.
+const beat_share = 0.1
+
 // A band of noise is spread thinly, so it's measured over this long, and this many times as widely
 // in direction as one source.
 const band_window_us = 30_000_000
@@ -31,7 +34,7 @@ const band_spreads = 5.0
 
 // A band's density is taken to be this much more than is measured, since the measure flattens its
 // peak and leaves out the clicks that keep a rhythm by chance.
-const band_margin = 1.25
+const band_margin = 1.3
 
 // A click that's more jitters away than this adds next to nothing to a density.
 const max_jitters = 5.0
@@ -49,9 +52,9 @@ pub type Background {
   // Those of them that keep no rhythm and are in no burst, which are remembered for longer.
   strays: Deque<Stray> = Deque(),
   // The clicks that are no echoes, whether or not they're explained.
-  direct: Deque<Click> = Deque(),
+  direct: Deque<Heard> = Deque(),
   // The echoes that are unlike their own clicks, and so could pass for another whale's.
-  echoes: Deque<Heard> = Deque(),
+  echoes: List<Echo> = [],
 }
 
 pub fn Background.new(settings: Settings) -> Background { Background { settings } }
@@ -69,41 +72,46 @@ pub fn Background.add(edit self, heard: Heard) -> Clutter {
     @strays.pop_front()
   }
 
-  while @direct.first() is some(oldest) and now - oldest.time_us > cluster_window_us {
+  while @direct.first() is some(oldest) and now - oldest.click.time_us > cluster_window_us {
     @direct.pop_front()
   }
 
-  while @echoes.first() is some(oldest) and now - oldest.click.time_us > cluster_window_us {
-    @echoes.pop_front()
-  }
+  @echoes.retain(echo => now - echo.click.time_us <= cluster_window_us)
 
   echoed = if heard.echo_of is none { 0.0 } else { @echo_density() }
   noise = max(@scattered_density() + @clustered_density(heard.click), @band_density(heard.click))
   has_like_stray = @recent.any(each => is_alike(heard.click, each.heard.click, @settings))
   last_like_us = @last_like_us(heard.click)
-  like_echoes_of = @echoes.filter_map(echo => if is_alike(heard.click, echo.click, @settings) {
-    echo.echo_of
-  } else {
-    none
-  })
+  like_echoes = @echoes.filter(echo => is_alike(heard.click, echo.click, @settings))
 
-  is_just_after_like = last_like_us is some(at_us) and now - at_us <= @settings.max_echo_delay_us
-  if heard.echo_of is none {
-    @direct.push_back(heard.click)
-    @remember(heard)
-  } else if not is_just_after_like {
-    @echoes.push_back(heard)
+  if heard.echo_of is some(source) {
+    @remember_echo(heard.click, source)
+  } else {
+    @direct.push_back(heard)
+    @remember(heard, like_echoes)
   }
 
-  Clutter { log_density: (noise + echoed).ln(), has_like_stray, last_like_us, like_echoes_of }
+  Clutter { log_density: (noise + echoed).ln(), has_like_stray, last_like_us, like_echoes }
 }
 
 fn Background.last_like_us(self, click: Click) -> Time? {
   for at in reverse 0..@direct.size {
-    if is_alike(click, @direct[at], @settings) { return @direct[at].time_us }
+    if is_alike(click, @direct[at].click, @settings) { return @direct[at].click.time_us }
   }
 
   none
+}
+
+fn Background.remember_echo(edit self, click: Click, source: Size) {
+  for at in reverse 0..@direct.size {
+    earlier = @direct[at]
+    if earlier.number > source { continue }
+    if earlier.number == source and not is_alike(click, earlier.click, @settings) {
+      @echoes.push(Echo { click, source, delay_us: click.time_us - earlier.click.time_us })
+    }
+
+    return
+  }
 }
 
 // Forgets clicks that seem to be a whale's, so that they don't hide a second whale behind it.
@@ -171,9 +179,9 @@ fn Neighbors.extent(self) -> F64 { tau * @spread_us * @spread_db * seconds(@age_
 
 // A click that keeps a rhythm with those like it is no sign of noise. If it counted, a whale that
 // hadn't been found yet would be hidden by its own clicks, and an unsteady one would stay hidden.
-fn Background.remember(edit self, heard: Heard) {
-  gaps = @latest_like_gaps(heard.click)
-  is_random = not is_rhythm(gaps, @settings)
+fn Background.remember(edit self, heard: Heard, like_echoes: [Echo]) {
+  gaps = @latest_like_gaps(heard.click, like_echoes)
+  is_random = not (is_even(gaps, @settings) or is_even_with_misses(gaps, @settings))
   is_clustered = is_random and gaps.first() is some(gap_us) and gap_us < cluster_gap_us
   @recent.push_back(Recent { heard, is_clustered })
 
@@ -183,25 +191,47 @@ fn Background.remember(edit self, heard: Heard) {
   }
 }
 
-// Returns up to two gaps, going back from this click through the unexplained ones like it.
-fn Background.latest_like_gaps(self, click: Click) -> List<Int> {
-  var gaps = List<Int>(), later_us = click.time_us
+// Returns up to three gaps, going back from this click through the unexplained ones like it.
+fn Background.latest_like_gaps(self, click: Click, like_echoes: [Echo]) -> List<Int> {
+  var times: List<Time> = [click.time_us]
   for at in reverse 0..@recent.size {
     earlier = @recent[at].heard.click
-    if not is_alike(click, earlier, @settings) { continue }
-    gaps.push(later_us - earlier.time_us)
-    later_us = earlier.time_us
-    if gaps.size == 2 { break }
+    if is_alike(click, earlier, @settings) { times.push(earlier.time_us) }
+    if times.size > 3 { break }
   }
 
-  gaps
+  if are_by_chance(like_echoes) { times += like_echoes.map(echo => echo.click.time_us) }
+  times.sort_by(time_us => -time_us)
+  List.filled_by(min(times.size - 1, 3), at => times[at] - times[at + 1])
+}
+
+// If the limit on an echo's delay is long, many of a whale's clicks trail a neighbor's by chance,
+// and its rhythm only shows with those. Real echoes keep to one delay.
+fn are_by_chance(echoes: [Echo]) -> Bool {
+  first = echoes.first() else return false
+  echoes.any(echo => (echo.delay_us - first.delay_us).abs() > 2 * echo_delay_spread_us)
+}
+
+fn is_even(gaps: [Int], settings: Settings) -> Bool {
+  [a, b, ..] = gaps else return false
+  is_usual_interval(a, settings)
+    and is_usual_interval(b, settings)
+    and F64(max(a, b)) <= even_ratio * F64(min(a, b))
+}
+
+// Chance makes multiples of a gap more easily than equal ones, so this takes three gaps.
+fn is_even_with_misses(gaps: [Int], settings: Settings) -> Bool {
+  [a, b, c] = gaps else return false
+  interval_us = min(a, min(b, c))
+  is_usual_interval(interval_us, settings) and gaps.all(gap_us => {
+    beats = F64(gap_us) / F64(interval_us)
+    beats.round() <= F64(settings.max_missed + 1)
+      and (beats - beats.round()).abs() <= beat_share * beats
+  })
 }
 
 // Gaps near the minimum are left out, since thick noise or the start of a creak often makes them. A
 // whale that's so fast has clicks enough to be found by its rhythm alone.
-fn is_rhythm(gaps: [Int], settings: Settings) -> Bool {
-  [a, b] = gaps else return false
-  min(a, b) >= settings.min_interval_us + settings.min_interval_us / 2
-    and max(a, b) <= settings.max_interval_us
-    and F64(max(a, b)) <= even_ratio * F64(min(a, b))
+fn is_usual_interval(gap_us: Int, settings: Settings) -> Bool {
+  settings.min_interval_us + settings.min_interval_us / 2 <= gap_us <= settings.max_interval_us
 }

@@ -5,6 +5,9 @@ pub const latest_time = 1_000_000_000_000_000_000
 // A moment on the host's clock, in microseconds from any start, such as 1970 or the first sample.
 pub type Time = Int where 0 <= it <= latest_time
 
+// One time less another.
+pub type Elapsed = Int where -latest_time <= it <= latest_time
+
 pub fn seconds(microseconds: Int) -> F64 { F64(microseconds) / 1e6 }
 
 // A level in decibels. Only differences matter, so any fixed reference will do.
@@ -37,6 +40,12 @@ pub data Heard {
 
 pub fn Heard.may_be_echo(self) -> Bool { @echo_of is not none or @trails_ignored }
 
+// How far the swell and the dive move an echo's delay while a click waits.
+pub const echo_delay_spread_us = 20_000
+
+// An echo, with the number of the click that it trailed and by how long.
+pub data Echo { click: Click, source: Size, delay_us: Elapsed }
+
 // How much of the background is like a click.
 pub data Clutter {
   // The log of the density of other clicks like it, per second, per decibel and per microsecond of
@@ -46,8 +55,8 @@ pub data Clutter {
   has_like_stray: Bool,
   // When the latest direct click like it came, even if that's a whale's.
   last_like_us: Time? = none,
-  // The numbers of the recent clicks whose echoes were like it.
-  like_echoes_of: List<Size> = [],
+  // The recent echoes that were like it, and unlike their own clicks.
+  like_echoes: List<Echo> = [],
   // Whether it may be the echo of a missed click. That takes the tracks, so the search fills it in.
   is_orphan: Bool = false,
 }

@@ -6,7 +6,7 @@
 part proofs/track
 
 import math { tau }
-import ./click { Click, Clutter, Heard, Time, latest_time, seconds }
+import ./click { Click, Clutter, Echo, Elapsed, Heard, Time, echo_delay_spread_us, seconds }
 import ./direction { Direction }
 import ./hearing { is_alike, is_slight }
 import ./rules { is_step, longest_gap_us }
@@ -31,8 +31,7 @@ const strength_gain = 0.3
 const interval_gain = 0.5
 const unsteadiness_gain = 0.1
 
-// One time less another, and the same where they're a track's clicks in a row.
-type Elapsed = Int where -latest_time <= it <= latest_time
+// The time between a track's clicks in a row.
 type Gap = Elapsed where it >= 1
 
 // One of a track's clicks, and where the whale seemed to be then.
@@ -143,12 +142,18 @@ pub fn Track.may_have_orphaned(
   background: Clutter,
   settings: Settings,
 ) -> Bool {
-  // A neighbor's clicks trail a few of this track's by chance, so it takes a good share of them.
-  echo_count = background.like_echoes_of.count(number => @holds(number))
-  if echo_count < max(@members.size / 3, 2) { return false }
-
+  delay_us = @echo_delay_us(background.like_echoes) else return false
   gap_us = heard.click.time_us - @last.click.time_us
-  not @is_like_its_own(heard.click, gap_us, settings) and @is_echo_due(gap_us, settings)
+  not @is_like_its_own(heard.click, gap_us, settings) and @is_echo_due(gap_us, delay_us, settings)
+}
+
+// The delay at which this track's clicks have been having these echoes, if they have. A neighbor's
+// clicks trail some by chance, so it takes a good share of them, all at much the same delay.
+fn Track.echo_delay_us(self, echoes: [Echo]) -> Elapsed? {
+  delays_us = echoes.filter(echo => @holds(echo.source)).map(echo => echo.delay_us).sorted()
+  median_us = try delays_us.get(delays_us.size / 2)
+  count = delays_us.count(delay_us => (delay_us - median_us).abs() <= echo_delay_spread_us)
+  if count >= max(@members.size / 3, 2) { median_us } else { none }
 }
 
 fn Track.is_like_its_own(self, click: Click, gap_us: Elapsed, settings: Settings) -> Bool {
@@ -158,15 +163,14 @@ fn Track.is_like_its_own(self, click: Click, gap_us: Elapsed, settings: Settings
 }
 
 // Echoes are due for a little after the track is over, until its whale's next has had time to form.
-fn Track.is_echo_due(self, gap_us: Elapsed, settings: Settings) -> Bool {
+fn Track.is_echo_due(self, gap_us: Elapsed, delay_us: Elapsed, settings: Settings) -> Bool {
   interval_us = @interval_us else return false
-  half_delay_us = settings.max_echo_delay_us / 2
-  beats = max((gap_us - half_delay_us + interval_us / 2) / interval_us, 0)
+  beats = max((gap_us - delay_us + interval_us / 2) / interval_us, 0)
   if beats > settings.max_missed + settings.min_clicks { return false }
 
-  error_us = gap_us - half_delay_us - beats * interval_us
+  error_us = gap_us - delay_us - beats * interval_us
   spread_us = @jitter(settings) * F64(interval_us) * F64(beats).sqrt()
-  F64(error_us.abs() - half_delay_us) <= orphan_deviations * spread_us
+  F64(error_us.abs() - echo_delay_spread_us) <= orphan_deviations * spread_us
 }
 
 // Returns this track with one more click, given one of its `fits`.

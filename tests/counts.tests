@@ -110,6 +110,17 @@ test "a real whale is counted where another's echoes fall" {
   expect wrong.size <= 1
 }
 
+test "a whale that's near another is mostly counted, even if the limit on echoes is long" {
+  set_time_limit(120s)
+  whale = Whale { bearing: 60.0, interval: 0.5, echo_delay: 0.26, until: 300.0 }
+  near = Whale { ..whale, bearing: 65.0, interval: 0.65, strength: 124.0 }
+  settings = Settings { spacing_m: 3.0, max_echo_delay_us: 270_000 }
+  counts = List.filled_by(60, seed => listen(sounds(seed, [whale, near]), settings).most_at_once())
+
+  // It's about four in five, and this leaves room for chance.
+  expect counts.count(count => count == 2) >= 38
+}
+
 test "a whale is one train at any pace, even if it's three times as unsteady as the settings say" {
   wrong = miscounted(60, (edit rng) => {
     whale = Whale {

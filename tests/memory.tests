@@ -39,9 +39,11 @@ fn lap_of(whales: [Whale], noises: [Noise]) -> List<Click> {
 }
 
 test "memory doesn't grow while one whale clicks on and on" {
+  // An echo that's unlike its click is remembered, and one that's like it isn't.
+  difference_us = each(1000.0, 850.0)
   lap = List.filled_by(60, n => n * 500_000).flat_map(time_us => [
     Click { time_us, strength_db: 130.0, difference_us: 1000.0 },
-    Click { time_us: time_us + 15_000, strength_db: 124.0, difference_us: 1000.0 },
+    Click { time_us: time_us + 15_000, strength_db: 124.0, difference_us },
   ])
 
   expect expect_no_growth(lap) == [60 * lap_count]
