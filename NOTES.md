@@ -1,10 +1,7 @@
 # Notes
 
 ## Open questions about the spec
-- May the echoes of ignored clicks make a train, if their own bearings are outside the sector? The
-  sector's ticket sorts the other clicks as though an ignored one had never been heard, which says yes.
-  Rules 2 and 7 say no, and the ticket doesn't name them, so they're kept. Otherwise a sounder near the
-  sector's edge would still be counted as a whale by its echoes, and a whale on the edge as two.
+None.
 
 ## Rules that must always hold
 1. Every click that we push comes back once, in order, as part of one train, an echo or unassigned.
@@ -13,9 +10,10 @@
 4. A train survives a few missed clicks (`max_missed` in a row). After more it falls silent, once and
    for good.
 5. A call that's refused changes nothing.
-6. One whale is counted as one train, and noise as none. A whale isn't reported gone while it's
-   clicking regularly.
-7. A whale's echoes that are within the limits don't add a whale, at any spacing.
+6. One whale is counted as one train, and isn't reported gone while it's clicking regularly. Noise is
+   seldom counted as a whale, wherever it comes from.
+7. A whale's echoes that are within the limits don't add a whale, at any spacing, even if their clicks
+   are missed. Nor do the echoes of ignored clicks.
 8. What the separator keeps doesn't grow with the time that it has listened.
 9. Every train belongs to exactly one whale, for good. A whale never has two trains going at once, and
    its counts are the sums over its trains.

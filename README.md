@@ -88,6 +88,8 @@ fn show(report: Report) {
 - To ignore a sector, set `ignored_sector: Some(Sector { lower_degrees: 0.0, upper_degrees: 20.0 })`.
   Push its clicks like any others, and they come back in their turn as unassigned.
 - core/settings.stet explains each setting. Set `difference_jitter_us` to your detector's real error.
+- `max_missed` can be 5 at most. More misses can't be told from chance, so a train could live on light
+  noise for good, and its whale would never be reported gone.
 - The default limits on an echo suit a level pair up to 30 meters deep, and an echo outside them may be
   counted as another whale. Set `max_echo_delay_us` by the depth.
 - The limit on an echo's shift is 200 microseconds for each 3 meters of spacing, and never less than 200.
@@ -97,10 +99,13 @@ fn show(report: Report) {
 ## How it works
 Each click is first compared with those just before it, to see if it may be an echo. Five clicks in
 rhythm make a seed for a train. The search keeps 32 competing assignments of the waiting clicks, and
-scores each by how much better it explains them than background noise does. When a click's wait is
-over, the best assignment settles it, and those that disagree are dropped. A train is given its
-whale when its first click is settled, and that has no effect on the search. An ignored click takes no
-part in the search or the background, and is only remembered so that its echoes make no train.
+scores each by how much better it explains them than background noise does. The noise is measured near
+each click's own direction and strength, from the clicks that keep no rhythm. The echo of a missed click
+is known by being like its whale's other echoes, and coming when one is due.
+
+When a click's wait is over, the best assignment settles it, and those that disagree are dropped. A train
+is given its whale when its first click is settled, and that has no effect on the search. An ignored click
+takes no part in the search or the background, and is only remembered so that its echoes make no train.
 
 ## What's proved and what's tested
 A click *trails* an earlier one if it's within the three `max_echo` limits of it, where the limit on
@@ -111,8 +116,9 @@ verdict, 15 seconds by default. The *longest gap* is (`max_missed` + 1.5) × `ma
 **Proved,** for any settings and any series of calls whose numbers are within their ranges:
 - Every click that's accepted comes back exactly once, unchanged and in order, with one verdict. That's
   no later than the first call after its settle delay has passed, or `finish`.
-- An ignored click always comes back unassigned, so it's in no train and counts toward no whale. With
-  no sector, no click is ignored. That the formula for a click's own bearing is right is only tested.
+- An ignored click always comes back unassigned, so it's in no train and counts toward no whale. With no
+  sector, no click is ignored. That the formula for a click's own bearing is right, and takes in both of
+  the sector's ends at every spacing, is only tested.
 - A click that's called an echo trails the click that it names, which isn't ignored. No click that
   trails another is left unassigned, unless one of the two is ignored.
 - A click that trails another, even an ignored one, never starts a train.
@@ -152,13 +158,14 @@ verdict, 15 seconds by default. The *longest gap* is (`max_missed` + 1.5) × `ma
 that each number from Rust is tested against its range as it comes in.
 
 **Only tested:**
-- The trains are the real whales, and one whale makes one train.
-- Noise from all around, or from a single bearing, seldom makes a train. Noise from a band of bearings
-  often does, as REVIEWS.md shows.
+- The trains are the real whales, and one whale makes one train. An unsteady one is found at any ordinary
+  pace, and found again after a creak.
+- Noise seldom makes a train, whether it's from all around, a band of bearings or a single one.
 - The whales in each report are those that a slow model of the rules gives, with their numbers and the
   order in which they go. That they're the real whales is tested in simulated dives.
 - A whale's echoes that are within the limits add no whale, at spacings from 0.5 to 1000 meters, so long
-  as their clicks are heard too.
+  as their clicks are heard too. Those of missed clicks seldom do.
+- An echo doesn't carry a whale's old train on past the start of its new one.
 - A train survives `max_missed` clicks, and falls silent after more, at its own pace. Its silence is
   reported with its last click's verdict.
 - The other clicks are sorted as though the ignored ones had never been heard, so long as none of them
@@ -169,7 +176,8 @@ that each number from Rust is tested against its range as it comes in.
 - What the separator keeps doesn't grow with the time that it has listened.
 - A number that's out of range has the call refused, and the Rust caller works.
 
-The tests use a simulated sea, and no real recordings.
+The tests use a simulated sea, and no real recordings. slow/figures.sh measures the main figures below for
+unsteady whales, noise and missed clicks.
 
 ## Limits
 These figures are from simulation, with the default settings.
@@ -194,9 +202,11 @@ Each whale clicks for 30 to 90 seconds at a time and pauses for 5 to 30, which m
 - **A boat that turns during a pause.** The library doesn't know the boat's heading. A lone whale is
   followed through a turn of 12 degrees in all 100 dives, of 14 in 96, of 16 in 3 and of 18 in none. It
   then comes back as a new whale, so the count is one too high until the old one is wrongly reported
-  gone. With four whales 30 degrees apart, one turn at a degree a second leaves just four whales in 96
-  dives if it's of 10 degrees, in 60 if it's of 20, and in 37 if it's of 30. Hold your course, or raise
-  `max_swing_degrees` if the whales are far apart.
+  gone. The same goes for a whale that moves that far itself. With four whales 30 degrees apart, one
+  turn at a degree a second leaves just four whales in 96 dives if it's of 10 degrees, in 60 if it's of
+  20, and in 37 if it's of 30. Hold your course, or raise `max_swing_degrees` if the whales are far apart.
+- **A quick turn.** A turn of 60 degrees at 10 degrees a second has a clicking whale reported gone, unless
+  you raise `turn_jitter_degrees_per_s`, which the small caller can't set.
 - **A whale's next dive.** After a pause of 55 seconds a whale is the same one in all 100 dives. After
   61 seconds, or ten minutes at the surface, it's a new one in all 100, even on the same bearing. So the
   whales' numbers count dives, and not animals. Count those that are present at once.
@@ -209,8 +219,40 @@ Each figure is from 100 ten-minute dives, with a sector of 0 to 30 degrees.
   that's 2 degrees inside the edge is never counted, but 1 degree inside it's counted in up to 20 dives.
   Nearer the bow or the stern, the same error is more degrees, so the margin has to be wider.
 - A whale that's right on the edge loses half of its clicks, and is counted twice in up to 7 dives.
-- An echo that's outside the sector can still make a train if the detector keeps missing its click, as
-  any echo can.
+- An echo that's outside the sector can still make a train if the detector keeps missing its click.
+- A fast sounder can hide a whale that's just outside the sector: at 20 pings a second, one that's 13
+  degrees from it is mostly lost.
+
+### Noise
+Each figure is the number of ten-minute runs, out of 100, in which random clicks alone make a whale.
+
+| Bearings | Clicks a second | Spread of strength | Runs with a whale |
+|-|-|-|-|
+| 80 to 100 | 1 | 3 dB | 0 |
+| 80 to 100 | 3 | 3 dB | 0 |
+| All around | 10 | 3 dB | 4 |
+| All around | 10 | None | 1 |
+| All around, with 0 to 130 ignored | 10 | 6 dB | 0 |
+| One bearing | 1, or 1 in 3 seconds | 6 dB | 1 |
+| One bearing | 3 | 6 dB | 2 |
+| One bearing | 3 | 3 dB | 5 |
+
+A band is harder to measure on a wide array or with a precise detector. At 30 meters the first row is 8,
+and with `difference_jitter_us` at 4 the second is 10. A whale of 125 dB amid the first row's noise has
+nine tenths of its clicks in trains in all 100 runs.
+
+### Echoes
+- If the detector misses a fifth of a whale's clicks and still hears their echoes, the whale is counted
+  as two in 1 to 3 of 100 ten-minute runs, and in up to 6 with fainter echoes. At three tenths it's 17.
+  Such echoes are known by those of the clicks that were heard, so if there are none of those it's 29 at
+  a fifth.
+- **A real whale that keeps in step just behind another may go uncounted,** since it can't be told from
+  that one's echoes. Two that are 5 degrees apart and each keep their own pace, with a fifth of their
+  clicks missed, are two in 98 of 100 runs.
+- A long `max_echo_delay_us` can hide a second whale: at 270 ms, one that's 5 degrees from another and
+  6 dB weaker is missed in about 1 of 5 five-minute runs.
+- A whale that clicks every 0.3 seconds, with six echoes or pulses to each click, is taken for a creak
+  and makes no train.
 
 ### Finding the trains
 - Twelve whales 10 degrees apart are counted rightly, as are three that differ only in rhythm, though
@@ -219,8 +261,16 @@ Each figure is from 100 ten-minute dives, with a sector of 0 to 30 degrees.
 - Directions are harder to tell apart ahead of the boat, or on a short array. Up to five whales within
   25 degrees of the bow are undercounted in 1 of 8 dives. So are up to five at any bearings in 1 of 3,
   with hydrophones half a meter apart and three stray clicks a second.
-- A lone whale whose intervals vary by a standard deviation of 10% is counted as one in 99 of 100
-  ten-minute runs, and at 15% in 98. Six whales at 7.5% are counted rightly in 29 of 30 two-minute runs.
+- A lone whale whose intervals vary by a standard deviation of 10%, with a creak and a short pause now
+  and then, is one whale throughout in at least 98 of 100 ten-minute runs, at each pace from 0.5 to 1.5
+  seconds. At 15%, without the creaks, it's at least 97. Six whales at 7.5% are counted rightly in 29 of
+  30 two-minute runs.
+- A whale with half of its clicks missed is often lost or counted twice: in about 1 of 5 five-minute runs
+  at a pace of a second, and in 3 of 5 at two seconds.
+- A whale that varies more than the settings allow may be counted twice, as when the boat yaws 5 degrees
+  each way, or the whale's strength swings by 15 dB.
+- Raising `max_missed` loses short trains: eight clicks among one stray a second are found 92 times in
+  100 by default, and 83 at 5.
 - A whale that slows down suddenly, to a half or a quarter of its pace, begins a new train up to 1 time
   in 10, mostly when a click is missed just then.
 - A whale's last click is kept after three missed ones 97 times in 100 in a quiet sea, 84 among four
@@ -229,15 +279,20 @@ Each figure is from 100 ten-minute dives, with a sector of 0 to 30 degrees.
 - A train may go on with stray clicks after its whale has stopped: 1 in 40 does among one a second, and
   1 in 11 among ten. Among one a second from its own bearing, 1 in 4 does, and 1 in 11 for over half a
   minute, which can be for as long as the noise lasts. If those strays also have the whale's strength,
-  with a spread of 3 dB, 84 of 200 trains outlive their whale by over half a minute.
+  with a spread of 3 dB, 70 of 200 trains outlive their whale by over half a minute. Among ten strays a
+  second, a lone whale that pauses is counted twice in about 1 of 8 ten-minute dives.
 - A whale is found among 30 stray clicks a second. At 60 it's sometimes missed, and at 200 it's lost.
-  Random clicks from one bearing, once a second, make a false train every four hours or so, and one
-  every three seconds makes one an hour. A thicker noise makes one as it begins, about 1 time in 100.
 - Any steady clicker, such as an echo sounder, makes a train, unless its sector is ignored.
+- Codas, the short runs of clicks of a whale that's socializing, are counted as a diving whale.
 - A whale that clicks at about `min_interval_us` may be counted twice or not at all, so keep that well
   under the fastest regular rhythm. One whose interval is under `max_echo_delay_us` is often not found.
 - A creak starts no train, except that a slow one with a third of its clicks missed does 1 time in 4. A
   whale that speeds up into a creak is counted twice about 1 time in 100. Two like whales whose
   clicks fall evenly between each other's, and faster than `min_interval_us`, look like a creak.
-- Ten hours of eight whales, or 600,000 clicks, take about 45 seconds, and memory doesn't grow with
+- Ten hours of eight whales, or 600,000 clicks, take about 50 seconds, and memory doesn't grow with
   the time spent listening.
+
+### Bad input and the small caller
+- One click with a time far ahead has every whale reported gone, and the true clicks after it are refused.
+- On a live pipe the caller never reports the last whale gone, since only a click moves its clock.
+- A bad line stops the caller with an error, and it prints no count of what it had heard.
