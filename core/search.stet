@@ -201,7 +201,9 @@ fn Hypothesis.branches(
   for seed in seeds {
     if not @tracks.any(track => track.overlaps(seed.value)) and not @would_double(seed.value) {
       prove follows_the_settled(seed.value, after)
-      branches.push(Hypothesis { tracks: @tracks + [seed] })
+      born = Hypothesis { tracks: @tracks + [seed] }
+      prove born.is_sound(after)
+      branches.push(born)
     }
   }
 
