@@ -24,7 +24,7 @@ spec fn widest_shift_us(settings: Settings) -> F64 {
 }
 
 // Whether a click's own bearing is in the sector, give or take rounding. With no sector, none is
-// (rule 13).
+// (rule 12).
 pub spec fn is_ignored(click: Click, settings: Settings) -> Bool {
   settings.ignored_sector is some(sector)
     and own_cosine(click, settings) <= sector.lower_degrees.to_radians().cos() + 1e-14
