@@ -2,6 +2,7 @@
 use std::io::Write;
 use std::process::{Command, Output, Stdio};
 
+const HEADER: &str = "time_us,strength_db,difference_us";
 const BYTE_ORDER_MARK: char = '\u{feff}';
 
 fn output_of(args: &[&str], input: &str) -> Output {
@@ -25,6 +26,13 @@ fn listen(args: &[&str], input: &str) -> Result<String, String> {
     } else {
         Err(text(output.stderr))
     }
+}
+
+/// Returns what it printed before it failed, and its complaint.
+fn failure_of(args: &[&str], input: &str) -> (String, String) {
+    let output = output_of(args, input);
+    assert!(!output.status.success(), "{args:?}");
+    (String::from_utf8(output.stdout).unwrap(), String::from_utf8(output.stderr).unwrap())
 }
 
 /// The sample is simulated. Its whales' last clicks came at 17.2, 29.8 and 29.1 seconds, from 57, 66
@@ -295,9 +303,44 @@ fn a_sector_that_is_incomplete_refused_or_repeated_is_named() {
         ("3 --ignore 0 20 --ignore 160 180", "usage:"),
         ("--ignore 0 20 3", "usage:"),
     ] {
-        let output = output_of(&args.split(' ').collect::<Vec<_>>(), "");
-        let complaint = String::from_utf8(output.stderr).unwrap();
-        assert!(!output.status.success() && output.stdout.is_empty(), "{args}");
+        let (printed, complaint) = failure_of(&args.split(' ').collect::<Vec<_>>(), "");
+        assert_eq!(printed, "", "{args}");
         assert!(complaint.contains(problem), "{args}: {complaint}");
+    }
+}
+
+/// A click from 60 degrees at each of these seconds.
+fn clicks_at(seconds: impl IntoIterator<Item = i64>) -> String {
+    seconds.into_iter().map(|second| format!("{},130,1000\n", second * 1_000_000)).collect()
+}
+
+#[test]
+fn two_files_can_be_joined_and_their_lines_are_numbered_as_one() {
+    let joined = format!("{HEADER}\n{}\n{HEADER}\n{}", clicks_at(0..5), clicks_at(5..10));
+    assert_eq!(
+        listen(&["3"], &joined).unwrap(),
+        "train 0: 10 clicks from 0.0 s, still clicking at 9.0 s, bearing 60\n\
+         most whales at once: 1\n"
+    );
+
+    let (printed, complaint) = failure_of(&["3"], &(joined + &clicks_at([8])));
+    assert_eq!(printed, "");
+    assert_eq!(complaint, "listen: line 14: time went back from 9000000 to 8000000 microseconds\n");
+}
+
+#[test]
+fn a_whale_that_has_gone_is_shown_even_if_a_bad_line_follows() {
+    let input = clicks_at((0..10).chain([100])) + "101000000,130\n";
+    let (printed, complaint) = failure_of(&["3", "--whales"], &input);
+    assert_eq!(printed, "whale 0: 10 clicks in 1 train from 0.0 s, gone since 9.0 s, bearing 60\n");
+    assert_eq!(complaint, format!("listen: line 12: expected {HEADER}\n"));
+}
+
+#[test]
+fn a_spacing_that_is_refused_or_is_no_number_is_named() {
+    for (spacing, problem) in [("0", "spacing_m"), ("x", "listen: usage:")] {
+        let (printed, complaint) = failure_of(&[spacing], "");
+        assert_eq!(printed, "");
+        assert!(complaint.contains(problem), "{spacing}: {complaint}");
     }
 }
