@@ -1,9 +1,11 @@
 import ./core/report { Label, Train, Verdict }
+import ./core/samples { usual }
+import ./tests/helpers { report_on, run, second, silent_after, sizes_of }
 
 fn click_at(time_us: Time) -> Click { Click { time_us, strength_db: 120.0, difference_us: 0.0 } }
 
 test "a click is settled once it has waited for the delay" {
-  var separator = Separator.new(Settings { spacing_m: 3.0 })
+  var separator = Separator.new(usual)
   expect separator.push([click_at(0), click_at(7_000_000)]).labels.is_empty()
   expect separator.advance(15_000_000).labels.is_empty()
   expect separator.advance(15_000_001).labels
@@ -12,7 +14,7 @@ test "a click is settled once it has waited for the delay" {
 }
 
 test "a batch with a click out of order is refused whole" {
-  var separator = Separator.new(Settings { spacing_m: 3.0 })
+  var separator = Separator.new(usual)
   _ = separator.push([click_at(5)])
   expect separator.push([click_at(4)]) fails OutOfOrder { time_us: 4, latest_us: 5 }
   expect separator.push([click_at(9), click_at(8)]) fails OutOfOrder { time_us: 8, latest_us: 9 }
@@ -23,14 +25,14 @@ test "a batch with a click out of order is refused whole" {
 }
 
 test "an echo is traced to its click, even one from an earlier batch" {
-  var separator = Separator.new(Settings { spacing_m: 3.0 })
+  var separator = Separator.new(usual)
   _ = separator.push([click_at(0)])
   _ = separator.push([Click { ..click_at(20_000), strength_db: 112.0 }])
   expect separator.finish().labels.map(label => label.verdict) == [:unassigned, :echo(0)]
 }
 
 test "a whale's train is reported as clicking, and then once as silent" {
-  var separator = Separator.new(Settings { spacing_m: 3.0 })
+  var separator = Separator.new(usual)
   _ = separator.push(List.filled_by(10, n => click_at(n * 1_000_000)))
 
   early = separator.advance(17_500_000)
@@ -54,21 +56,14 @@ test "a whale's train is reported as clicking, and then once as silent" {
 }
 
 test "a train that's cut off by the end of listening isn't called silent" {
-  var separator = Separator.new(Settings { spacing_m: 3.0 })
-  _ = separator.push(List.filled_by(10, n => click_at(n * 1_000_000)))
-  report = separator.finish()
-  expect report.silent.is_empty() and report.clicking.map(train => train.click_count) == [10]
+  report = report_on(List.filled_by(10, n => click_at(n * second)))
+  expect report.silent.is_empty() and sizes_of(report.clicking) == [10]
 }
 
 // Returns the size of each train, for a whale that clicks every second but misses some in a row.
-fn sizes_after_missing(
-  missed: Size,
-  settings: Settings = Settings { spacing_m: 3.0 },
-) -> List<Size> {
-  var separator = Separator.new(settings)
-  clicks = List.filled_by(20, n => click_at((if n < 10 { n } else { n + missed }) * 1_000_000))
-  early = separator.push(clicks)
-  (early.silent + separator.advance(99_000_000).silent).map(train => train.click_count)
+fn sizes_after_missing(missed: Size, settings: Settings = usual) -> List<Size> {
+  clicks = List.filled_by(20, n => click_at((if n < 10 { n } else { n + missed }) * second))
+  sizes_of(silent_after(clicks, settings))
 }
 
 test sizes_after_missing {
@@ -78,18 +73,15 @@ test sizes_after_missing {
 }
 
 test "with max_missed at 5, a train survives five missed clicks and not six" {
-  settings = Settings { spacing_m: 3.0, max_missed: 5, settle_delay_us: 30_000_000 }
+  settings = Settings { ..usual, max_missed: 5, settle_delay_us: 30_000_000 }
   expect sizes_after_missing(5, settings) == [20]
   expect sizes_after_missing(6, settings) == [10, 10]
 }
 
 // Returns the second at which each train falls silent, for clicks at 0 to 9 seconds and some more.
 fn silences_after(later_seconds: [Int]) -> List<Int> {
-  var separator = Separator.new(Settings { spacing_m: 3.0 })
   seconds = List.filled_by(10, n => n) + later_seconds
-  early = separator.push(seconds.map(second => click_at(second * 1_000_000)))
-  silent = early.silent + separator.advance(999_000_000).silent
-  silent.map(train => train.last_click_us / 1_000_000)
+  silent_after(seconds.map(at => click_at(at * second))).map(train => train.last_click_us / second)
 }
 
 test silences_after {
@@ -106,12 +98,10 @@ test "a steady whale survives max_missed clicks, however few follow, and never o
   missed = each(0..=max_missed + 1)
   gap_count = each(1, 4)
 
-  var separator = Separator.new(Settings { spacing_m, max_missed, settle_delay_us: 20_000_000 })
+  settings = Settings { spacing_m, max_missed, settle_delay_us: 20_000_000 }
   beats = List.filled_by(10, n => n) + List.filled_by(gap_count, n => 9 + (n + 1) * (missed + 1))
-  early = separator.push(beats.map(beat => click_at(beat * interval_us)))
-  silent = early.silent + separator.advance(999_000_000).silent
-  expect silent.map(train => train.click_count)
-    == [if missed <= max_missed { 10 + gap_count } else { 10 }]
+  silent = silent_after(beats.map(beat => click_at(beat * interval_us)), settings)
+  expect sizes_of(silent) == [if missed <= max_missed { 10 + gap_count } else { 10 }]
 }
 
 type Pace = Int where 250_000 <= it <= 2_500_000
@@ -123,10 +113,7 @@ fn sizes_after_change(earlier_us: Pace, later_us: Pace, missed: Missed) -> List<
   beats = List.filled_by(40, n => if n < 20 { n + 1 } else { n + 1 + missed })
   times =
     List.filled_by(20, n => n * earlier_us) + beats.map(beat => 19 * earlier_us + beat * later_us)
-
-  var separator = Separator.new(Settings { spacing_m: 3.0 })
-  early = separator.push(times.map(click_at))
-  (early.silent + separator.advance(999_000_000).silent).map(train => train.click_count)
+  sizes_of(silent_after(times.map(click_at)))
 }
 
 test sizes_after_change {
@@ -149,21 +136,19 @@ test "a train is reported silent as soon as its last click has waited for the de
   // The slowest train's longest gap takes up all of the shortest delay.
   settle_delay_us = each(11_250_000, 15_000_000)
   interval_us = each(250_000, 2_500_000)
-  var separator = Separator.new(Settings { spacing_m: 3.0, settle_delay_us })
+  var separator = Separator.new(Settings { ..usual, settle_delay_us })
   _ = separator.push(List.filled_by(10, n => click_at(n * interval_us)))
 
   due_us = 9 * interval_us + settle_delay_us
   before = separator.advance(due_us)
-  expect before.silent.is_empty() and before.clicking.map(train => train.click_count) == [9]
+  expect before.silent.is_empty() and sizes_of(before.clicking) == [9]
   after = separator.advance(due_us + 1)
-  expect after.clicking.is_empty() and after.silent.map(train => train.click_count) == [10]
+  expect after.clicking.is_empty() and sizes_of(after.silent) == [10]
 }
 
 // Returns the bearing of each train that ten steady clicks make.
 fn bearings_at(difference_us: F64) -> List<F64> {
-  var separator = Separator.new(Settings { spacing_m: 3.0 })
-  _ = separator.push(List.filled_by(10, n => Click { ..click_at(n * 1_000_000), difference_us }))
-  separator.finish().clicking.map(train => train.bearing_degrees)
+  report_on(run(0, difference_us, 120.0)).clicking.map(train => train.bearing_degrees)
 }
 
 test "a difference can be a little wider than the spacing allows, but not much" {
@@ -179,9 +164,7 @@ test "two whales that keep in step, one just behind the other, aren't taken for 
     Click { ..click_at(time_us + lag_us), strength_db: 112.0 },
   ])
 
-  var separator = Separator.new(Settings { spacing_m: 3.0 })
-  _ = separator.push(clicks)
-  expect separator.finish().clicking.map(train => train.click_count) == [40, 40]
+  expect sizes_of(report_on(clicks).clicking) == [40, 40]
 }
 
 test "one whale and its echoes make one train, on hydrophones 20 meters apart" {
@@ -190,23 +173,18 @@ test "one whale and its echoes make one train, on hydrophones 20 meters apart" {
     Click { time_us: time_us + 15_000, strength_db: 124.0, difference_us: 5500.0 },
   ])
 
-  var separator = Separator.new(Settings { spacing_m: 20.0 })
-  early = separator.push(clicks)
-  late = separator.finish()
-  expect late.clicking.map(train => train.click_count) == [30]
-  for label in early.labels + late.labels {
+  report = report_on(clicks, Settings { spacing_m: 20.0 })
+  expect sizes_of(report.clicking) == [30]
+  for label in report.labels {
     if label.number % 2 == 1 { expect label.verdict == :echo(label.number - 1) }
   }
 }
 
 // Returns the verdict on a weaker click that comes just after one with a difference of 0.
 fn verdict_when_shifted(settings: Settings, difference_us: F64) -> Verdict {
-  var separator = Separator.new(settings)
-  _ = separator.push([
-    Click { time_us: 0, strength_db: 130.0, difference_us: 0.0 },
-    Click { time_us: 15_000, strength_db: 124.0, difference_us },
-  ])
-  separator.finish().labels[1].verdict
+  click = Click { time_us: 0, strength_db: 130.0, difference_us: 0.0 }
+  weaker = Click { time_us: 15_000, strength_db: 124.0, difference_us }
+  report_on([click, weaker], settings).labels[1].verdict
 }
 
 test verdict_when_shifted {
@@ -247,7 +225,7 @@ test "a limit on the shift that the crew sets holds at any spacing" (
 
 test "a whale whose intervals go between 0.7 and 0.9 seconds is one whale" {
   intervals_us = [800_000, 900_000, 700_000, 800_000, 700_000, 900_000, 900_000, 700_000]
-  var separator = Separator.new(Settings { spacing_m: 3.0 }), time_us = 0
+  var separator = Separator.new(usual), time_us = 0
   for n in 0..100 {
     _ = separator.push([Click { time_us, strength_db: 130.0, difference_us: 1000.0 }])
     time_us += intervals_us[n % intervals_us.size]
@@ -265,7 +243,5 @@ test "the echoes of every fourth click make no second whale when those clicks ar
     if n % 4 == 3 { [echo] } else { both }
   })
 
-  var separator = Separator.new(Settings { spacing_m: 3.0 })
-  _ = separator.push(clicks)
-  expect separator.finish().present.map(whale => whale.click_count) == [90]
+  expect report_on(clicks).present.map(whale => whale.click_count) == [90]
 }

@@ -1,7 +1,7 @@
-import ./samples { towed }
+import ./samples { usual }
 
 fn bearing_of(difference_us: F64) -> F64 {
-  Direction.new(difference_us, towed).bearing_degrees(towed).round_to(6)
+  Direction.new(difference_us, usual).bearing_degrees(usual).round_to(6)
 }
 
 test "a bearing runs from 0 ahead to 180 astern" {
@@ -10,28 +10,28 @@ test "a bearing runs from 0 ahead to 180 astern" {
 }
 
 test "a steady turn is carried on through a gap, with less certainty" {
-  var direction = Direction.new(0.0, towed)
+  var direction = Direction.new(0.0, usual)
   for second in 1..=20 {
-    direction = direction.after(1.0, towed).corrected(30.0 * F64(second), towed)
+    direction = direction.after(1.0, usual).corrected(30.0 * F64(second), usual)
   }
 
-  expect direction.after(4.0, towed).difference_us.is_near(720.0, 0.1)
-  expect direction.after(4.0, towed).spread_us(towed) > direction.after(1.0, towed).spread_us(towed)
+  expect direction.after(4.0, usual).difference_us.is_near(720.0, 0.1)
+  expect direction.after(4.0, usual).spread_us(usual) > direction.after(1.0, usual).spread_us(usual)
 }
 
 test "errors of measurement are smoothed" {
-  var direction = Direction.new(500.0, towed)
+  var direction = Direction.new(500.0, usual)
   for second in 1..=20 {
     error = if second % 2 == 0 { 20.0 } else { -20.0 }
-    direction = direction.after(1.0, towed).corrected(500.0 + error, towed)
+    direction = direction.after(1.0, usual).corrected(500.0 + error, usual)
   }
 
   expect direction.difference_us.is_near(500.0, 10.0)
 }
 
 test "a prediction is less sure if the boat swerves" {
-  direction = Direction.new(0.0, towed)
-  swerving = Settings { ..towed, turn_jitter_degrees_per_s: 3.0 }
+  direction = Direction.new(0.0, usual)
+  swerving = Settings { ..usual, turn_jitter_degrees_per_s: 3.0 }
   expect direction.after(4.0, swerving).spread_us(swerving)
-    > 2.0 * direction.after(4.0, towed).spread_us(towed)
+    > 2.0 * direction.after(4.0, usual).spread_us(usual)
 }

@@ -1,6 +1,8 @@
+import ./samples { usual }
+
 // Each row is a click's time, strength and arrival difference.
 fn hear_all(rows: [(Int, F64, F64)]) -> List<Heard> {
-  var hearing = Hearing.new(Settings { spacing_m: 3.0 }), heard = List<Heard>()
+  var hearing = Hearing.new(usual), heard = List<Heard>()
   for (time_us, strength_db, difference_us) in rows {
     heard.push(hearing.hear(Click { time_us, strength_db, difference_us }))
   }

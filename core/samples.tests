@@ -3,7 +3,8 @@
 import ./click { Click, Clutter, Heard }
 import ./settings { Settings }
 
-pub const towed = Settings { spacing_m: 3.0 }
+// The default settings, for hydrophones 3 meters apart.
+pub const usual = Settings { spacing_m: 3.0 }
 
 // A sea with a few stray clicks.
 pub const background = Clutter { log_density: -10.0, has_like_stray: true }

@@ -1,7 +1,7 @@
-import ./samples { background, heard_at, towed }
+import ./samples { background, heard_at, usual }
 
 fn search_of(clicks: [Heard]) -> Search {
-  var search = Search.new(towed)
+  var search = Search.new(usual)
   for heard in clicks { search.add(heard, background) }
   search
 }
@@ -44,7 +44,7 @@ test "a track's last click is followed by silence only once the track is over" {
 
 test "rivals are kept up to the limit, and none gives a click to two tracks" {
   search = search_of(List.filled_by(60, n => heard_at(n * 130_000)))
-  expect search.hypotheses.size == towed.max_hypotheses
+  expect search.hypotheses.size == usual.max_hypotheses
   for hypothesis in search.hypotheses {
     numbers = hypothesis.tracks.flat_map(track => track.members.map(member => member.number))
     expect Set.of(numbers).size == numbers.size
@@ -52,7 +52,7 @@ test "rivals are kept up to the limit, and none gives a click to two tracks" {
 }
 
 test "a short run that leads while it's fresh is given up when no more clicks come" {
-  var search = Search.new(towed)
+  var search = Search.new(usual)
   for heard in every_second(5) {
     search.add(heard, Clutter { ..background, log_density: -9.0 })
   }

@@ -1,23 +1,23 @@
-import ./samples { towed }
+import ./samples { usual }
 
 test "the intervals have to span a range" {
-  towed.check()
+  usual.check()
   expect Settings {
-    ..towed,
+    ..usual,
     min_interval_us: each(2_500_000, 2_500_001),
   }.check() fails :no_interval_range
 }
 
 test "the delay has to cover the slowest train's longest gap, and its first clicks" {
-  Settings { ..towed, settle_delay_us: 11_250_000 }.check()
-  expect Settings { ..towed, settle_delay_us: 11_249_999 }.check() fails :delay_too_short(
+  Settings { ..usual, settle_delay_us: 11_250_000 }.check()
+  expect Settings { ..usual, settle_delay_us: 11_249_999 }.check() fails :delay_too_short(
     11_250_000
   )
-  expect Settings { ..towed, min_clicks: 8 }.check() fails :delay_too_short(17_500_000)
+  expect Settings { ..usual, min_clicks: 8 }.check() fails :delay_too_short(17_500_000)
 }
 
 fn check_sector(lower_degrees: Bearing, upper_degrees: Bearing) {
-  Settings { ..towed, ignored_sector: Sector { lower_degrees, upper_degrees } }.check()
+  Settings { ..usual, ignored_sector: Sector { lower_degrees, upper_degrees } }.check()
 }
 
 test "a sector's bearings may be equal, but not backward" {

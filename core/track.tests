@@ -1,8 +1,8 @@
-import ./samples { background, heard_at, towed }
+import ./samples { background, heard_at, usual }
 
 // A track of five clicks that ends at 10 seconds.
 fn steady(interval_us: Int) -> Track {
-  var track = Track.start(heard_at(10_000_000 - 4 * interval_us), towed) else panic("it's no echo")
+  var track = Track.start(heard_at(10_000_000 - 4 * interval_us), usual) else panic("it's no echo")
   for left in reverse 0..4 {
     track = track.followed_by(heard_at(10_000_000 - left * interval_us))
   }
@@ -16,10 +16,10 @@ fn Track.fit(self, heard: Heard, clutter: Clutter, settings: Settings) -> Fit? {
 }
 
 fn Track.followed_by(self, heard: Heard) -> Track {
-  @extended(heard, @fit(heard, background, towed) else panic("it fits"), towed)
+  @extended(heard, @fit(heard, background, usual) else panic("it fits"), usual)
 }
 
-fn Track.gain(self, heard: Heard) -> F64? { @fit(heard, background, towed)?.gain }
+fn Track.gain(self, heard: Heard) -> F64? { @fit(heard, background, usual)?.gain }
 
 test "a click scores less when its rhythm, strength or direction is off" {
   track = steady(1_000_000)
@@ -43,7 +43,7 @@ test "a track survives three missed clicks, but not four" {
   track = steady(1_000_000)
   expect track.followed_by(heard_at(14_000_000)).interval_us == 1_000_000
   expect track.gain(heard_at(15_000_000)) is none
-  expect not track.is_over(14_500_000, towed) and track.is_over(14_500_001, towed)
+  expect not track.is_over(14_500_000, usual) and track.is_over(14_500_001, usual)
 }
 
 test "each missed click costs the same, until the track is over" {
@@ -54,7 +54,7 @@ test "each missed click costs the same, until the track is over" {
     (14_500_001, 4.0),
     (99_000_000, 4.0),
   ] {
-    expect track.score_at(now, towed).is_near(track.score + missed * miss_chance.ln(), 1e-9)
+    expect track.score_at(now, usual).is_near(track.score + missed * miss_chance.ln(), 1e-9)
   }
 }
 
@@ -70,7 +70,7 @@ test "a track follows a whale that slows down" {
 
 test "a possible echo can carry a track on once, but can't start one" {
   echo = Heard { ..heard_at(11_000_000), echo_of: 0 }
-  expect Track.start(echo, towed) is none
+  expect Track.start(echo, usual) is none
 
   track = steady(1_000_000).followed_by(echo)
   expect track.gain(heard_at(12_000_000)) is not none
@@ -88,19 +88,19 @@ test "a train's gap costs as much as one miss, unless there are other clicks lik
   clear = Clutter { ..background, has_like_stray: false }
   for (time_us, misses_spared) in [(11_000_000, 0.0), (12_000_000, 0.0), (14_000_000, 2.0)] {
     charged = steady(1_000_000).gain(heard_at(time_us)) else panic("it fits")
-    spared = steady(1_000_000).fit(heard_at(time_us), clear, towed) else panic("it fits")
+    spared = steady(1_000_000).fit(heard_at(time_us), clear, usual) else panic("it fits")
     expect charged.is_near(spared.gain + misses_spared * miss_chance.ln(), 1e-9)
   }
 
   // It isn't spared if a like click came in the gap, which may be another whale's.
   late = heard_at(14_000_000)
-  expect steady(1_000_000).fit(late, Clutter { ..clear, last_like_us: 10_000_001 }, towed)?.gain
+  expect steady(1_000_000).fit(late, Clutter { ..clear, last_like_us: 10_000_001 }, usual)?.gain
     == steady(1_000_000).gain(late)
-  expect steady(1_000_000).fit(late, Clutter { ..clear, last_like_us: 10_000_000 }, towed)
-    == steady(1_000_000).fit(late, clear, towed)
+  expect steady(1_000_000).fit(late, Clutter { ..clear, last_like_us: 10_000_000 }, usual)
+    == steady(1_000_000).fit(late, clear, usual)
 
   // A run that's still too short for a train isn't spared, so noise starts no more of them.
-  demanding = Settings { ..towed, min_clicks: 6 }
+  demanding = Settings { ..usual, min_clicks: 6 }
   expect steady(1_000_000).fit(heard_at(14_000_000), clear, demanding)?.gain
     == steady(1_000_000).gain(heard_at(14_000_000))
 }
@@ -117,7 +117,7 @@ test "a pace has to be held for five clicks before it can change" {
 
 test "a strength fits up to four times the jitter that the settings give" {
   strength_jitter_db = each(1.0, 6.0)
-  settings = Settings { ..towed, strength_jitter_db }
+  settings = Settings { ..usual, strength_jitter_db }
   limit_db = 120.0 + 4.0 * strength_jitter_db
   track = steady(1_000_000)
   expect track.fit(heard_at(11_000_000, limit_db), background, settings) is not none
@@ -125,7 +125,7 @@ test "a strength fits up to four times the jitter that the settings give" {
 }
 
 test "a click with an impossible difference doesn't carry on a track that's dead ahead" {
-  track = Track.start(heard_at(0, 120.0, 2050.0), towed) else panic("it's within the margin")
+  track = Track.start(heard_at(0, 120.0, 2050.0), usual) else panic("it's within the margin")
   expect track.gain(heard_at(1_000_000, 120.0, 2080.0)) is not none
   expect track.gain(heard_at(1_000_000, 120.0, 2081.0)) is none
 }

@@ -2,17 +2,16 @@
 // fixed seeds, and lists the seeds of those that are miscounted.
 
 import random
+import /core/samples { usual }
 import /core/settings { Sector, Settings }
-import ./sea { Noise, Whale, listen, sounds, stretched }
+import ./sea { Noise, Whale, between, listen, sounds, stretched }
 
 data Dive {
   whales: List<Whale>,
   // These are heard, but shouldn't be counted.
   creaks: List<Whale> = [],
-  settings: Settings = Settings { spacing_m: 3.0 },
+  settings: Settings = usual,
 }
-
-fn between(edit rng: random.Rng, low: F64, high: F64) -> F64 { low + (high - low) * rng.float() }
 
 // Returns the seeds for which the trains aren't one for each whale, all clicking at once.
 fn miscounted(dive_count: Size, draw: fn(edit random.Rng) -> Dive) -> List<Int> {
@@ -28,7 +27,7 @@ fn miscounted(dive_count: Size, draw: fn(edit random.Rng) -> Dive) -> List<Int> 
 test "echoes within the limits add no whale, whatever the limits and the detector" {
   wrong = miscounted(60, (edit rng) => {
     settings = Settings {
-      spacing_m: 3.0,
+      ..usual,
       max_echo_delay_us: rng.between(20_000, 200_000),
       max_echo_shift_us: between(edit rng, 200.0, 2000.0),
       difference_jitter_us: between(edit rng, 3.0, 20.0),
@@ -114,7 +113,7 @@ test "a whale that's near another is mostly counted, even if the limit on echoes
   set_time_limit(120s)
   whale = Whale { bearing: 60.0, interval: 0.5, echo_delay: 0.26, until: 300.0 }
   near = Whale { ..whale, bearing: 65.0, interval: 0.65, strength: 124.0 }
-  settings = Settings { spacing_m: 3.0, max_echo_delay_us: 270_000 }
+  settings = Settings { ..usual, max_echo_delay_us: 270_000 }
   counts = List.filled_by(60, seed => listen(sounds(seed, [whale, near]), settings).most_at_once())
 
   // It's about four in five, and this leaves room for chance.
@@ -219,10 +218,7 @@ test "noise seldom adds a whale, whatever its bearings, its strengths and the ig
     }
 
     sector = Sector { lower_degrees: 0.0, upper_degrees: bearing }
-    settings = Settings {
-      spacing_m: 3.0,
-      ignored_sector: if seed % 3 == 0 { sector } else { none },
-    }
+    settings = Settings { ..usual, ignored_sector: if seed % 3 == 0 { sector } else { none } }
 
     not listen(sounds(seed, [], [noise]), settings).trains.is_empty()
   })

@@ -2,12 +2,11 @@
 
 import random
 import /clicktrains { Separator }
+import /core/samples { usual }
 import /core/settings { MissCount, Sector, Settings }
-import ./sea { Noise, Sound, Whale, listen, sounds }
+import ./sea { Noise, Sound, Whale, between, listen, sounds }
 
 const dive_seconds = 600
-
-fn between(edit rng: random.Rng, low: F64, high: F64) -> F64 { low + (high - low) * rng.float() }
 
 // One whale, which clicks for 30 to 90 seconds at a time, and pauses for 5 to 30.
 fn spells(bearing: F64, edit rng: random.Rng) -> List<Whale> {
@@ -41,7 +40,7 @@ data Tally {
   clicking: List<Size> = [],
 }
 
-fn tally(heard: [Sound], settings: Settings = Settings { spacing_m: 3.0 }) -> Tally {
+fn tally(heard: [Sound], settings: Settings = usual) -> Tally {
   var separator = Separator.new(settings), told = Tally {}
   for second in heard.chunks_by(sound => sound.click.time_us / 1_000_000) {
     report = separator.push(second.map(sound => sound.click))
@@ -109,7 +108,7 @@ test "a lone whale is found, and found again after a creak, at any pace and howe
 test "a whale that stops among strays is reported gone, with any max_missed that's allowed" {
   max_missed = MissCount.of(each(0..=100)) else return
   settings = Settings {
-    spacing_m: 3.0,
+    ..usual,
     max_missed,
     settle_delay_us: max((max_missed + 2) * 2_500_000, 15_000_000),
   }
@@ -121,7 +120,7 @@ test "a whale that stops among strays is reported gone, with any max_missed that
 }
 
 const ignoring_the_bow = Settings {
-  spacing_m: 3.0,
+  ..usual,
   ignored_sector: Sector { lower_degrees: 0.0, upper_degrees: 30.0 },
 }
 

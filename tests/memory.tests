@@ -5,6 +5,7 @@
 import bytes
 import /clicktrains { Separator }
 import /core/click { Click }
+import /core/samples { usual }
 import /core/settings { Sector, Settings }
 import ./sea { Noise, Whale, sounds }
 
@@ -13,7 +14,7 @@ const lap_us = 30_000_000
 const lap_count = 8
 
 // Expects no lap to need more memory than the first two did. Returns the size of each train.
-fn expect_no_growth(lap: [Click], settings: Settings = Settings { spacing_m: 3.0 }) -> List<Size> {
+fn expect_no_growth(lap: [Click], settings: Settings = usual) -> List<Size> {
   var separator = Separator.new(settings), sizes = List<Size>(), early_peak = 0
   for n in 0..lap_count {
     var peak = 0
@@ -67,7 +68,7 @@ test "memory doesn't grow while each train is a new whale, which then goes" {
     difference_us: 0.0,
   })
 
-  settings = Settings { spacing_m: 3.0, max_pause_us: 5_000_000 }
+  settings = Settings { ..usual, max_pause_us: 5_000_000 }
   expect expect_no_growth(lap, settings) == List.filled(lap_count, 10)
 }
 
@@ -79,5 +80,5 @@ test "memory doesn't grow while there's only noise" {
 test "memory doesn't grow while some or all of the clicks are ignored" {
   sector = Sector { lower_degrees: 0.0, upper_degrees: each(30.0, 180.0) }
   lap = lap_of([Whale { bearing: 12.0, interval: 1.0 }], [Noise { per_second: 2.0 }])
-  expect expect_no_growth(lap, Settings { spacing_m: 3.0, ignored_sector: sector }).is_empty()
+  expect expect_no_growth(lap, Settings { ..usual, ignored_sector: sector }).is_empty()
 }

@@ -3,7 +3,9 @@
 import /clicktrains { Separator }
 import /core/click { Click }
 import /core/report { Label, Report, Train }
+import /core/samples { usual }
 import /core/settings { Sector, Settings }
+import ./helpers { joined, reports_on }
 import ./model { Model, is_ignored, trails }
 import ./sea { Noise, Whale, sounds }
 
@@ -56,10 +58,7 @@ fn clicks_of(runs: [Run]) -> List<Click> {
 }
 
 fn in_one_batch(clicks: [Click], settings: Settings) -> Report {
-  var separator = Separator.new(settings)
-  early = separator.push(clicks)
-  late = separator.finish()
-
+  (early, late) = reports_on(clicks, settings)
   var model = Model.new(settings)
   end_us = clicks.last()?.time_us else 0
   model.expect_report(early, end_us)
@@ -115,16 +114,6 @@ fn longest_gap_after(members: [Label], settings: Settings) -> Int {
 
 fn gap_before(members: [Label], index: Size) -> Int {
   members[index].click.time_us - members[index - 1].click.time_us
-}
-
-fn joined(reports: [Report]) -> Report {
-  Report {
-    labels: reports.flat_map(report => report.labels),
-    silent: reports.flat_map(report => report.silent),
-    clicking: reports[reports.size - 1].clicking,
-    gone: reports.flat_map(report => report.gone),
-    present: reports[reports.size - 1].present,
-  }
 }
 
 fn expect_rules(clicks: [Click], settings: Settings) {
@@ -201,7 +190,7 @@ fn expect_train(train: Train, members: [Label], clicks: [Click], settings: Setti
 
 test "the rules hold for runs of clicks that collide" (runs: Runs, tuning: Tuning) {
   expect_rules(clicks_of(runs), Settings {
-    spacing_m: 3.0,
+    ..usual,
     min_clicks: tuning.min_clicks,
     max_missed: tuning.max_missed,
     max_hypotheses: tuning.max_hypotheses,
@@ -218,7 +207,7 @@ table Ignored | lower_degrees: F64 | upper_degrees: F64 {
 
 test "the rules hold when some of the runs are ignored" (runs: Runs, ignored: Ignored) {
   sector = Sector { lower_degrees: ignored.lower_degrees, upper_degrees: ignored.upper_degrees }
-  expect_rules(clicks_of(runs), Settings { spacing_m: 3.0, ignored_sector: sector })
+  expect_rules(clicks_of(runs), Settings { ..usual, ignored_sector: sector })
 }
 
 test "the rules hold in a busy sea" (seed: Int) {
@@ -230,7 +219,7 @@ test "the rules hold in a busy sea" (seed: Int) {
   })
 
   clicks = sounds(seed, whales, [Noise { per_second: 2.0, until: 40.0 }]).map(sound => sound.click)
-  expect_rules(clicks, Settings { spacing_m: 3.0, max_hypotheses: 8 })
+  expect_rules(clicks, Settings { ..usual, max_hypotheses: 8 })
 }
 
 test "the rules hold with any settings that are accepted" (settings: Settings, runs: Runs) {
@@ -244,5 +233,5 @@ test "the rules hold with any settings that are accepted" (settings: Settings, r
 }
 
 test "the rules hold for any clicks" (clicks: List<Click>) {
-  expect_rules(clicks.sorted_by(click => click.time_us), Settings { spacing_m: 3.0 })
+  expect_rules(clicks.sorted_by(click => click.time_us), usual)
 }

@@ -1,5 +1,6 @@
 // Whole scenes, judged against the truth. Each is played with several fixed seeds.
 
+import /core/samples { usual }
 import /core/settings { Settings }
 import ./sea { Noise, Whale, listen, sounds, stretched }
 
@@ -45,7 +46,7 @@ const unsteady = Whale {
 test "a whale that's as unsteady as the settings say makes one train for ten minutes" {
   jitter = each(0.05, 0.1)
   whale = Whale { ..unsteady, jitter, interval: each(0.5, 1.0, 2.0) }
-  settings = Settings { spacing_m: 3.0, rhythm_jitter: jitter }
+  settings = Settings { ..usual, rhythm_jitter: jitter }
   outcome = listen(sounds(each(0..seed_count), [whale]), settings)
   expect outcome.trains.size == 1 and outcome.agreement(0) >= 0.95
 }
@@ -259,7 +260,7 @@ test "the default limit on an echo's shift gives the same verdicts as setting it
 
 test "a whale and its echoes make one train, when the limits on an echo are wide" {
   whale = Whale { ..lone, interval: 0.5, echo_chance: 1.0, echo_delay: 0.01, until: 300.0 }
-  settings = Settings { spacing_m: 3.0, max_echo_delay_us: 130_000, max_echo_shift_us: 1000.0 }
+  settings = Settings { ..usual, max_echo_delay_us: 130_000, max_echo_shift_us: 1000.0 }
   expect listen(sounds(each(0..seed_count), [whale]), settings).trains.size == 1
 }
 

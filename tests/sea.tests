@@ -1,10 +1,11 @@
 // A simulated sea, where it's known what made each click. It's heard on hydrophones 3 meters apart.
 
 import random
-import /clicktrains { Separator }
 import /core/click { Click }
-import /core/report { Label, Report, Train }
+import /core/report { Label, Train }
+import /core/samples { usual }
 import /core/settings { Settings }
+import ./helpers { report_on }
 
 // Times are in seconds here.
 pub data Whale {
@@ -122,6 +123,10 @@ fn sound(
   Sound { cause, bearing, click: Click { time_us, strength_db, difference_us } }
 }
 
+pub fn between(edit rng: random.Rng, low: F64, high: F64) -> F64 {
+  low + (high - low) * rng.float()
+}
+
 // Returns the same sounds on hydrophones that are some times as far apart.
 pub fn stretched(heard: [Sound], factor: F64) -> List<Sound> {
   heard.map(sound => Sound {
@@ -133,12 +138,9 @@ pub fn stretched(heard: [Sound], factor: F64) -> List<Sound> {
 // What the library made of a scene, beside the truth.
 pub data Outcome { sounds: List<Sound>, labels: List<Label>, trains: List<Train> }
 
-pub fn listen(sounds: [Sound], settings: Settings = Settings { spacing_m: 3.0 }) -> Outcome {
-  var separator = Separator.new(settings)
-  early = separator.push(sounds.map(each => each.click))
-  late = separator.finish()
-  trains = early.silent + late.silent + late.clicking
-  Outcome { sounds, labels: early.labels + late.labels, trains }
+pub fn listen(sounds: [Sound], settings: Settings = usual) -> Outcome {
+  report = report_on(sounds.map(each => each.click), settings)
+  Outcome { sounds, labels: report.labels, trains: report.silent + report.clicking }
 }
 
 // For the train that has most of a whale's clicks, returns the clicks that the two have in common,

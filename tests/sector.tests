@@ -3,28 +3,14 @@
 import /clicktrains { OutOfOrder, Separator }
 import /core/click { Click }
 import /core/report { Label, Report, Verdict }
+import /core/samples { usual }
 import /core/settings { Bearing, Sector, Settings }
+import ./helpers { report_on, run, second, sizes_of }
 import ./model { is_ignored, trails }
 import ./sea { Noise, Whale, sounds }
 
-const second = 1_000_000
-const usual = Settings { spacing_m: 3.0 }
-
 fn ignoring(lower_degrees: Bearing, upper_degrees: Bearing) -> Settings {
   Settings { ..usual, ignored_sector: Sector { lower_degrees, upper_degrees } }
-}
-
-// Ten clicks, a second apart. A difference of 1000 is a bearing of 60, and 1950 is one of 12.84.
-fn run(from_us: Int, difference_us: F64, strength_db: F64 = 130.0) -> List<Click> {
-  List.filled_by(10, n => Click { time_us: from_us + n * second, strength_db, difference_us })
-}
-
-// Returns the report of the end of listening, with every label and every silent train.
-fn report_on(clicks: [Click], settings: Settings) -> Report {
-  var separator = Separator.new(settings)
-  early = separator.push(clicks.sorted_by(click => click.time_us))
-  late = separator.finish()
-  Report { ..late, labels: early.labels + late.labels, silent: early.silent + late.silent }
 }
 
 fn verdicts_on(clicks: [Click], settings: Settings) -> List<Verdict> {
@@ -41,7 +27,7 @@ test "a sounder in the sector isn't counted as a whale" {
 fn ignores_run(difference_us: F64, settings: Settings) -> Bool {
   report = report_on(run(0, difference_us), settings)
   if report.labels.count(label => label.verdict == :unassigned) == 10 { return true }
-  expect report.clicking.map(train => train.click_count) == [10]
+  expect sizes_of(report.clicking) == [10]
   false
 }
 
@@ -131,13 +117,13 @@ test "the echoes of ignored clicks start no train, even from outside the sector"
 test "a run that's just beyond a limit on the echoes of ignored clicks is a train" {
   beyond = each(run(40_001, 1850.0), run(15_000, 1699.0), run(15_000, 1850.0, 133.1))
   report = report_on(run(0, 1900.0) + beyond, ignoring(0.0, 20.0))
-  expect report.clicking.map(train => train.click_count) == [10]
+  expect sizes_of(report.clicking) == [10]
 }
 
 // Returns the size of each train, for a run that's just behind an ignored click at some seconds.
 fn sizes_behind_pings(seconds: [Size]) -> List<Size> {
   clicks = seconds.map(at => run(0, 1900.0)[at]) + run(15_000, 1850.0)
-  report_on(clicks, ignoring(0.0, 20.0)).clicking.map(train => train.click_count)
+  sizes_of(report_on(clicks, ignoring(0.0, 20.0)).clicking)
 }
 
 test "a train that has begun takes clicks that trail ignored ones, but no two in a row" {

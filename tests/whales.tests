@@ -4,30 +4,15 @@ import random
 import /clicktrains { Separator }
 import /core/click { Click }
 import /core/report { Report, Whale }
+import /core/samples { usual }
 import /core/settings { Settings }
+import ./helpers { report_on, reports_on, run, second }
 import ./model { Model }
-
-const second = 1_000_000
-const usual = Settings { spacing_m: 3.0 }
-
-// Ten clicks, a second apart. A difference of 1000 is a bearing of 60, and 0 is exactly 90.
-fn run(from_us: Int, difference_us: F64, strength_db: F64 = 130.0) -> List<Click> {
-  List.filled_by(10, n => Click { time_us: from_us + n * second, strength_db, difference_us })
-}
-
-// Returns the reports of one push and of the end of listening.
-fn reports_on(clicks: [Click], settings: Settings = usual) -> (Report, Report) {
-  var separator = Separator.new(settings)
-  early = separator.push(clicks.sorted_by(click => click.time_us))
-  (early, separator.finish())
-}
 
 // Returns the whale of each train.
 fn whales_of(clicks: [Click], settings: Settings = usual) -> List<Size> {
-  (early, late) = reports_on(clicks, settings)
-  (early.silent + late.silent + late.clicking)
-    .sorted_by(train => train.id)
-    .map(train => train.whale)
+  report = report_on(clicks, settings)
+  (report.silent + report.clicking).sorted_by(train => train.id).map(train => train.whale)
 }
 
 fn taking_turns() -> List<Click> {
@@ -37,7 +22,7 @@ fn taking_turns() -> List<Click> {
 test "two whales that take turns are two whales" {
   expect whales_of(taking_turns()) == [0, 1, 0, 1]
 
-  present = reports_on(taking_turns()).1.present
+  present = report_on(taking_turns()).present
   expect present.map(whale => whale.bearing_degrees.round()) == [60.0, 120.0]
   expect present.map(whale => (whale.id, whale.click_count, whale.train_count, whale.is_pausing))
     == [(0, 20, 2, true), (1, 20, 2, false)]
@@ -65,7 +50,7 @@ test "a bearing can change in a pause by the widest swing, and no more" {
 
   wider = run(0, 1000.0) + run(30 * second, 510.0)
   expect whales_of(wider) == [0, 1]
-  expect reports_on(wider).1.present.map(whale => whale.is_pausing) == [true, false]
+  expect report_on(wider).present.map(whale => whale.is_pausing) == [true, false]
   expect whales_of(wider, Settings { ..usual, max_swing_degrees: 16.0 }) == [0, 0]
 }
 
