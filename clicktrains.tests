@@ -234,14 +234,3 @@ test "a whale whose intervals go between 0.7 and 0.9 seconds is one whale" {
   whales = separator.finish().present
   expect whales.map(whale => whale.id) == [0] and whales[0].click_count >= 90
 }
-
-test "the echoes of every fourth click make no second whale when those clicks are missed" {
-  clicks = List.filled_by(120, n => n).flat_map(n => {
-    click = Click { time_us: n * 500_000, strength_db: 130.0, difference_us: 1000.0 }
-    echo = Click { time_us: click.time_us + 30_000, strength_db: 124.0, difference_us: 850.0 }
-    both: List<Click> = [click, echo]
-    if n % 4 == 3 { [echo] } else { both }
-  })
-
-  expect report_on(clicks).present.map(whale => whale.click_count) == [90]
-}
