@@ -1,9 +1,10 @@
 // Estimates how thickly clicks fall that belong to no train. A track has to beat that to score.
 
 import math { tau }
-import ./click { Click, Clutter, Echo, Heard, Time, echo_delay_spread_us, seconds }
+import ./click { Click, Clutter, Echo, Heard, Time, seconds }
 import ./direction { source_spread_us }
 import ./hearing { is_alike }
+import ./rhythm { gaps_judged, keep_a_rhythm, latest_gaps }
 import ./settings { Settings }
 
 // The rate of clicks is measured over this long, which is short enough to notice a burst of noise.
@@ -20,12 +21,6 @@ const cluster_window_us = 15_000_000
 
 // A click is clustered if it follows another like it this closely, and keeps no rhythm.
 const cluster_gap_us = 1_000_000
-
-// Two gaps in a row keep a rhythm if neither is more than this many times the other.
-const even_ratio = 1.35
-
-// A longer gap keeps it too, if it's within this share of a whole number of beats.
-const beat_share = 0.1
 
 // A band of noise is spread thinly, so it's measured over this long, and this many times as widely
 // in direction as one source.
@@ -180,8 +175,8 @@ fn Neighbors.extent(self) -> F64 { tau * @spread_us * @spread_db * seconds(@age_
 // A click that keeps a rhythm with those like it is no sign of noise. If it counted, a whale that
 // hadn't been found yet would be hidden by its own clicks, and an unsteady one would stay hidden.
 fn Background.remember(edit self, heard: Heard, like_echoes: [Echo]) {
-  gaps = @latest_like_gaps(heard.click, like_echoes)
-  is_random = not (is_even(gaps, @settings) or is_even_with_misses(gaps, @settings))
+  gaps = latest_gaps(heard.click.time_us, @latest_like_times(heard.click), like_echoes)
+  is_random = not keep_a_rhythm(gaps, @settings)
   is_clustered = is_random and gaps.first() is some(gap_us) and gap_us < cluster_gap_us
   @recent.push_back(Recent { heard, is_clustered })
 
@@ -191,47 +186,14 @@ fn Background.remember(edit self, heard: Heard, like_echoes: [Echo]) {
   }
 }
 
-// Returns up to three gaps, going back from this click through the unexplained ones like it.
-fn Background.latest_like_gaps(self, click: Click, like_echoes: [Echo]) -> List<Int> {
-  var times: List<Time> = [click.time_us]
+// Returns when the latest few unexplained clicks like this one came.
+fn Background.latest_like_times(self, click: Click) -> List<Time> {
+  var times = List<Time>()
   for at in reverse 0..@recent.size {
     earlier = @recent[at].heard.click
     if is_alike(click, earlier, @settings) { times.push(earlier.time_us) }
-    if times.size > 3 { break }
+    if times.size == gaps_judged { break }
   }
 
-  if are_by_chance(like_echoes) { times += like_echoes.map(echo => echo.click.time_us) }
-  times.sort_by(time_us => -time_us)
-  List.filled_by(min(times.size - 1, 3), at => times[at] - times[at + 1])
-}
-
-// If the limit on an echo's delay is long, many of a whale's clicks trail a neighbor's by chance,
-// and its rhythm only shows with those. Real echoes keep to one delay.
-fn are_by_chance(echoes: [Echo]) -> Bool {
-  first = echoes.first() else return false
-  echoes.any(echo => (echo.delay_us - first.delay_us).abs() > 2 * echo_delay_spread_us)
-}
-
-fn is_even(gaps: [Int], settings: Settings) -> Bool {
-  [a, b, ..] = gaps else return false
-  is_usual_interval(a, settings)
-    and is_usual_interval(b, settings)
-    and F64(max(a, b)) <= even_ratio * F64(min(a, b))
-}
-
-// Chance makes multiples of a gap more easily than equal ones, so this takes three gaps.
-fn is_even_with_misses(gaps: [Int], settings: Settings) -> Bool {
-  [a, b, c] = gaps else return false
-  interval_us = min(a, min(b, c))
-  is_usual_interval(interval_us, settings) and gaps.all(gap_us => {
-    beats = F64(gap_us) / F64(interval_us)
-    beats.round() <= F64(settings.max_missed + 1)
-      and (beats - beats.round()).abs() <= beat_share * beats
-  })
-}
-
-// Gaps near the minimum are left out, since thick noise or the start of a creak often makes them. A
-// whale that's so fast has clicks enough to be found by its rhythm alone.
-fn is_usual_interval(gap_us: Int, settings: Settings) -> Bool {
-  settings.min_interval_us + settings.min_interval_us / 2 <= gap_us <= settings.max_interval_us
+  times
 }
