@@ -6,6 +6,7 @@ import ./direction { source_spread_us }
 import ./hearing { is_alike }
 import ./rhythm { gaps_judged, keep_a_rhythm, latest_gaps }
 import ./settings { Settings }
+import ./window { Timed, Window }
 
 // The rate of clicks is measured over this long, which is short enough to notice a burst of noise.
 const rate_window_us = 5_000_000
@@ -16,8 +17,14 @@ const strength_range_db = 30.0
 // The chance that a click's echo is detected.
 const echo_chance = 0.5
 
-// Clusters of like clicks are remembered for this long.
-const cluster_window_us = 15_000_000
+// A click that nothing explains is remembered for this long, in case more like it follow.
+const unexplained_window_us = 15_000_000
+
+// A direct click is remembered for this long, as a rival to any track whose gap it fell in.
+const rival_window_us = 15_000_000
+
+// An echo is remembered for this long, which is about as long as its click waits in a track.
+const echo_window_us = 15_000_000
 
 // A click is clustered if it follows another like it this closely, and keeps no rhythm.
 const cluster_gap_us = 1_000_000
@@ -34,75 +41,82 @@ const band_margin = 1.3
 // A click that's more jitters away than this adds next to nothing to a density.
 const max_jitters = 5.0
 
-data Recent { heard: Heard, is_clustered: Bool }
+data Unexplained { heard: Heard, is_clustered: Bool }
 
-data Stray { number: Size, click: Click }
+Unexplained is Timed {
+  fn time_us(self) -> Time { @heard.click.time_us }
+}
 
+// Only direct clicks count, which are those that echo no other. An echo has a density of its own.
 pub type Background {
   settings: Settings,
-  // When the latest direct clicks came. Echoes aren't scattered, so they don't count.
-  times: Deque<Time> = Deque(),
-  // The clicks that nothing explains so far.
-  recent: Deque<Recent> = Deque(),
-  // Those of them that keep no rhythm and are in no burst, which are remembered for longer.
-  strays: Deque<Stray> = Deque(),
-  // The clicks that are no echoes, whether or not they're explained.
-  direct: Deque<Heard> = Deque(),
+  // All of the latest, for their rate.
+  latest: Window<Heard> = Window.new(rate_window_us),
+  // All of them for longer, even those that are a whale's.
+  rivals: Window<Heard> = Window.new(rival_window_us),
+  // Those that no track explains so far.
+  unexplained: Window<Unexplained> = Window.new(unexplained_window_us),
+  // The unexplained ones that keep no rhythm and are in no burst.
+  strays: Window<Heard> = Window.new(band_window_us),
   // The echoes that are unlike their own clicks, and so could pass for another whale's.
-  echoes: List<Echo> = [],
+  echoes: Window<Echo> = Window.new(echo_window_us),
 }
 
 pub fn Background.new(settings: Settings) -> Background { Background { settings } }
 
 // Counts a click, and says how much of the background is like it.
 pub fn Background.add(edit self, heard: Heard) -> Clutter {
-  now = heard.click.time_us
-  if heard.echo_of is none { @times.push_back(now) }
-  while @times.first() is some(time) and now - time > rate_window_us { @times.pop_front() }
-  while @recent.first() is some(oldest) and now - oldest.heard.click.time_us > cluster_window_us {
-    @recent.pop_front()
-  }
-
-  while @strays.first() is some(oldest) and now - oldest.click.time_us > band_window_us {
-    @strays.pop_front()
-  }
-
-  while @direct.first() is some(oldest) and now - oldest.click.time_us > cluster_window_us {
-    @direct.pop_front()
-  }
-
-  @echoes.retain(echo => now - echo.click.time_us <= cluster_window_us)
+  @slide_to(heard.click.time_us)
+  if heard.echo_of is none { @latest.items.push_back(heard) }
 
   echoed = if heard.echo_of is none { 0.0 } else { @echo_density() }
   noise = max(@scattered_density() + @clustered_density(heard.click), @band_density(heard.click))
-  has_like_stray = @recent.any(each => is_alike(heard.click, each.heard.click, @settings))
+  has_like_unexplained =
+    @unexplained.items.any(each => is_alike(heard.click, each.heard.click, @settings))
   last_like_us = @last_like_us(heard.click)
-  like_echoes = @echoes.filter(echo => is_alike(heard.click, echo.click, @settings))
+  like_echoes = @echoes.items.filter_map(echo => if is_alike(heard.click, echo.click, @settings) {
+    echo
+  } else {
+    none
+  })
 
   if heard.echo_of is some(source) {
     @remember_echo(heard.click, source)
   } else {
-    @direct.push_back(heard)
+    @rivals.items.push_back(heard)
     @remember(heard, like_echoes)
   }
 
-  Clutter { log_density: (noise + echoed).ln(), has_like_stray, last_like_us, like_echoes }
+  Clutter { log_density: (noise + echoed).ln(), has_like_unexplained, last_like_us, like_echoes }
+}
+
+fn Background.slide_to(edit self, now: Time) {
+  @latest.slide_to(now)
+  @rivals.slide_to(now)
+  @unexplained.slide_to(now)
+  @strays.slide_to(now)
+  @echoes.slide_to(now)
 }
 
 fn Background.last_like_us(self, click: Click) -> Time? {
-  for at in reverse 0..@direct.size {
-    if is_alike(click, @direct[at].click, @settings) { return @direct[at].click.time_us }
+  for at in reverse 0..@rivals.items.size {
+    earlier = @rivals.items[at].click
+    if is_alike(click, earlier, @settings) { return earlier.time_us }
   }
 
   none
 }
 
 fn Background.remember_echo(edit self, click: Click, source: Size) {
-  for at in reverse 0..@direct.size {
-    earlier = @direct[at]
+  for at in reverse 0..@rivals.items.size {
+    earlier = @rivals.items[at]
     if earlier.number > source { continue }
     if earlier.number == source and not is_alike(click, earlier.click, @settings) {
-      @echoes.push(Echo { click, source, delay_us: click.time_us - earlier.click.time_us })
+      @echoes.items.push_back(Echo {
+        click,
+        source,
+        delay_us: click.time_us - earlier.click.time_us,
+      })
     }
 
     return
@@ -111,12 +125,12 @@ fn Background.remember_echo(edit self, click: Click, source: Size) {
 
 // Forgets clicks that seem to be a whale's, so that they don't hide a second whale behind it.
 pub fn Background.forget(edit self, numbers: Set<Size>) {
-  @recent.retain(each => not numbers.has(each.heard.number))
-  @strays.retain(each => not numbers.has(each.number))
+  @unexplained.items.retain(each => not numbers.has(each.heard.number))
+  @strays.items.retain(each => not numbers.has(each.number))
 }
 
 fn Background.scattered_density(self) -> F64 {
-  per_second = F64(@times.size) / seconds(rate_window_us)
+  per_second = F64(@latest.items.size) / seconds(rate_window_us)
   per_second / (2.0 * @settings.widest_difference_us() * strength_range_db)
 }
 
@@ -129,7 +143,7 @@ fn Background.echo_density(self) -> F64 {
 // where clicks have been falling thickly, a track has to earn its score by rhythm.
 fn Background.clustered_density(self, click: Click) -> F64 {
   var neighbors = Neighbors.new(click, source_spread_us(@settings), @settings)
-  for each in @recent {
+  for each in @unexplained.items {
     if each.is_clustered { neighbors.add(each.heard.click) }
   }
 
@@ -140,7 +154,7 @@ fn Background.clustered_density(self, click: Click) -> F64 {
 // far thicker there than if it were scattered, though it seldom makes a cluster.
 fn Background.band_density(self, click: Click) -> F64 {
   var neighbors = Neighbors.new(click, band_spreads * source_spread_us(@settings), @settings)
-  for each in @strays { neighbors.add(each.click) }
+  for each in @strays.items { neighbors.add(each.click) }
 
   // One click makes no band, and a whale's first has no rhythm to keep yet.
   band_margin * max(neighbors.weight - 1.0, 0.0) / neighbors.extent()
@@ -152,7 +166,7 @@ type Neighbors {
   spread_us: F64,
   spread_db: F64,
   weight: F64 = 0.0,
-  age_us: Int = cluster_window_us / 2,
+  age_us: Int = unexplained_window_us / 2,
 }
 
 fn Neighbors.new(center: Click, spread_us: F64, settings: Settings) -> Neighbors {
@@ -178,19 +192,17 @@ fn Background.remember(edit self, heard: Heard, like_echoes: [Echo]) {
   gaps = latest_gaps(heard.click.time_us, @latest_like_times(heard.click), like_echoes)
   is_random = not keep_a_rhythm(gaps, @settings)
   is_clustered = is_random and gaps.first() is some(gap_us) and gap_us < cluster_gap_us
-  @recent.push_back(Recent { heard, is_clustered })
+  @unexplained.items.push_back(Unexplained { heard, is_clustered })
 
   // A creak would otherwise hide its own whale and those beside it, long after it had ended.
-  if is_random and not heard.is_crowded {
-    @strays.push_back(Stray { number: heard.number, click: heard.click })
-  }
+  if is_random and not heard.is_crowded { @strays.items.push_back(heard) }
 }
 
 // Returns when the latest few unexplained clicks like this one came.
 fn Background.latest_like_times(self, click: Click) -> List<Time> {
   var times = List<Time>()
-  for at in reverse 0..@recent.size {
-    earlier = @recent[at].heard.click
+  for at in reverse 0..@unexplained.items.size {
+    earlier = @unexplained.items[at].heard.click
     if is_alike(click, earlier, @settings) { times.push(earlier.time_us) }
     if times.size == gaps_judged { break }
   }

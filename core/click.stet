@@ -52,7 +52,7 @@ pub data Clutter {
   // arrival difference.
   log_density: F64,
   // Whether it's like a recent click that nothing explains.
-  has_like_stray: Bool,
+  has_like_unexplained: Bool,
   // When the latest direct click like it came, even if that's a whale's.
   last_like_us: Time? = none,
   // The recent echoes that were like it, and unlike their own clicks.

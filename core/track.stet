@@ -283,10 +283,12 @@ fn Track.rhythm_fits(self, gap_us: Gap, background: Clutter, settings: Settings)
 }
 
 // A few misses cost more than the click after them earns, which would end a train at the gap. So
-// for a train, a whole gap costs as much as one. But each miss counts among like strays, or if a
-// like click came in the gap, or the train would live on those after its own whale had stopped.
+// for a train, a whole gap costs as much as one. But each miss counts among like clicks that are
+// unexplained, or if any like click came in the gap, or the train would live on those after its own
+// whale had stopped.
 fn Track.most_misses_charged(self, background: Clutter, settings: Settings) -> Int {
-  has_rival = background.has_like_stray or (background.last_like_us else 0) > @last.click.time_us
+  has_rival =
+    background.has_like_unexplained or (background.last_like_us else 0) > @last.click.time_us
   if @click_count >= settings.min_clicks and not has_rival { 1 } else { settings.max_missed }
 }
 

@@ -85,7 +85,7 @@ test "a track can change its pace, but not twice running" {
 }
 
 test "a train's gap costs as much as one miss, unless there are other clicks like it" {
-  clear = Clutter { ..background, has_like_stray: false }
+  clear = Clutter { ..background, has_like_unexplained: false }
   for (time_us, misses_spared) in [(11_000_000, 0.0), (12_000_000, 0.0), (14_000_000, 2.0)] {
     charged = steady(1_000_000).gain(heard_at(time_us)) else panic("it fits")
     spared = steady(1_000_000).fit(heard_at(time_us), clear, usual) else panic("it fits")
