@@ -7,6 +7,7 @@ import ./core/background { Background }
 import ./core/click { Click, Heard, Time }
 import ./core/hearing { Hearing }
 import ./core/ledger { Ledger }
+import ./core/orphans { EchoMemory }
 import ./core/report { Label, Report, Train, Whale }
 import ./core/rules {
   are_consistent, are_long_enough, are_overdue, follows_every_whale, is_in_order, keep_their_whales,
@@ -29,6 +30,7 @@ pub type Separator {
   settings: Settings,
   now: Time = 0,
   hearing: Hearing,
+  echoes: EchoMemory,
   background: Background,
   search: Search,
   waiting: Deque<Heard> = Deque(),
@@ -83,6 +85,7 @@ export fn Separator.new(settings: Settings) -> Separator fails BadSettings {
   Separator {
     settings,
     hearing: Hearing.new(settings),
+    echoes: EchoMemory.new(settings),
     background: Background.new(settings),
     search: Search.new(settings),
     ledger: Ledger.new(settings),
@@ -230,7 +233,8 @@ fn Separator.take_in(edit self, click: Click) {
   if heard.is_ignored {
     @search.skip(heard)
   } else {
-    @search.add(heard, @background.add(heard))
+    like_echoes = @echoes.add(heard)
+    @search.add(heard, @background.add(heard, like_echoes), like_echoes)
     @background.forget(@search.explained())
   }
 

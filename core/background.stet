@@ -1,9 +1,10 @@
 // Estimates how thickly clicks fall that belong to no train. A track has to beat that to score.
 
 import math { tau }
-import ./click { Click, Clutter, Echo, Heard, Time, seconds }
+import ./click { Click, Clutter, Heard, Time, seconds }
 import ./direction { source_spread_us }
 import ./hearing { is_alike }
+import ./orphans { Echo }
 import ./rhythm { gaps_judged, keep_a_rhythm, latest_gaps }
 import ./settings { Settings }
 import ./window { Timed, Window }
@@ -22,9 +23,6 @@ const unexplained_window_us = 15_000_000
 
 // A direct click is remembered for this long, as a rival to any track whose gap it fell in.
 const rival_window_us = 15_000_000
-
-// An echo is remembered for this long, which is about as long as its click waits in a track.
-const echo_window_us = 15_000_000
 
 // A click is clustered if it follows another like it this closely, and keeps no rhythm.
 const cluster_gap_us = 1_000_000
@@ -58,14 +56,12 @@ pub type Background {
   unexplained: Window<Unexplained> = Window.new(unexplained_window_us),
   // The unexplained ones that keep no rhythm and are in no burst.
   strays: Window<Heard> = Window.new(band_window_us),
-  // The echoes that are unlike their own clicks, and so could pass for another whale's.
-  echoes: Window<Echo> = Window.new(echo_window_us),
 }
 
 pub fn Background.new(settings: Settings) -> Background { Background { settings } }
 
 // Counts a click, and says how much of the background is like it.
-pub fn Background.add(edit self, heard: Heard) -> Clutter {
+pub fn Background.add(edit self, heard: Heard, like_echoes: [Echo]) -> Clutter {
   @slide_to(heard.click.time_us)
   if heard.echo_of is none { @latest.items.push_back(heard) }
 
@@ -74,20 +70,13 @@ pub fn Background.add(edit self, heard: Heard) -> Clutter {
   has_like_unexplained =
     @unexplained.items.any(each => is_alike(heard.click, each.heard.click, @settings))
   last_like_us = @last_like_us(heard.click)
-  like_echoes = @echoes.items.filter_map(echo => if is_alike(heard.click, echo.click, @settings) {
-    echo
-  } else {
-    none
-  })
 
-  if heard.echo_of is some(source) {
-    @remember_echo(heard.click, source)
-  } else {
+  if heard.echo_of is none {
     @rivals.items.push_back(heard)
     @remember(heard, like_echoes)
   }
 
-  Clutter { log_density: (noise + echoed).ln(), has_like_unexplained, last_like_us, like_echoes }
+  Clutter { log_density: (noise + echoed).ln(), has_like_unexplained, last_like_us }
 }
 
 fn Background.slide_to(edit self, now: Time) {
@@ -95,7 +84,6 @@ fn Background.slide_to(edit self, now: Time) {
   @rivals.slide_to(now)
   @unexplained.slide_to(now)
   @strays.slide_to(now)
-  @echoes.slide_to(now)
 }
 
 fn Background.last_like_us(self, click: Click) -> Time? {
@@ -105,22 +93,6 @@ fn Background.last_like_us(self, click: Click) -> Time? {
   }
 
   none
-}
-
-fn Background.remember_echo(edit self, click: Click, source: Size) {
-  for at in reverse 0..@rivals.items.size {
-    earlier = @rivals.items[at]
-    if earlier.number > source { continue }
-    if earlier.number == source and not is_alike(click, earlier.click, @settings) {
-      @echoes.items.push_back(Echo {
-        click,
-        source,
-        delay_us: click.time_us - earlier.click.time_us,
-      })
-    }
-
-    return
-  }
 }
 
 // Forgets clicks that seem to be a whale's, so that they don't hide a second whale behind it.

@@ -40,12 +40,6 @@ pub data Heard {
 
 pub fn Heard.may_be_echo(self) -> Bool { @echo_of is not none or @trails_ignored }
 
-// How far the swell and the dive move an echo's delay while a click waits.
-pub const echo_delay_spread_us = 20_000
-
-// An echo, with the number of the click that it trailed and by how long.
-pub data Echo { click: Click, source: Size, delay_us: Elapsed }
-
 // How much of the background is like a click.
 pub data Clutter {
   // The log of the density of other clicks like it, per second, per decibel and per microsecond of
@@ -55,8 +49,4 @@ pub data Clutter {
   has_like_unexplained: Bool,
   // When the latest direct click like it came, even if that's a whale's.
   last_like_us: Time? = none,
-  // The recent echoes that were like it, and unlike their own clicks.
-  like_echoes: List<Echo> = [],
-  // Whether it may be the echo of a missed click. That takes the tracks, so the search fills it in.
-  is_orphan: Bool = false,
 }

@@ -1,7 +1,8 @@
 // Judges whether a click keeps a rough rhythm with those like it. That's a far looser test than a
 // track's, and only says whether the click is a sign of noise.
 
-import ./click { Echo, Time, echo_delay_spread_us }
+import ./click { Time }
+import ./orphans { Echo, echo_delay_spread_us }
 import ./settings { Settings }
 
 // A rhythm is judged by at most this many of the latest gaps.

@@ -6,6 +6,7 @@ part proofs/search
 
 import ./click { Clutter, Heard, Time }
 import ./direction { Direction }
+import ./orphans { Echo, Orphan, find_orphan }
 import ./rules { is_step, longest_gap_us }
 import ./seeds { Seeds, is_seed }
 import ./settings { Settings }
@@ -65,19 +66,17 @@ pub proof fn begun_tracks_go_on(search: Search) {
 
 pub fn Search.new(settings: Settings) -> Search { Search { settings, seeds: Seeds.new(settings) } }
 
-pub fn Search.add(edit self, heard: Heard, clutter: Clutter) {
+pub fn Search.add(edit self, heard: Heard, background: Clutter, like_echoes: [Echo]) {
   proved require heard.number == @history().size and not heard.is_ignored
   claim identical(@history(), (old self).history() + [heard])
   claim identical(@settings, old @settings) and identical(@begun, old @begun)
   claim @first_waiting == old @first_waiting
 
-  is_orphan = @hypotheses[0].tracks.any(track => track.may_have_orphaned(heard, clutter, @settings))
-  background = Clutter { ..clutter, is_orphan }
-
+  orphan = find_orphan(heard.click, like_echoes, @hypotheses[0].tracks, @settings)
   before: ProofOnly<Shared> = proof_only(@shared())
-  seeds = @seeds.add(heard, background, @first_waiting).map(seed => Frozen.of(seed))
+  seeds = @seeds.add(heard, background, orphan, @first_waiting).map(seed => Frozen.of(seed))
   branches =
-    @hypotheses.flat_map(each => each.branches(heard, background, seeds, @settings, before))
+    @hypotheses.flat_map(each => each.branches(heard, background, orphan, seeds, @settings, before))
   prove every branch in branches { branch.is_sound(@shared()) }
   @hypotheses = strongest(branches, heard.click.time_us, @settings)
 }
@@ -168,6 +167,7 @@ fn Hypothesis.branches(
   self,
   heard: Heard,
   background: Clutter,
+  orphan: Orphan?,
   seeds: [Frozen<Track>],
   settings: Settings,
   before: ProofOnly<Shared>,
@@ -185,8 +185,8 @@ fn Hypothesis.branches(
   prove @is_sound(after)
   var branches: List<Hypothesis> = [self]
   for index, track in @tracks {
-    for fit in track.fits(heard, background, settings) {
-      longer = track.extended(heard, fit, settings)
+    for fit in track.fits(heard, background, orphan, settings) {
+      longer = track.extended(heard, fit, orphan, settings)
       if heard.echo_of is not none and @would_double(longer) { continue }
 
       var tracks = @tracks

@@ -2,6 +2,7 @@
 // and with trains, and it's the search that chooses among them.
 
 import ./click { Clutter, Heard }
+import ./orphans { Orphan }
 import ./settings { Settings }
 import ./track { Track }
 
@@ -21,7 +22,13 @@ pub fn Seeds.new(settings: Settings) -> Seeds { Seeds { settings } }
 
 // Returns the runs that this click makes long enough for a train, best first. They hold no click
 // that may be an echo, and none that's numbered below `first_waiting`.
-pub fn Seeds.add(edit self, heard: Heard, background: Clutter, first_waiting: Size) -> List<Track> {
+pub fn Seeds.add(
+  edit self,
+  heard: Heard,
+  background: Clutter,
+  orphan: Orphan?,
+  first_waiting: Size,
+) -> List<Track> {
   proved require heard.number == @history.size and not heard.is_ignored
   claim identical(@history, old @history + [heard]) and identical(@settings, old @settings)
   claim every seed in result { is_seed(seed, @history, first_waiting, @settings) }
@@ -33,7 +40,14 @@ pub fn Seeds.add(edit self, heard: Heard, background: Clutter, first_waiting: Si
   alone = Track.start(heard, @settings) else return []
 
   var ripe = List<Track>()
-  for run in take best_extensions(@runs, heard, background, @settings, proof_only(old @history)) {
+  for run in take best_extensions(
+    @runs,
+    heard,
+    background,
+    orphan,
+    @settings,
+    proof_only(old @history),
+  ) {
     if run.members.size < @settings.min_clicks { @runs.push(run) } else { ripe.push(run) }
   }
 
@@ -55,6 +69,7 @@ fn best_extensions(
   runs: [Track],
   heard: Heard,
   background: Clutter,
+  orphan: Orphan?,
   settings: Settings,
   history: ProofOnly<List<Heard>>,
 ) -> List<Track> {
@@ -67,7 +82,8 @@ fn best_extensions(
   }
 
   var fitting = runs.flat_map(
-    run => run.fits(heard, background, settings).map(fit => run.extended(heard, fit, settings))
+    run => run.fits(heard, background, orphan, settings)
+      .map(fit => run.extended(heard, fit, orphan, settings))
   )
   prove every longer in fitting {
     any run in runs { longer.carries_on(run, heard, settings) }

@@ -6,9 +6,9 @@
 part proofs/track
 
 import math { tau }
-import ./click { Click, Clutter, Echo, Elapsed, Heard, Time, echo_delay_spread_us, seconds }
+import ./click { Clutter, Elapsed, Heard, Time, seconds }
 import ./direction { Direction }
-import ./hearing { is_alike, is_slight }
+import ./orphans { Orphan, OrphanStreak, disowns }
 import ./rules { is_step, longest_gap_us }
 import ./settings { Settings, Span }
 
@@ -22,9 +22,6 @@ const clicks_before_change = 5
 
 // A click doesn't fit if it's more standard deviations than this from what was predicted.
 const max_deviations = 4.0
-
-// An orphan comes within this many standard deviations of when an echo was due.
-const orphan_deviations = 3.0
 
 // The share of a new click in a track's running level, interval and unsteadiness.
 const strength_gain = 0.3
@@ -51,16 +48,15 @@ pub type Track {
   pub readonly click_count: Size,
   // Whether it takes the gap before its last click for missed clicks.
   pub readonly has_just_missed: Bool = false,
-  // Whether its latest click that trails none may be an orphan. A first click is taken to be one.
-  is_on_orphans: Bool = true,
-  last: Heard,
+  pub readonly last: Heard,
   // This is none until the second click.
-  interval_us: Span?,
+  pub readonly interval_us: Span?,
+  pub readonly strength_db: F64,
+  pub readonly direction: Direction,
   // The mean square of its intervals' errors, as shares of the interval.
   unsteadiness: F64,
   clicks_at_pace: Size,
-  strength_db: F64,
-  direction: Direction,
+  orphan_streak: OrphanStreak = OrphanStreak.at_first_click(),
 }
 
 // How a click would carry a track on.
@@ -70,7 +66,6 @@ pub data Fit {
   unsteadiness: F64,
   has_missed: Bool,
   is_new_pace: Bool,
-  is_orphan: Bool = false,
 }
 
 // Returns none for a click that may be an echo, or that came from no direction.
@@ -92,7 +87,13 @@ pub fn Track.start(heard: Heard, settings: Settings) -> Track? {
 }
 
 // Returns each way in which the click can be this track's next.
-pub fn Track.fits(self, heard: Heard, background: Clutter, settings: Settings) -> List<Fit> {
+pub fn Track.fits(
+  self,
+  heard: Heard,
+  background: Clutter,
+  orphan: Orphan?,
+  settings: Settings,
+) -> List<Fit> {
   proved require @has_allowed_pace(settings)
   claim every fit in result {
     is_step(@last.click.time_us, heard.click.time_us, settings)
@@ -107,9 +108,7 @@ pub fn Track.fits(self, heard: Heard, background: Clutter, settings: Settings) -
   // One may be a real click that fell just behind another whale's. But a track that took more could
   // live on another whale's echoes after its own had stopped.
   if heard.may_be_echo() and @last.may_be_echo() { return [] }
-
-  // Its own orphan would pull it off its whale's bearing, and leave the whale to a second track.
-  if background.is_orphan and @may_have_orphaned(heard, background, settings) { return [] }
+  if disowns(self, orphan, settings) { return [] }
 
   predicted = @direction.after(seconds(gap_us), settings)
   shift_us = click.difference_us - predicted.difference_us
@@ -118,63 +117,19 @@ pub fn Track.fits(self, heard: Heard, background: Clutter, settings: Settings) -
   by_strength = log_normal(change_db, settings.strength_jitter_db) else return []
   by_likeness = by_direction + by_strength - background.log_density
   by_rhythm = @rhythm_fits(gap_us, background, settings)
-  by_rhythm.map(fit => Fit {
-    ..fit,
-    gain: @credited(fit.gain + by_likeness, heard, background),
-    is_orphan: background.is_orphan,
-  })
+  by_rhythm.map(fit => Fit { ..fit, gain: @credited(fit.gain + by_likeness, heard, orphan) })
 }
 
 // An echo has its whale's rhythm and direction, and a burst has a click for any rhythm, so a good
 // fit is no sign of another whale. If they scored, two tracks could do better than one by sharing
-// a whale's clicks between them. A real whale's click often looks like an orphan by chance, so it
-// takes two in a row to go without.
-fn Track.credited(self, gain: F64, heard: Heard, background: Clutter) -> F64 {
-  is_suspect = heard.may_be_echo() or heard.is_crowded or (background.is_orphan and @is_on_orphans)
+// a whale's clicks between them.
+fn Track.credited(self, gain: F64, heard: Heard, orphan: Orphan?) -> F64 {
+  is_suspect = heard.may_be_echo() or heard.is_crowded or @orphan_streak.goes_on_with(orphan)
   if is_suspect { min(gain, 0.0) } else { gain }
 }
 
-// An orphan is an echo that trails no click, mostly because its own was missed. It's known by being
-// like this track's echoes and unlike its clicks, and by coming when an echo is due.
-pub fn Track.may_have_orphaned(
-  self,
-  heard: Heard,
-  background: Clutter,
-  settings: Settings,
-) -> Bool {
-  delay_us = @echo_delay_us(background.like_echoes) else return false
-  gap_us = heard.click.time_us - @last.click.time_us
-  not @is_like_its_own(heard.click, gap_us, settings) and @is_echo_due(gap_us, delay_us, settings)
-}
-
-// The delay at which this track's clicks have been having these echoes, if they have. A neighbor's
-// clicks trail some by chance, so it takes a good share of them, all at much the same delay.
-fn Track.echo_delay_us(self, echoes: [Echo]) -> Elapsed? {
-  delays_us = echoes.filter(echo => @holds(echo.source)).map(echo => echo.delay_us).sorted()
-  median_us = try delays_us.get(delays_us.size / 2)
-  count = delays_us.count(delay_us => (delay_us - median_us).abs() <= echo_delay_spread_us)
-  if count >= max(@members.size / 3, 2) { median_us } else { none }
-}
-
-fn Track.is_like_its_own(self, click: Click, gap_us: Elapsed, settings: Settings) -> Bool {
-  shift_us = click.difference_us - @direction.after(seconds(gap_us), settings).difference_us
-  is_slight(shift_us, click.strength_db - @strength_db, settings)
-    or is_alike(click, @last.click, settings)
-}
-
-// Echoes are due for a little after the track is over, until its whale's next has had time to form.
-fn Track.is_echo_due(self, gap_us: Elapsed, delay_us: Elapsed, settings: Settings) -> Bool {
-  interval_us = @interval_us else return false
-  beats = max((gap_us - delay_us + interval_us / 2) / interval_us, 0)
-  if beats > settings.max_missed + settings.min_clicks { return false }
-
-  error_us = gap_us - delay_us - beats * interval_us
-  spread_us = @jitter(settings) * F64(interval_us) * F64(beats).sqrt()
-  F64(error_us.abs() - echo_delay_spread_us) <= orphan_deviations * spread_us
-}
-
 // Returns this track with one more click, given one of its `fits`.
-pub fn Track.extended(self, heard: Heard, fit: Fit, settings: Settings) -> Track {
+pub fn Track.extended(self, heard: Heard, fit: Fit, orphan: Orphan?, settings: Settings) -> Track {
   click = heard.click
   predicted = @direction.after(seconds(click.time_us - @last.click.time_us), settings)
   direction = predicted.corrected(click.difference_us, settings)
@@ -184,7 +139,7 @@ pub fn Track.extended(self, heard: Heard, fit: Fit, settings: Settings) -> Track
     score: @score + fit.gain,
     click_count: @click_count,
     has_just_missed: fit.has_missed,
-    is_on_orphans: if heard.may_be_echo() { @is_on_orphans } else { fit.is_orphan },
+    orphan_streak: @orphan_streak.after(heard, orphan),
     last: heard,
     interval_us: fit.interval_us,
     unsteadiness: fit.unsteadiness,
@@ -224,7 +179,7 @@ pub fn Track.is_carried_past(self, later: Track) -> Bool {
   later.members.any(member => next.echo_of == member.number or member.echo_of == next.number)
 }
 
-fn Track.holds(self, number: Size) -> Bool {
+pub fn Track.holds(self, number: Size) -> Bool {
   @members.get(@members.partition_point(member => member.number < number))?.number == number
 }
 
@@ -322,7 +277,7 @@ fn Track.fit_same_pace(
 
 // Every other click of a whale makes a steadier rhythm than all of them. So if a track were held to
 // a jitter that its whale exceeds, two tracks would explain that whale better than one.
-fn Track.jitter(self, settings: Settings) -> F64 {
+pub fn Track.jitter(self, settings: Settings) -> F64 {
   max(settings.rhythm_jitter, @unsteadiness.sqrt())
 }
 

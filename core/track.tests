@@ -12,11 +12,11 @@ fn steady(interval_us: Int) -> Track {
 
 // Where a click fits in two ways, this is the one that keeps the pace.
 fn Track.fit(self, heard: Heard, clutter: Clutter, settings: Settings) -> Fit? {
-  @fits(heard, clutter, settings).first()
+  @fits(heard, clutter, none, settings).first()
 }
 
 fn Track.followed_by(self, heard: Heard) -> Track {
-  @extended(heard, @fit(heard, background, usual) else panic("it fits"), usual)
+  @extended(heard, @fit(heard, background, usual) else panic("it fits"), none, usual)
 }
 
 fn Track.gain(self, heard: Heard) -> F64? { @fit(heard, background, usual)?.gain }

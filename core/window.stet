@@ -1,14 +1,10 @@
 // Keeps what has happened in the last so many microseconds.
 
-import ./click { Echo, Heard, Time }
+import ./click { Heard, Time }
 
 pub trait Timed { time_us(self) -> Time }
 
 pub Heard is Timed {
-  fn time_us(self) -> Time { @click.time_us }
-}
-
-pub Echo is Timed {
   fn time_us(self) -> Time { @click.time_us }
 }
 
