@@ -9,7 +9,7 @@ import ./rhythm { gaps_judged, keep_a_rhythm, latest_gaps }
 import ./settings { Settings }
 import ./window { Timed, Window }
 
-// The rate of clicks is measured over this long, which is short enough to notice a burst of noise.
+// The rate of clicks is measured over this long, which is short enough to notice a sudden noise.
 const rate_window_us = 5_000_000
 
 // Scattered clicks are taken to be spread over this range of strengths.
@@ -62,21 +62,27 @@ pub fn Background.new(settings: Settings) -> Background { Background { settings 
 
 // Counts a click, and says how much of the background is like it.
 pub fn Background.add(edit self, heard: Heard, like_echoes: [Echo]) -> Clutter {
-  @slide_to(heard.click.time_us)
-  if heard.echo_of is none { @latest.items.push_back(heard) }
+  click = heard.click
+  is_direct = heard.echo_of is none
+  @slide_to(click.time_us)
 
-  echoed = if heard.echo_of is none { 0.0 } else { @echo_density() }
-  noise = max(@scattered_density() + @clustered_density(heard.click), @band_density(heard.click))
-  has_like_unexplained =
-    @unexplained.items.any(each => is_alike(heard.click, each.heard.click, @settings))
-  last_like_us = @last_like_us(heard.click)
-
-  if heard.echo_of is none {
-    @rivals.items.push_back(heard)
-    @remember(heard, like_echoes)
+  // A click counts toward the rate that it's judged by, but isn't its own neighbor.
+  if is_direct { @latest.items.push_back(heard) }
+  density = @noise_density(click) + if is_direct { 0.0 } else { @echo_density() }
+  clutter = Clutter {
+    log_density: density.ln(),
+    has_like_unexplained: @has_like_unexplained(click),
+    last_like_us: @last_like_us(click),
   }
 
-  Clutter { log_density: (noise + echoed).ln(), has_like_unexplained, last_like_us }
+  if is_direct { @remember(heard, like_echoes) }
+  clutter
+}
+
+// Forgets clicks that seem to be a whale's, so that they don't hide a second whale behind it.
+pub fn Background.forget(edit self, numbers: Set<Size>) {
+  @unexplained.items.retain(each => not numbers.has(each.heard.number))
+  @strays.items.retain(each => not numbers.has(each.number))
 }
 
 fn Background.slide_to(edit self, now: Time) {
@@ -84,6 +90,36 @@ fn Background.slide_to(edit self, now: Time) {
   @rivals.slide_to(now)
   @unexplained.slide_to(now)
   @strays.slide_to(now)
+}
+
+// A click that keeps a rhythm with those like it is no sign of noise. If it counted, a whale that
+// hadn't been found yet would be hidden by its own clicks, and an unsteady one would stay hidden.
+fn Background.remember(edit self, heard: Heard, like_echoes: [Echo]) {
+  @rivals.items.push_back(heard)
+
+  gaps = latest_gaps(heard.click.time_us, @latest_like_times(heard.click), like_echoes)
+  is_random = not keep_a_rhythm(gaps, @settings)
+  is_clustered = is_random and gaps.first() is some(gap_us) and gap_us < cluster_gap_us
+  @unexplained.items.push_back(Unexplained { heard, is_clustered })
+
+  // A creak would otherwise hide its own whale and those beside it, long after it had ended.
+  if is_random and not heard.is_crowded { @strays.items.push_back(heard) }
+}
+
+// Returns when the latest few unexplained clicks like this one came.
+fn Background.latest_like_times(self, click: Click) -> List<Time> {
+  var times = List<Time>()
+  for at in reverse 0..@unexplained.items.size {
+    earlier = @unexplained.items[at].heard.click
+    if is_alike(click, earlier, @settings) { times.push(earlier.time_us) }
+    if times.size == gaps_judged { break }
+  }
+
+  times
+}
+
+fn Background.has_like_unexplained(self, click: Click) -> Bool {
+  @unexplained.items.any(each => is_alike(click, each.heard.click, @settings))
 }
 
 fn Background.last_like_us(self, click: Click) -> Time? {
@@ -95,10 +131,10 @@ fn Background.last_like_us(self, click: Click) -> Time? {
   none
 }
 
-// Forgets clicks that seem to be a whale's, so that they don't hide a second whale behind it.
-pub fn Background.forget(edit self, numbers: Set<Size>) {
-  @unexplained.items.retain(each => not numbers.has(each.heard.number))
-  @strays.items.retain(each => not numbers.has(each.number))
+// A cluster is one source on top of the noise from all around, so those two add up. A band is no
+// third source, but another measure of the same strays, so adding it would count them twice.
+fn Background.noise_density(self, click: Click) -> F64 {
+  max(@scattered_density() + @clustered_density(click), @band_density(click))
 }
 
 fn Background.scattered_density(self) -> F64 {
@@ -157,27 +193,3 @@ fn Neighbors.add(edit self, earlier: Click) {
 // The directions, strengths and time that the weight is spread over. The time is the neighbors' own
 // age, so that a noise that has just begun isn't underrated.
 fn Neighbors.extent(self) -> F64 { tau * @spread_us * @spread_db * seconds(@age_us) }
-
-// A click that keeps a rhythm with those like it is no sign of noise. If it counted, a whale that
-// hadn't been found yet would be hidden by its own clicks, and an unsteady one would stay hidden.
-fn Background.remember(edit self, heard: Heard, like_echoes: [Echo]) {
-  gaps = latest_gaps(heard.click.time_us, @latest_like_times(heard.click), like_echoes)
-  is_random = not keep_a_rhythm(gaps, @settings)
-  is_clustered = is_random and gaps.first() is some(gap_us) and gap_us < cluster_gap_us
-  @unexplained.items.push_back(Unexplained { heard, is_clustered })
-
-  // A creak would otherwise hide its own whale and those beside it, long after it had ended.
-  if is_random and not heard.is_crowded { @strays.items.push_back(heard) }
-}
-
-// Returns when the latest few unexplained clicks like this one came.
-fn Background.latest_like_times(self, click: Click) -> List<Time> {
-  var times = List<Time>()
-  for at in reverse 0..@unexplained.items.size {
-    earlier = @unexplained.items[at].heard.click
-    if is_alike(click, earlier, @settings) { times.push(earlier.time_us) }
-    if times.size == gaps_judged { break }
-  }
-
-  times
-}
