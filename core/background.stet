@@ -54,7 +54,7 @@ pub type Background {
   rivals: Window<Heard> = Window.new(rival_window_us),
   // Those that no track explains so far.
   unexplained: Window<Unexplained> = Window.new(unexplained_window_us),
-  // The unexplained ones that keep no rhythm and are in no burst.
+  // The unexplained ones that keep no rhythm and are in no creak.
   strays: Window<Heard> = Window.new(band_window_us),
 }
 
@@ -103,7 +103,7 @@ fn Background.remember(edit self, heard: Heard, like_echoes: [Echo]) {
   @unexplained.items.push_back(Unexplained { heard, is_clustered })
 
   // A creak would otherwise hide its own whale and those beside it, long after it had ended.
-  if is_random and not heard.is_crowded { @strays.items.push_back(heard) }
+  if is_random and not heard.is_in_creak { @strays.items.push_back(heard) }
 }
 
 // Returns when the latest few unexplained clicks like this one came.

@@ -34,10 +34,11 @@ pub data Heard {
   echo_of: Size? = none,
   // Whether it may be an echo of an ignored click, which `echo_of` never names.
   trails_ignored: Bool = false,
-  // Whether clicks like it are coming in a burst, as they do in a whale's creak.
-  is_crowded: Bool = false,
+  // Whether clicks like it are coming too fast for a train, as they do in a whale's creak.
+  is_in_creak: Bool = false,
 }
 
+// Whether it trails any earlier click, ignored or not.
 pub fn Heard.may_be_echo(self) -> Bool { @echo_of is not none or @trails_ignored }
 
 // How much of the background is like a click.

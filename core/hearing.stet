@@ -1,5 +1,5 @@
 // Numbers each click. Unless it's from the ignored sector, it's compared with those just before it
-// to see whether it may be an echo, or part of a burst.
+// to see whether it may be an echo, or part of a creak.
 
 import ./click { Click, Heard, Time }
 import ./direction { source_spread_us }
@@ -9,18 +9,18 @@ import ./settings { Settings }
 // Two clicks are alike if they're within this many standard deviations in direction and strength.
 const alike_jitters = 4.0
 
-// A burst shows in the latest gaps between like clicks: some are equal, to within a share of their
+// A creak shows in the latest gaps between like clicks: some are equal, to within a share of their
 // length, and too short for a train. It needn't be all of them, so a missed click doesn't hide it.
 // But every other gap isn't enough, since two whales that keep in step make that pattern.
-const burst_gaps = 6
+const creak_gaps = 6
 const even_gaps = 4
 const even_share = 0.25
 
-// It's a burst whatever its rhythm if, in this many of the shortest intervals, there are more like
-// clicks than a few whales make. The fastest bursts look like chains of echoes, so those count too.
-const throng_intervals = 4
-const throng_direct = 7
-const throng_in_all = 20
+// It's a creak whatever its rhythm if, in this many of the shortest intervals, there are more like
+// clicks than a few whales make. The fastest creaks look like chains of echoes, so those count too.
+const dense_intervals = 4
+const dense_direct_clicks = 7
+const dense_clicks_in_all = 20
 
 // Rounding can put a click that's on a sector's end this far outside it. It's a slack in the
 // cosine, since that's what is rounded. As an angle it's widest dead ahead, at 0.00001 degrees.
@@ -69,7 +69,7 @@ pub fn Hearing.hear(edit self, click: Click) -> Heard {
   claim identical(result.click, click) and identical(@history, old @history + [result])
   claim identical(@settings, old @settings) and @latest_us == click.time_us
 
-  memory = max(@settings.max_echo_delay_us, burst_span_us(@settings))
+  memory = max(@settings.max_echo_delay_us, creak_span_us(@settings))
   first_kept = @recent.find_where(earlier => click.time_us - earlier.click.time_us <= memory)
   @recent.remove_range(0, first_kept else @recent.size)
 
@@ -81,7 +81,7 @@ pub fn Hearing.hear(edit self, click: Click) -> Heard {
       click,
       echo_of: find_source(click, @recent, @settings),
       trails_ignored: trails_ignored(click, @recent, @settings),
-      is_crowded: is_crowded(click, @recent, @settings),
+      is_in_creak: is_in_creak(click, @recent, @settings),
     }
   }
 
@@ -116,7 +116,7 @@ fn find_source(click: Click, recent: [Heard], settings: Settings) -> Size? {
   }
 
   sources =
-    recent.filter(earlier => not earlier.is_ignored and may_echo(click, earlier.click, settings))
+    recent.filter(earlier => not earlier.is_ignored and is_trailing(click, earlier.click, settings))
   source = try sources.min_by(earlier => (earlier.echo_of is not none, shift(click, earlier.click)))
   source.number
 }
@@ -126,34 +126,36 @@ fn trails_ignored(click: Click, recent: [Heard], settings: Settings) -> Bool {
     earlier.is_ignored and trails(click, earlier.click, settings)
   }
 
-  recent.any(earlier => earlier.is_ignored and may_echo(click, earlier.click, settings))
+  recent.any(earlier => earlier.is_ignored and is_trailing(click, earlier.click, settings))
 }
 
-fn may_echo(click: Click, earlier: Click, settings: Settings) -> Bool {
+// The claims check this against their own `trails`, so the two have to stay apart.
+fn is_trailing(click: Click, earlier: Click, settings: Settings) -> Bool {
   click.time_us - earlier.time_us <= settings.max_echo_delay_us
     and shift(click, earlier) <= settings.echo_shift_limit_us()
     and click.strength_db - earlier.strength_db <= settings.max_echo_gain_db
 }
 
-fn is_crowded(click: Click, recent: [Heard], settings: Settings) -> Bool {
+fn is_in_creak(click: Click, recent: [Heard], settings: Settings) -> Bool {
   alike = recent.filter(
     earlier => not earlier.is_ignored
-      and click.time_us - earlier.click.time_us < burst_span_us(settings)
+      and click.time_us - earlier.click.time_us < creak_span_us(settings)
       and is_alike(click, earlier.click, settings)
   )
-  is_in_throng(click, alike, settings) or has_burst_rhythm(click, alike, settings)
+  has_creak_density(click, alike, settings) or has_creak_rhythm(click, alike, settings)
 }
 
-fn is_in_throng(click: Click, alike: [Heard], settings: Settings) -> Bool {
-  span_us = throng_intervals * settings.min_interval_us
+fn has_creak_density(click: Click, alike: [Heard], settings: Settings) -> Bool {
+  span_us = dense_intervals * settings.min_interval_us
   latest = alike.filter(earlier => click.time_us - earlier.click.time_us < span_us)
-  latest.count(earlier => earlier.echo_of is none) >= throng_direct or latest.size >= throng_in_all
+  latest.count(earlier => earlier.echo_of is none) >= dense_direct_clicks
+    or latest.size >= dense_clicks_in_all
 }
 
-// A few whales on one bearing can make as many clicks as a slow burst, but not so evenly.
-fn has_burst_rhythm(click: Click, alike: [Heard], settings: Settings) -> Bool {
+// A few whales on one bearing can make as many clicks as a slow creak, but not so evenly.
+fn has_creak_rhythm(click: Click, alike: [Heard], settings: Settings) -> Bool {
   direct = alike.filter(earlier => earlier.echo_of is none)
-  times = direct.last_items(burst_gaps).map(earlier => earlier.click.time_us) + [click.time_us]
+  times = direct.last_items(creak_gaps).map(earlier => earlier.click.time_us) + [click.time_us]
   gaps = List.filled_by(times.size - 1, at => F64(times[at + 1] - times[at]))
   gaps.any(
     gap => gap < F64(settings.min_interval_us)
@@ -161,7 +163,7 @@ fn has_burst_rhythm(click: Click, alike: [Heard], settings: Settings) -> Bool {
   )
 }
 
-fn burst_span_us(settings: Settings) -> Int { (burst_gaps + 1) * settings.min_interval_us }
+fn creak_span_us(settings: Settings) -> Int { (creak_gaps + 1) * settings.min_interval_us }
 
 pub fn is_alike(click: Click, earlier: Click, settings: Settings) -> Bool {
   is_slight(shift(click, earlier), click.strength_db - earlier.strength_db, settings)

@@ -49,12 +49,12 @@ test "a second bounce is traced to the direct click, while that's in reach" {
   expect heard.map(each => each.echo_of) == [none, 0, 0, 2]
 }
 
-// Returns whether the last of some evenly spaced clicks from one direction is crowded.
-fn ends_crowded(count: Size, interval_us: Int) -> Bool {
-  hear_all(List.filled_by(count, n => (n * interval_us, 120.0, 500.0)))[count - 1].is_crowded
+// Returns whether the last of some evenly spaced clicks from one direction is in a creak.
+fn ends_in_creak(count: Size, interval_us: Int) -> Bool {
+  hear_all(List.filled_by(count, n => (n * interval_us, 120.0, 500.0)))[count - 1].is_in_creak
 }
 
-test ends_crowded {
+test ends_in_creak {
   4, 100_000  => false
   5, 100_000  => true
   20, 249_999 => true
@@ -63,8 +63,8 @@ test ends_crowded {
   21, 20_000  => true
 }
 
-test "uneven clicks are only crowded once there are more than a few whales make" {
+test "uneven clicks are only a creak once there are more than a few whales make" {
   times = [0, 50_000, 130_000, 240_000, 390_000, 590_000, 880_000, 945_000]
   heard = hear_all(times.map(time_us => (time_us, 120.0, 500.0)))
-  expect heard.find_where(each => each.is_crowded) == 7
+  expect heard.find_where(each => each.is_in_creak) == 7
 }

@@ -7,7 +7,7 @@ import ./settings { Settings }
 pub const usual = Settings { spacing_m: 3.0 }
 
 // A sea with a few stray clicks.
-pub const background = Clutter { log_density: -10.0, has_like_unexplained: true }
+pub const light_clutter = Clutter { log_density: -10.0, has_like_unexplained: true }
 
 // Its number is its time, so that a test can tell which click a number means.
 pub fn heard_at(time_us: Int, strength_db: F64 = 120.0, difference_us: F64 = 500.0) -> Heard {

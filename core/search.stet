@@ -66,7 +66,7 @@ pub proof fn begun_tracks_go_on(search: Search) {
 
 pub fn Search.new(settings: Settings) -> Search { Search { settings, seeds: Seeds.new(settings) } }
 
-pub fn Search.add(edit self, heard: Heard, background: Clutter, like_echoes: [Echo]) {
+pub fn Search.add(edit self, heard: Heard, clutter: Clutter, like_echoes: [Echo]) {
   proved require heard.number == @history().size and not heard.is_ignored
   claim identical(@history(), (old self).history() + [heard])
   claim identical(@settings, old @settings) and identical(@begun, old @begun)
@@ -74,9 +74,9 @@ pub fn Search.add(edit self, heard: Heard, background: Clutter, like_echoes: [Ec
 
   orphan = find_orphan(heard.click, like_echoes, @hypotheses[0].tracks, @settings)
   before: ProofOnly<Shared> = proof_only(@shared())
-  seeds = @seeds.add(heard, background, orphan, @first_waiting).map(seed => Frozen.of(seed))
+  seeds = @seeds.add(heard, clutter, orphan, @first_waiting).map(seed => Frozen.of(seed))
   branches =
-    @hypotheses.flat_map(each => each.branches(heard, background, orphan, seeds, @settings, before))
+    @hypotheses.flat_map(each => each.branches(heard, clutter, orphan, seeds, @settings, before))
   prove every branch in branches { branch.is_sound(@shared()) }
   @hypotheses = strongest(branches, heard.click.time_us, @settings)
 }
@@ -166,7 +166,7 @@ pub spec fn begun_after(
 fn Hypothesis.branches(
   self,
   heard: Heard,
-  background: Clutter,
+  clutter: Clutter,
   orphan: Orphan?,
   seeds: [Frozen<Track>],
   settings: Settings,
@@ -185,7 +185,7 @@ fn Hypothesis.branches(
   prove @is_sound(after)
   var branches: List<Hypothesis> = [self]
   for index, track in @tracks {
-    for fit in track.fits(heard, background, orphan, settings) {
+    for fit in track.fits(heard, clutter, orphan, settings) {
       longer = track.extended(heard, fit, orphan, settings)
       if heard.echo_of is not none and @would_double(longer) { continue }
 

@@ -1,8 +1,8 @@
-import ./samples { background, heard_at, usual }
+import ./samples { heard_at, light_clutter, usual }
 
 fn search_of(clicks: [Heard]) -> Search {
   var search = Search.new(usual)
-  for heard in clicks { search.add(heard, background, []) }
+  for heard in clicks { search.add(heard, light_clutter, []) }
   search
 }
 
@@ -54,7 +54,7 @@ test "rivals are kept up to the limit, and none gives a click to two tracks" {
 test "a short run that leads while it's fresh is given up when no more clicks come" {
   var search = Search.new(usual)
   for heard in every_second(5) {
-    search.add(heard, Clutter { ..background, log_density: -9.0 }, [])
+    search.add(heard, Clutter { ..light_clutter, log_density: -9.0 }, [])
   }
 
   expect search.explained().size == 5

@@ -25,7 +25,7 @@ pub fn Seeds.new(settings: Settings) -> Seeds { Seeds { settings } }
 pub fn Seeds.add(
   edit self,
   heard: Heard,
-  background: Clutter,
+  clutter: Clutter,
   orphan: Orphan?,
   first_waiting: Size,
 ) -> List<Track> {
@@ -43,7 +43,7 @@ pub fn Seeds.add(
   for run in take best_extensions(
     @runs,
     heard,
-    background,
+    clutter,
     orphan,
     @settings,
     proof_only(old @history),
@@ -68,7 +68,7 @@ pub spec fn is_seed(run: Track, history: [Heard], first_waiting: Int, settings: 
 fn best_extensions(
   runs: [Track],
   heard: Heard,
-  background: Clutter,
+  clutter: Clutter,
   orphan: Orphan?,
   settings: Settings,
   history: ProofOnly<List<Heard>>,
@@ -82,14 +82,14 @@ fn best_extensions(
   }
 
   var fitting = runs.flat_map(
-    run => run.fits(heard, background, orphan, settings)
+    run => run.fits(heard, clutter, orphan, settings)
       .map(fit => run.extended(heard, fit, orphan, settings))
   )
   prove every longer in fitting {
     any run in runs { longer.carries_on(run, heard, settings) }
   }
 
-  fitting.retain(run => not is_in_burst(run, settings))
+  fitting.retain(run => not is_from_creak(run, settings))
   fitting.sort_by(run => -run.score)
 
   var count_by_length = Map<Size, Int>(), best = List<Track>()
@@ -102,8 +102,7 @@ fn best_extensions(
   best
 }
 
-// Every third click of a burst makes a good rhythm too, so one creak would be counted as many
-// whales.
-fn is_in_burst(run: Track, settings: Settings) -> Bool {
-  3 * run.members.count(member => member.is_crowded) > settings.min_clicks
+// Every third click of a creak makes a good rhythm too, so one would be counted as many whales.
+fn is_from_creak(run: Track, settings: Settings) -> Bool {
+  3 * run.members.count(member => member.is_in_creak) > settings.min_clicks
 }

@@ -1,10 +1,10 @@
-import ./samples { background, heard_at, usual }
+import ./samples { heard_at, light_clutter, usual }
 
 // Returns the seconds at which each ripe run's clicks came.
 fn ripe_runs(clicks: [Heard], first_waiting: Size = 0) -> List<List<Int>> {
   var seeds = Seeds.new(usual), runs = List<Track>()
   for heard in clicks {
-    runs.append(seeds.add(heard, background, none, first_waiting))
+    runs.append(seeds.add(heard, light_clutter, none, first_waiting))
   }
 
   runs.map(run => run.members.map(member => member.number / 1_000_000))

@@ -32,10 +32,10 @@ const unsteadiness_gain = 0.1
 type Gap = Elapsed where it >= 1
 
 // One of a track's clicks, and where the whale seemed to be then.
-pub data Member { number: Size, echo_of: Size?, is_crowded: Bool, direction: Direction }
+pub data Member { number: Size, echo_of: Size?, is_in_creak: Bool, direction: Direction }
 
 fn member_of(heard: Heard, direction: Direction) -> Member {
-  Member { number: heard.number, echo_of: heard.echo_of, is_crowded: heard.is_crowded, direction }
+  Member { number: heard.number, echo_of: heard.echo_of, is_in_creak: heard.is_in_creak, direction }
 }
 
 pub type Track {
@@ -90,7 +90,7 @@ pub fn Track.start(heard: Heard, settings: Settings) -> Track? {
 pub fn Track.fits(
   self,
   heard: Heard,
-  background: Clutter,
+  clutter: Clutter,
   orphan: Orphan?,
   settings: Settings,
 ) -> List<Fit> {
@@ -115,16 +115,16 @@ pub fn Track.fits(
   by_direction = log_normal(shift_us, predicted.spread_us(settings)) else return []
   change_db = click.strength_db - @strength_db
   by_strength = log_normal(change_db, settings.strength_jitter_db) else return []
-  by_likeness = by_direction + by_strength - background.log_density
-  by_rhythm = @rhythm_fits(gap_us, background, settings)
+  by_likeness = by_direction + by_strength - clutter.log_density
+  by_rhythm = @rhythm_fits(gap_us, clutter, settings)
   by_rhythm.map(fit => Fit { ..fit, gain: @credited(fit.gain + by_likeness, heard, orphan) })
 }
 
-// An echo has its whale's rhythm and direction, and a burst has a click for any rhythm, so a good
+// An echo has its whale's rhythm and direction, and a creak has a click for any rhythm, so a good
 // fit is no sign of another whale. If they scored, two tracks could do better than one by sharing
 // a whale's clicks between them.
 fn Track.credited(self, gain: F64, heard: Heard, orphan: Orphan?) -> F64 {
-  is_suspect = heard.may_be_echo() or heard.is_crowded or @orphan_streak.goes_on_with(orphan)
+  is_suspect = heard.may_be_echo() or heard.is_in_creak or @orphan_streak.goes_on_with(orphan)
   if is_suspect { min(gain, 0.0) } else { gain }
 }
 
@@ -216,7 +216,7 @@ fn has_direction(heard: Heard, settings: Settings) -> Bool {
   error_us <= max_deviations * settings.difference_jitter_us
 }
 
-fn Track.rhythm_fits(self, gap_us: Gap, background: Clutter, settings: Settings) -> List<Fit> {
+fn Track.rhythm_fits(self, gap_us: Gap, clutter: Clutter, settings: Settings) -> List<Fit> {
   proved require @has_allowed_pace(settings)
 
   var fits = List<Fit>()
@@ -225,7 +225,7 @@ fn Track.rhythm_fits(self, gap_us: Gap, background: Clutter, settings: Settings)
     return fits
   }
 
-  if @fit_same_pace(gap_us, interval_us, background, settings) is some(same) { fits.push(same) }
+  if @fit_same_pace(gap_us, interval_us, clutter, settings) is some(same) { fits.push(same) }
   if @clicks_at_pace < clicks_before_change { return fits }
   changed = @fit_new_pace(gap_us, pace_change_chance, settings) else return fits
 
@@ -241,9 +241,8 @@ fn Track.rhythm_fits(self, gap_us: Gap, background: Clutter, settings: Settings)
 // for a train, a whole gap costs as much as one. But each miss counts among like clicks that are
 // unexplained, or if any like click came in the gap, or the train would live on those after its own
 // whale had stopped.
-fn Track.most_misses_charged(self, background: Clutter, settings: Settings) -> Int {
-  has_rival =
-    background.has_like_unexplained or (background.last_like_us else 0) > @last.click.time_us
+fn Track.most_misses_charged(self, clutter: Clutter, settings: Settings) -> Int {
+  has_rival = clutter.has_like_unexplained or (clutter.last_like_us else 0) > @last.click.time_us
   if @click_count >= settings.min_clicks and not has_rival { 1 } else { settings.max_missed }
 }
 
@@ -251,7 +250,7 @@ fn Track.fit_same_pace(
   self,
   gap_us: Gap,
   expected_us: Span,
-  background: Clutter,
+  clutter: Clutter,
   settings: Settings,
 ) -> Fit? {
   proved require is_allowed_pace(expected_us, settings)
@@ -262,7 +261,7 @@ fn Track.fit_same_pace(
   scale = seconds(expected_us) * F64(beats).sqrt()
   by_timing = try log_normal(error, @jitter(settings) * scale)
 
-  charged = min(missed, @most_misses_charged(background, settings))
+  charged = min(missed, @most_misses_charged(clutter, settings))
   change = interval_gain * F64(gap_us / beats - expected_us)
   Fit {
     gain: by_timing + F64(charged) * miss_chance.ln() + (1.0 - miss_chance).ln(),

@@ -1,4 +1,4 @@
-import ./samples { background, heard_at, usual }
+import ./samples { heard_at, light_clutter, usual }
 
 // A track of five clicks that ends at 10 seconds.
 fn steady(interval_us: Int) -> Track {
@@ -16,10 +16,10 @@ fn Track.fit(self, heard: Heard, clutter: Clutter, settings: Settings) -> Fit? {
 }
 
 fn Track.followed_by(self, heard: Heard) -> Track {
-  @extended(heard, @fit(heard, background, usual) else panic("it fits"), none, usual)
+  @extended(heard, @fit(heard, light_clutter, usual) else panic("it fits"), none, usual)
 }
 
-fn Track.gain(self, heard: Heard) -> F64? { @fit(heard, background, usual)?.gain }
+fn Track.gain(self, heard: Heard) -> F64? { @fit(heard, light_clutter, usual)?.gain }
 
 test "a click scores less when its rhythm, strength or direction is off" {
   track = steady(1_000_000)
@@ -85,7 +85,7 @@ test "a track can change its pace, but not twice running" {
 }
 
 test "a train's gap costs as much as one miss, unless there are other clicks like it" {
-  clear = Clutter { ..background, has_like_unexplained: false }
+  clear = Clutter { ..light_clutter, has_like_unexplained: false }
   for (time_us, misses_spared) in [(11_000_000, 0.0), (12_000_000, 0.0), (14_000_000, 2.0)] {
     charged = steady(1_000_000).gain(heard_at(time_us)) else panic("it fits")
     spared = steady(1_000_000).fit(heard_at(time_us), clear, usual) else panic("it fits")
@@ -120,8 +120,8 @@ test "a strength fits up to four times the jitter that the settings give" {
   settings = Settings { ..usual, strength_jitter_db }
   limit_db = 120.0 + 4.0 * strength_jitter_db
   track = steady(1_000_000)
-  expect track.fit(heard_at(11_000_000, limit_db), background, settings) is not none
-  expect track.fit(heard_at(11_000_000, limit_db + 0.1), background, settings) is none
+  expect track.fit(heard_at(11_000_000, limit_db), light_clutter, settings) is not none
+  expect track.fit(heard_at(11_000_000, limit_db + 0.1), light_clutter, settings) is none
 }
 
 test "a click with an impossible difference doesn't carry on a track that's dead ahead" {

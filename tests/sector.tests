@@ -221,7 +221,7 @@ test "the other clicks are sorted as though the ignored ones had never been hear
   seed: Int,
   max_hypotheses: Hypotheses,
 ) {
-  // Around the sector's edge are a whale that crosses it, a burst just inside and a whale outside.
+  // Around the sector's edge are a whale that crosses it, a creak just inside and a whale outside.
   whales = [
     Whale { bearing: 66.0, interval: 0.7, turn_per_second: -0.4, until: 30.0, miss_chance: 0.2 },
     Whale { bearing: 59.0, interval: 0.12, from: 5.0, until: 15.0 },
