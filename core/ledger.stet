@@ -6,7 +6,7 @@ import ./pod { Pod }
 import ./report { Label, Report, Train, Verdict }
 import ./rules {
   are_long_enough, close_clicks_are_apart, echoes, echoes_are_marked, follows_every_whale,
-  gaps_are_short, has_no_later_click, has_train, ignored_are_unassigned, is_ignored,
+  gaps_are_short, has_no_later_click, has_train, ignored_are_unassigned, is_ignored, is_step,
   lists_every_train, no_echo_starts_a_train, silence_is_final, sums_up, train_of, trails,
 }
 import ./search { Begun, Place, begun_after, may_settle }
@@ -90,28 +90,56 @@ pub spec fn Ledger.agrees_with(self, begun: SpecMap<Size, Begun>) -> Bool {
     }
 }
 
+// The click is the next to be recorded, and was judged against all of those before it.
+pub spec fn Ledger.is_next(self, heard: Heard) -> Bool {
+  heard.number == @all_labels.size
+    and heard.is_ignored == is_ignored(heard.click, @settings)
+    and (heard.is_ignored
+      or heard.may_be_echo()
+      or every label in @all_labels { not trails(heard.click, label.click, @settings) })
+    and if heard.echo_of is some(source) {
+      source < @all_labels.size and echoes(heard.click, @all_labels[source].click, @settings)
+    } else {
+      every label in @all_labels { not echoes(heard.click, label.click, @settings) }
+    }
+}
+
 pub fn Ledger.new(settings: Settings) -> Ledger { Ledger { settings, pod: Pod.new(settings) } }
 
+// Gives the oldest waiting click its verdict, from the place that the search has proposed for it.
 pub fn Ledger.record(
   edit self,
   heard: Heard,
   proposed: Place?,
   begun: ProofOnly<SpecMap<Size, Begun>>,
 ) {
-  proved require heard.number == @all_labels.size and @agrees_with(begun)
+  proved require @is_next(heard) and @agrees_with(begun)
   proved require if proposed is some(place) { may_settle(heard, place, begun, @settings) }
-  proved require if heard.echo_of is some(source) {
-    source < @all_labels.size and echoes(heard.click, @all_labels[source].click, @settings)
-  } else {
-    every label in @all_labels { not echoes(heard.click, label.click, @settings) }
+  claim @has_labeled(heard, old self)
+  claim (old @silent).size <= @silent.size
+    and identical(@silent[..(old @silent).size], old @silent)
+    and identical(@all_silent, old @all_silent + @silent[(old @silent).size..])
+  claim @agrees_with(begun_after(begun, heard, proposed)) by {
+    prove every first, _ in begun {
+      first == proposed?.first or any each in @open { each.first == first }
+    }
+
+    prove if proposed is some(place) and place.sequel is :more_clicks {
+      any each in @open { each.first == place.first }
+    }
+
+    prove every first, _ in begun_after(begun, heard, proposed) {
+      if first == proposed?.first {
+        proposed?.sequel is some(:more_clicks)
+      } else {
+        begun.has(first)
+      }
+    }
+
+    prove every first, _ in begun_after(begun, heard, proposed) {
+      any each in @open { each.first == first }
+    }
   }
-
-  proved require heard.is_ignored == is_ignored(heard.click, @settings)
-  proved require heard.is_ignored
-    or heard.may_be_echo()
-    or every label in @all_labels { not trails(heard.click, label.click, @settings) }
-
-  claim identical(@settings, old @settings) and @agrees_with(begun_after(begun, heard, proposed))
 
   // An open train that the search has no more clicks for was either so before, or is cut off here.
   claim every each in @open {
@@ -122,66 +150,95 @@ pub fn Ledger.record(
         and each.train.click_count >= @settings.min_clicks)
   }
 
-  claim @labels.last() is some(label)
+  place = proposed else return @leave_out(heard)
+  bearing_degrees = place.direction.bearing_degrees(@settings)
+  if @open.find_where(each => each.first == place.first) is some(index) {
+    @extend_train(index, heard, bearing_degrees)
+    if place.sequel is :silence { @close_train(index) }
+  } else {
+    @open_train(heard, bearing_degrees)
+  }
+}
+
+// The click's label has been added. No train has changed its whale, and no whale has gone.
+pub spec fn Ledger.has_labeled(self, heard: Heard, before: Ledger) -> Bool {
+  @labels.last() is some(label)
     and label.number == heard.number
     and identical(label.click, heard.click)
-    and identical(@labels, old @labels + [label])
-    and identical(@all_labels, old @all_labels + [label])
-  claim (old @silent).size <= @silent.size
-    and identical(@silent[..(old @silent).size], old @silent)
-    and identical(@all_silent, old @all_silent + @silent[(old @silent).size..])
-  claim identical(@pod.gone, old @pod.gone) and identical(@pod.all_gone, old @pod.all_gone)
-  claim every id, whale in old @owners { @owners.get(id) == whale }
-  claim every whale in @pod.present {
-    whale.last_click_us == heard.click.time_us
-      or any was in old @pod.present { identical(was, whale) }
-  }
+    and identical(@labels, before.labels + [label])
+    and identical(@all_labels, before.all_labels + [label])
+    and identical(@settings, before.settings)
+    and @pod.has_only_changed_at(heard.click.time_us, before.pod)
+    and every id, whale in before.owners { @owners.get(id) == whale }
+}
 
-  var verdict: Verdict = if heard.echo_of is some(source) { :echo(source) } else { :unassigned }
-  if proposed is some(place) {
-    bearing_degrees = place.direction.bearing_degrees(@settings)
-    index = @open.find_where(each => each.first == place.first) else @open.size
-    if index == @open.size {
-      whale = @pod.whale_for(heard.click.time_us, bearing_degrees)
-      new_train = begun_by(heard, @train_count, whale, bearing_degrees)
-      @open.push(Open { first: place.first, train: new_train })
-      @train_count += 1
-      @owners = proof_only(@owners + [whale])
-    } else {
-      carry_on(edit @open[index].train, heard, bearing_degrees)
-    }
+// Records a click that's in no train.
+fn Ledger.leave_out(edit self, heard: Heard) {
+  proved require @is_next(heard)
 
-    prove @open[index].first == place.first
-    prove every first, _ in begun {
-      any each in @open { each.first == first }
-    }
+  verdict: Verdict = if heard.echo_of is some(source) { :echo(source) } else { :unassigned }
+  write_label(edit @labels, edit @all_labels, heard, verdict)
+}
 
-    train = @open[index].train
-    verdict = :in_train(train.id, bearing_degrees)
-    prove every id, _ in @pod.going {
-      any each in @open { each.train.whale == id }
-    }
+// Records a train's first click, and gives the train its whale.
+fn Ledger.open_train(edit self, heard: Heard, bearing_degrees: F64) {
+  proved require @is_next(heard) and not heard.is_ignored and not heard.may_be_echo()
+  claim @has_labeled(heard, old self)
+  claim identical(@silent, old @silent) and identical(@all_silent, old @all_silent)
+  claim @open.last() is some(new)
+    and identical(@open, old @open + [new])
+    and new.first == heard.number
+    and new.train.last_click_us == heard.click.time_us
+    and new.train.click_count == 1
 
-    @pod.add_click(train, place.sequel is :silence)
+  whale = @pod.whale_for(heard.click.time_us, bearing_degrees)
+  train = begun_by(heard, @train_count, whale, bearing_degrees)
+  @open.push(Open { first: heard.number, train })
+  @train_count += 1
+  @owners = proof_only(@owners + [whale])
+  @pod.add_click(train)
+  write_label(edit @labels, edit @all_labels, heard, :in_train(train.id, bearing_degrees))
+}
 
-    if place.sequel is :silence {
-      _ = @open.remove(index)
-      prove every first, _ in begun {
-        first == place.first or any each in @open { each.first == first }
-      }
+// Records the next click of an open train.
+fn Ledger.extend_train(edit self, index: Size, heard: Heard, bearing_degrees: F64) {
+  proved require @is_next(heard) and not heard.is_ignored and index < @open.size
+  proved require is_step(@open[index].train.last_click_us, heard.click.time_us, @settings)
+  spec was = (old @open)[index]
+  claim @has_labeled(heard, old self)
+  claim identical(@silent, old @silent) and identical(@all_silent, old @all_silent)
+  claim @open.size == (old @open).size
+    and @open[index].first == was.first
+    and @open[index].train.last_click_us == heard.click.time_us
+    and @open[index].train.click_count == was.train.click_count + 1
+  claim every at, each in old @open { at == index or identical(@open[at], each) }
 
-      prove every id, _ in old @pod.going {
-        id == train.whale or any each in @open { each.train.whale == id }
-      }
+  carry_on(edit @open[index].train, heard, bearing_degrees)
+  train = @open[index].train
+  @pod.add_click(train)
+  write_label(edit @labels, edit @all_labels, heard, :in_train(train.id, bearing_degrees))
+}
 
-      @silent.push(train)
-      @all_silent = proof_only(@all_silent + [train])
-    }
-  }
+// Records that an open train has fallen silent, and so that its whale is pausing.
+fn Ledger.close_train(edit self, index: Size) {
+  proved require index < @open.size and @open[index].train.click_count >= @settings.min_clicks
 
+  train = @open.remove(index).train
+  @pod.end_train(train)
+  @silent.push(train)
+  @all_silent = proof_only(@all_silent + [train])
+}
+
+// This takes just two fields, since the ledger's claims don't hold partway through a change.
+fn write_label(
+  edit labels: List<Label>,
+  edit all_labels: ProofOnly<List<Label>>,
+  heard: Heard,
+  verdict: Verdict,
+) {
   label = Label { number: heard.number, click: heard.click, verdict }
-  @labels.push(label)
-  @all_labels = proof_only(@all_labels + [label])
+  labels.push(label)
+  all_labels = proof_only(all_labels + [label])
 }
 
 // Finds the whales that have gone, given that every click before this moment is recorded.

@@ -79,29 +79,18 @@ pub fn Pod.whale_for(self, time_us: Time, bearing_degrees: F64) -> Size {
 }
 
 // Gives a train's latest click to its whale.
-pub fn Pod.add_click(edit self, train: Train, has_fallen_silent: Bool) {
+pub fn Pod.add_click(edit self, train: Train) {
   proved require @may_add(train)
-  claim identical(@settings, old @settings)
-    and identical(@gone, old @gone)
-    and identical(@all_gone, old @all_gone)
-  claim if has_fallen_silent {
-    identical(@silent, old @silent + [train])
-      and identical(@going, (old @going).without(train.whale))
-  } else {
-    identical(@silent, old @silent)
-      and identical(@going, (old @going).with_entry(train.whale, train))
-  }
-
-  claim every whale in @present {
-    whale.last_click_us == train.last_click_us or any was in old @present { identical(was, whale) }
-  }
+  claim @has_only_changed_at(train.last_click_us, old self)
+  claim identical(@silent, old @silent)
+    and identical(@going, (old @going).with_entry(train.whale, train))
 
   spec own = trains_of(train.whale, @silent) + [train]
   if @present.find_where(whale => whale.id == train.whale) is some(index) {
-    carry_on(edit @present[index], train, has_fallen_silent)
+    carry_on(edit @present[index], train)
     prove is_made_of(@present[index], own, @settings)
   } else {
-    @present.push(begun_by(train, has_fallen_silent))
+    @present.push(begun_by(train))
     @whale_count += 1
     prove own.size == 1
   }
@@ -109,19 +98,36 @@ pub fn Pod.add_click(edit self, train: Train, has_fallen_silent: Bool) {
   // Only the train's own whale has changed.
   prove every whale in @present {
     if whale.id == train.whale {
-      whale.is_pausing == has_fallen_silent and is_made_of(whale, own, @settings)
+      not whale.is_pausing and is_made_of(whale, own, @settings)
     } else {
       @accounts_for(whale)
     }
   }
 
-  if has_fallen_silent {
-    @silent = proof_only(@silent + [train])
-    prove identical(trains_of(train.whale, @silent), own)
-    @going = proof_only(@going.without(train.whale))
-  } else {
-    @going = proof_only(@going.with_entry(train.whale, train))
-  }
+  @going = proof_only(@going.with_entry(train.whale, train))
+}
+
+// Has a whale pause, now that its train has fallen silent.
+pub fn Pod.end_train(edit self, train: Train) {
+  proved require @going.get(train.whale) is some(was) and identical(was, train)
+  claim @has_only_changed_at(train.last_click_us, old self)
+  claim identical(@silent, old @silent + [train])
+    and identical(@going, (old @going).without(train.whale))
+
+  index = @present.find_where(whale => whale.id == train.whale) else never
+  @present[index].is_pausing = true
+  @silent = proof_only(@silent + [train])
+  @going = proof_only(@going.without(train.whale))
+}
+
+// No whale has gone, and any that has changed last clicked at this time.
+pub spec fn Pod.has_only_changed_at(self, time_us: Int, before: Pod) -> Bool {
+  identical(@settings, before.settings)
+    and identical(@gone, before.gone)
+    and identical(@all_gone, before.all_gone)
+    and every whale in @present {
+      whale.last_click_us == time_us or any was in before.present { identical(was, whale) }
+    }
 }
 
 // Finds the whales that have gone, given that every click before this moment is settled.
@@ -157,7 +163,7 @@ fn swing_degrees(whale: Whale, bearing_degrees: F64) -> F64 {
   (bearing_degrees - whale.bearing_degrees).abs()
 }
 
-fn begun_by(train: Train, is_pausing: Bool) -> Whale {
+fn begun_by(train: Train) -> Whale {
   Whale {
     id: train.whale,
     first_click_us: train.first_click_us,
@@ -165,14 +171,14 @@ fn begun_by(train: Train, is_pausing: Bool) -> Whale {
     click_count: 1,
     train_count: 1,
     bearing_degrees: train.bearing_degrees,
-    is_pausing,
+    is_pausing: false,
   }
 }
 
-fn carry_on(edit whale: Whale, train: Train, is_pausing: Bool) {
+fn carry_on(edit whale: Whale, train: Train) {
   if whale.is_pausing { whale.train_count += 1 }
   whale.last_click_us = train.last_click_us
   whale.click_count += 1
   whale.bearing_degrees = train.bearing_degrees
-  whale.is_pausing = is_pausing
+  whale.is_pausing = false
 }
