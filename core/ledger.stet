@@ -51,11 +51,7 @@ pub type Ledger {
       and every train in @all_silent { train.id != each.train.id }
   }
   // An open train has begun, and knows its latest click.
-  claim every each in @open {
-    any label in @all_labels {
-      train_of(label) == each.train.id and label.click.time_us == each.train.last_click_us
-    }
-  }
+  claim every each in @open { has_its_last_click(each.train, @all_labels) }
   claim every each in @open { has_no_later_click(each.train, @all_labels) }
   // Every train is either open or silent, and agrees with its labels.
   claim every each in @open { sums_up(each.train, @all_labels) }
@@ -75,6 +71,12 @@ pub type Ledger {
   claim @owners.size == @train_count
   claim every each in @open { @is_as_given(each.train) }
   claim every train in @all_silent { @is_as_given(train) }
+
+spec fn has_its_last_click(train: Train, labels: [Label]) -> Bool {
+  any label in labels {
+    train_of(label) == train.id and label.click.time_us == train.last_click_us
+  }
+}
 
 pub spec fn Ledger.is_as_given(self, train: Train) -> Bool { @owners.get(train.id) == train.whale }
 
@@ -198,6 +200,8 @@ fn Ledger.open_train(edit self, heard: Heard, bearing_degrees: F64) {
   @owners = proof_only(@owners + [whale])
   @pod.add_click(train)
   write_label(edit @labels, edit @all_labels, heard, :in_train(train.id, bearing_degrees))
+  prove train_of(@all_labels[heard.number]) == train.id
+  prove every each in old @open { has_its_last_click(each.train, @all_labels) }
 }
 
 // Records the next click of an open train.
@@ -217,6 +221,8 @@ fn Ledger.extend_train(edit self, index: Size, heard: Heard, bearing_degrees: F6
   train = @open[index].train
   @pod.add_click(train)
   write_label(edit @labels, edit @all_labels, heard, :in_train(train.id, bearing_degrees))
+  prove train_of(@all_labels[heard.number]) == train.id
+  prove every each in old @open { has_its_last_click(each.train, @all_labels) }
 }
 
 // Records that an open train has fallen silent, and so that its whale is pausing.

@@ -68,9 +68,6 @@ pub fn Pod.whale_for(self, time_us: Time, bearing_degrees: F64) -> Size {
   }
 
   claim not @going.has(result)
-  claim result == @whale_count or any whale in @present {
-    whale.id == result and may_join(whale, time_us, bearing_degrees, @settings)
-  }
 
   fitting = @present.filter(whale => fits(whale, time_us, bearing_degrees, @settings))
 

@@ -148,6 +148,8 @@ pub fn Track.extended(self, heard: Heard, fit: Fit, orphan: Orphan?, settings: S
     direction,
   }
 
+  // `must only panic explicitly` only excuses a count that's written as `+= 1`. With `+ 1` in the
+  // fields above, it would ask for a proof that these can never overflow.
   longer.click_count += 1
   longer.clicks_at_pace += 1
   longer
