@@ -45,6 +45,12 @@ Unexplained is Timed {
   fn time_us(self) -> Time { @heard.click.time_us }
 }
 
+data Stray { number: Size, click: Click }
+
+Stray is Timed {
+  fn time_us(self) -> Time { @click.time_us }
+}
+
 // Only direct clicks count, which are those that echo no other. An echo has a density of its own.
 pub type Background {
   settings: Settings,
@@ -55,7 +61,7 @@ pub type Background {
   // Those that no track explains so far.
   unexplained: Window<Unexplained> = Window.new(unexplained_window_us),
   // The unexplained ones that keep no rhythm and are in no creak.
-  strays: Window<Heard> = Window.new(band_window_us),
+  strays: Window<Stray> = Window.new(band_window_us),
 }
 
 pub fn Background.new(settings: Settings) -> Background { Background { settings } }
@@ -103,7 +109,9 @@ fn Background.remember(edit self, heard: Heard, like_echoes: [Echo]) {
   @unexplained.items.push_back(Unexplained { heard, is_clustered })
 
   // A creak would otherwise hide its own whale and those beside it, long after it had ended.
-  if is_random and not heard.is_in_creak { @strays.items.push_back(heard) }
+  if is_random and not heard.is_in_creak {
+    @strays.items.push_back(Stray { number: heard.number, click: heard.click })
+  }
 }
 
 // Returns when the latest few unexplained clicks like this one came.

@@ -48,6 +48,7 @@ pub type Track {
   pub readonly click_count: Size,
   // Whether it takes the gap before its last click for missed clicks.
   pub readonly has_just_missed: Bool = false,
+  orphan_streak: OrphanStreak = OrphanStreak.at_first_click(),
   pub readonly last: Heard,
   // This is none until the second click.
   pub readonly interval_us: Span?,
@@ -56,7 +57,6 @@ pub type Track {
   // The mean square of its intervals' errors, as shares of the interval.
   unsteadiness: F64,
   clicks_at_pace: Size,
-  orphan_streak: OrphanStreak = OrphanStreak.at_first_click(),
 }
 
 // How a click would carry a track on.
@@ -86,8 +86,9 @@ pub fn Track.start(heard: Heard, settings: Settings) -> Track? {
   }
 }
 
-// Returns each way in which the click can be this track's next.
-pub fn Track.fits(
+// Returns each way in which the click can be this track's next. It's inline because it's asked of
+// every track and seed for every click, and mostly returns at once.
+pub inline fn Track.fits(
   self,
   heard: Heard,
   clutter: Clutter,
