@@ -4,12 +4,12 @@
 import random
 import /core/samples { usual }
 import /core/settings { Sector, Settings }
-import ./sea { Noise, Whale, between, listen, sounds, stretched }
+import ./sea { Clicker, Noise, between, listen, sounds, stretched }
 
 data Dive {
-  whales: List<Whale>,
+  whales: List<Clicker>,
   // These are heard, but shouldn't be counted.
-  creaks: List<Whale> = [],
+  creaks: List<Clicker> = [],
   settings: Settings = usual,
 }
 
@@ -20,7 +20,7 @@ fn miscounted(dive_count: Size, draw: fn(edit random.Rng) -> Dive) -> List<Int> 
     dive = draw(edit rng)
     heard = stretched(sounds(seed, dive.whales + dive.creaks), dive.settings.spacing_m / 3.0)
     outcome = listen(heard, dive.settings)
-    outcome.trains.size != dive.whales.size or outcome.most_at_once() != dive.whales.size
+    outcome.trains.size != dive.whales.size or outcome.most_trains_at_once() != dive.whales.size
   })
 }
 
@@ -33,7 +33,7 @@ test "echoes within the limits add no whale, whatever the limits and the detecto
       difference_jitter_us: between(edit rng, 3.0, 20.0),
     }
 
-    whale = Whale {
+    whale = Clicker {
       bearing: between(edit rng, 20.0, 160.0),
       interval: between(edit rng, 0.4, 1.5),
       difference_jitter: settings.difference_jitter_us,
@@ -56,7 +56,7 @@ test "echoes within the default limits add no whale, at any spacing" {
 
     // This leaves room for the detector's error, which would take an echo outside the limit.
     widest_shift_us = 200.0 * max(stretch, 1.0) - 100.0
-    whales = List.filled_by(rng.between(1, 3), n => Whale {
+    whales = List.filled_by(rng.between(1, 3), n => Clicker {
       bearing: 45.0 * F64(n) + between(edit rng, 35.0, 55.0),
       interval: between(edit rng, 0.4, 1.5),
       difference_jitter: 15.0 / stretch,
@@ -72,8 +72,8 @@ test "echoes within the default limits add no whale, at any spacing" {
 }
 
 // A whale with echoes from anywhere within the limits, which are heard even if their clicks aren't.
-fn often_missed(edit rng: random.Rng) -> Whale {
-  Whale {
+fn often_missed(edit rng: random.Rng) -> Clicker {
+  Clicker {
     bearing: between(edit rng, 40.0, 140.0),
     interval: between(edit rng, 0.4, 1.5),
     miss_chance: between(edit rng, 0.1, 0.25),
@@ -93,8 +93,8 @@ test "the echoes of missed clicks seldom add a whale, wherever they fall within 
 test "a real whale is counted where another's echoes fall" {
   wrong = List.filled_by(30, seed => seed).filter(seed => {
     var rng = random.new(seed)
-    whale = Whale { ..often_missed(edit rng), bearing: 60.0, echo_shift: -150.0, until: 90.0 }
-    behind = Whale {
+    whale = Clicker { ..often_missed(edit rng), bearing: 60.0, echo_shift: -150.0, until: 90.0 }
+    behind = Clicker {
       bearing: 65.0,
       interval: between(edit rng, 0.5, 1.3),
       strength: whale.strength - whale.echo_loss,
@@ -103,7 +103,7 @@ test "a real whale is counted where another's echoes fall" {
     }
 
     outcome = listen(sounds(seed, [whale, behind]))
-    outcome.most_at_once() != 2 or outcome.share_in_trains(1) < 0.7
+    outcome.most_trains_at_once() != 2 or outcome.share_in_trains(1) < 0.7
   })
 
   expect wrong.size <= 1
@@ -111,10 +111,11 @@ test "a real whale is counted where another's echoes fall" {
 
 test "a whale that's near another is mostly counted, even if the limit on echoes is long" {
   set_time_limit(120s)
-  whale = Whale { bearing: 60.0, interval: 0.5, echo_delay: 0.26, until: 300.0 }
-  near = Whale { ..whale, bearing: 65.0, interval: 0.65, strength: 124.0 }
+  whale = Clicker { bearing: 60.0, interval: 0.5, echo_delay: 0.26, until: 300.0 }
+  near = Clicker { ..whale, bearing: 65.0, interval: 0.65, strength: 124.0 }
   settings = Settings { ..usual, max_echo_delay_us: 270_000 }
-  counts = List.filled_by(60, seed => listen(sounds(seed, [whale, near]), settings).most_at_once())
+  counts =
+    List.filled_by(60, seed => listen(sounds(seed, [whale, near]), settings).most_trains_at_once())
 
   // It's about four in five, and this leaves room for chance.
   expect counts.count(count => count == 2) >= 38
@@ -122,7 +123,7 @@ test "a whale that's near another is mostly counted, even if the limit on echoes
 
 test "a whale is one train at any pace, even if it's three times as unsteady as the settings say" {
   wrong = miscounted(60, (edit rng) => {
-    whale = Whale {
+    whale = Clicker {
       bearing: between(edit rng, 20.0, 160.0),
       interval: between(edit rng, 0.5, 1.8),
       jitter: between(edit rng, 0.05, 0.15),
@@ -139,7 +140,7 @@ test "a whale is one train at any pace, even if it's three times as unsteady as 
 test "a creak seldom adds a whale, however quickly the clicks speed up into it" {
   wrong = miscounted(100, (edit rng) => {
     halving_time = between(edit rng, 0.5, 8.0)
-    whale = Whale {
+    whale = Clicker {
       bearing: between(edit rng, 20.0, 160.0),
       interval: between(edit rng, 0.5, 1.0),
       halving_time,
@@ -164,7 +165,7 @@ test "two or three whales that differ only in rhythm are all counted" {
 
     ratio = between(edit rng, 1.25, 1.45)
     Dive {
-      whales: List.filled_by(whale_count, n => Whale {
+      whales: List.filled_by(whale_count, n => Clicker {
         bearing,
         interval: quickest * ratio.powi(n),
       }),
@@ -184,13 +185,13 @@ test "a whale is counted and a creak isn't, whatever the spacing, the detector a
 
     // The error is stretched along with the differences.
     difference_jitter = settings.difference_jitter_us * 3.0 / settings.spacing_m
-    whale = Whale {
+    whale = Clicker {
       bearing: between(edit rng, 30.0, 80.0),
       interval: between(edit rng, 0.4, 1.2),
       difference_jitter,
     }
 
-    creak = Whale {
+    creak = Clicker {
       bearing: 120.0,
       interval: between(edit rng, 0.05, 0.15),
       difference_jitter,

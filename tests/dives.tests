@@ -1,20 +1,19 @@
 // Dives with pauses, in the simulated sea. README.md gives figures from a hundred of each kind.
 
 import random
-import /clicktrains { Separator }
 import /core/samples { usual }
 import /core/settings { MissCount, Sector, Settings }
-import ./sea { Noise, Sound, Whale, between, listen, sounds }
+import ./sea { Clicker, Noise, Sound, between, listen, sounds }
 
 const dive_seconds = 600
 
 // One whale, which clicks for 30 to 90 seconds at a time, and pauses for 5 to 30.
-fn spells(bearing: F64, edit rng: random.Rng) -> List<Whale> {
-  whale = Whale { bearing, interval: between(edit rng, 0.5, 1.2) }
-  var all = List<Whale>(), from = 0.0
+fn spells(bearing: F64, edit rng: random.Rng) -> List<Clicker> {
+  whale = Clicker { bearing, interval: between(edit rng, 0.5, 1.2) }
+  var all = List<Clicker>(), from = 0.0
   while from < F64(dive_seconds) {
     until = min(from + between(edit rng, 30.0, 90.0), F64(dive_seconds))
-    all.push(Whale { ..whale, from, until })
+    all.push(Clicker { ..whale, from, until })
     from = until + between(edit rng, 5.0, 30.0)
   }
 
@@ -23,7 +22,7 @@ fn spells(bearing: F64, edit rng: random.Rng) -> List<Whale> {
 
 // Four whales, some degrees apart, among one stray click a second.
 fn dive(seed: Int, apart_degrees: F64) -> List<Sound> {
-  var rng = random.new(seed), whales = List<Whale>()
+  var rng = random.new(seed), whales = List<Clicker>()
   for n in 0..4 {
     whales += spells(90.0 + apart_degrees * (F64(n) - 1.5), edit rng)
   }
@@ -31,59 +30,34 @@ fn dive(seed: Int, apart_degrees: F64) -> List<Sound> {
   sounds(seed, whales, [Noise { per_second: 1.0, until: F64(dive_seconds) }])
 }
 
-// What the crew is told, if it takes a report every second.
-data Tally {
-  train_count: Size = 0,
-  whale_count: Size = 0,
-  // How many whales were present and how many trains were clicking, at each second.
-  present: List<Size> = [],
-  clicking: List<Size> = [],
-}
-
-fn tally(heard: [Sound], settings: Settings = usual) -> Tally {
-  var separator = Separator.new(settings), told = Tally {}
-  for second in heard.chunks_by(sound => sound.click.time_us / 1_000_000) {
-    report = separator.push(second.map(sound => sound.click))
-    told.train_count += report.silent.size
-    told.whale_count += report.gone.size
-    told.present.push(report.present.size)
-    told.clicking.push(report.clicking.size)
-  }
-
-  last = separator.finish()
-  told.train_count += last.silent.size + last.clicking.size
-  told.whale_count += last.gone.size + last.present.size
-  told
-}
-
 // One whale from 60 degrees, which is heard from another bearing after a pause.
 fn coming_back(seed: Int, pause_seconds: F64, bearing: F64) -> List<Sound> {
   from = 60.0 + pause_seconds
-  whale = Whale { bearing: 60.0, interval: 0.8 }
-  sounds(seed, [whale, Whale { ..whale, bearing, from, until: from + 60.0 }])
+  whale = Clicker { bearing: 60.0, interval: 0.8 }
+  sounds(seed, [whale, Clicker { ..whale, bearing, from, until: from + 60.0 }])
 }
 
 test "four whales that pause make many trains, and are counted as four throughout" {
-  told = tally(dive(each(0..4), 30.0))
-  expect told.train_count >= 25 and told.whale_count == 4
-  expect told.present[20..].all(count => count == 4)
+  outcome = listen(dive(each(0..4), 30.0))
+  expect outcome.trains.size >= 25 and outcome.whales.size == 4
+  expect outcome.present[20..].all(count => count == 4)
 }
 
 test "a whale is followed through a small turn of the boat, but not a large one" {
   seed = each(0..4)
-  expect tally(coming_back(seed, 20.0, 72.0)).whale_count == 1
-  expect tally(coming_back(seed, 20.0, 78.0)).whale_count == 2
+  expect listen(coming_back(seed, 20.0, 72.0)).whales.size == 1
+  expect listen(coming_back(seed, 20.0, 78.0)).whales.size == 2
 }
 
 test "a whale's next dive is a new whale, which isn't present along with the old" {
-  told = tally(coming_back(each(0..4), 600.0, 60.0))
-  expect told.whale_count == 2 and told.present.max() == 1
+  outcome = listen(coming_back(each(0..4), 600.0, 60.0))
+  expect outcome.whales.size == 2 and outcome.present.max() == 1
 }
 
 test "a lone whale is found, and found again after a creak, at any pace and however unsteady" {
   seed = each(0..40)
   var rng = random.new(seed)
-  whale = Whale {
+  whale = Clicker {
     bearing: between(edit rng, 20.0, 160.0),
     interval: between(edit rng, 0.4, 1.8),
     jitter: between(edit rng, 0.05, 0.15),
@@ -94,14 +68,12 @@ test "a lone whale is found, and found again after a creak, at any pace and howe
   }
 
   creak_end = 60.0 + between(edit rng, 2.0, 10.0)
-  creak = Whale { ..whale, interval: between(edit rng, 0.05, 0.1), from: 60.0, until: creak_end }
-  again = Whale { ..whale, from: creak_end + between(edit rng, 1.0, 10.0), until: 180.0 }
+  creak = Clicker { ..whale, interval: between(edit rng, 0.05, 0.1), from: 60.0, until: creak_end }
+  again = Clicker { ..whale, from: creak_end + between(edit rng, 1.0, 10.0), until: 180.0 }
   heard = sounds(seed, [whale, again, creak])
 
-  told = tally(heard)
-  expect told.whale_count == 1 and told.present.last() == 1
-
   outcome = listen(heard)
+  expect outcome.whales.size == 1 and outcome.present.last() == 1
   expect outcome.share_in_trains(0) >= 0.7 and outcome.share_in_trains(1) >= 0.7
 }
 
@@ -113,10 +85,10 @@ test "a whale that stops among strays is reported gone, with any max_missed that
     settle_delay_us: max((max_missed + 2) * 2_500_000, 15_000_000),
   }
 
-  whale = Whale { bearing: 60.0, interval: 1.0 }
+  whale = Clicker { bearing: 60.0, interval: 1.0 }
   noise = Noise { per_second: 1.0, until: F64(dive_seconds) }
-  told = tally(sounds(each(0..8), [whale], [noise]), settings)
-  expect told.whale_count == 1 and told.present.last() == 0
+  outcome = listen(sounds(each(0..8), [whale], [noise]), settings)
+  expect outcome.whales.size == 1 and outcome.present.last() == 0
 }
 
 const ignoring_the_bow = Settings {
@@ -125,7 +97,7 @@ const ignoring_the_bow = Settings {
 }
 
 // It pings once a second from 12 degrees, which is 225 microseconds inside that sector.
-const sounder = Whale {
+const sounder = Clicker {
   bearing: 12.0,
   interval: 1.0,
   jitter: 0.0,
@@ -136,35 +108,42 @@ const sounder = Whale {
 test "four whales and a sounder are counted as five, or as four if its sector is ignored" {
   seed = each(0..2)
   heard = (dive(seed, 30.0) + sounds(seed, [sounder])).sorted_by(sound => sound.click.time_us)
-  expect tally(heard).present[20..].all(count => count == 5)
+  expect listen(heard).present[20..].all(count => count == 5)
 
-  told = tally(heard, ignoring_the_bow)
-  expect told.whale_count == 4 and told.present[20..].all(count => count == 4)
+  outcome = listen(heard, ignoring_the_bow)
+  expect outcome.whales.size == 4 and outcome.present[20..].all(count => count == 4)
 }
 
 test "a sounder isn't counted by its echoes, though they come from outside the sector" {
-  near_the_edge = Whale { ..sounder, bearing: 25.0, echo_shift: -120.0 }
-  expect tally(sounds(each(0..4), [near_the_edge]), ignoring_the_bow).whale_count == 0
+  near_the_edge = Clicker { ..sounder, bearing: 25.0, echo_shift: -120.0 }
+  expect listen(sounds(each(0..4), [near_the_edge]), ignoring_the_bow).whales.size == 0
 }
 
 test "a whale on the sector's edge isn't counted twice by the echoes of its ignored clicks" {
-  whale = Whale { bearing: 30.0, interval: 1.0, echo_chance: 1.0, echo_shift: -120.0, until: 600.0 }
-  expect tally(sounds(each(0..8), [whale]), ignoring_the_bow).present.max() == 1
+  whale = Clicker {
+    bearing: 30.0,
+    interval: 1.0,
+    echo_chance: 1.0,
+    echo_shift: -120.0,
+    until: 600.0,
+  }
+
+  expect listen(sounds(each(0..8), [whale]), ignoring_the_bow).present.max() == 1
 }
 
 test "a train doesn't live on a sounder's echoes after its own whale has stopped" {
-  near_the_edge = Whale { ..sounder, bearing: 25.0, echo_chance: 1.0, echo_shift: -120.0 }
-  whale = Whale { bearing: 32.0, interval: 0.8, strength: 124.0 }
-  heard = sounds(each(0..8), [Whale { ..near_the_edge, miss_chance: 0.0 }, whale])
-  told = tally(heard, ignoring_the_bow)
-  expect told.whale_count == 1 and told.present.last() == 0
+  near_the_edge = Clicker { ..sounder, bearing: 25.0, echo_chance: 1.0, echo_shift: -120.0 }
+  whale = Clicker { bearing: 32.0, interval: 0.8, strength: 124.0 }
+  heard = sounds(each(0..8), [Clicker { ..near_the_edge, miss_chance: 0.0 }, whale])
+  outcome = listen(heard, ignoring_the_bow)
+  expect outcome.whales.size == 1 and outcome.present.last() == 0
 }
 
 test "a whale that moves into the ignored sector is reported gone while it's still clicking" {
-  whale = Whale { bearing: 40.0, interval: 0.8, turn_per_second: -0.2, until: 180.0 }
+  whale = Clicker { bearing: 40.0, interval: 0.8, turn_per_second: -0.2, until: 180.0 }
   heard = sounds(each(0..4), [whale])
-  expect tally(heard).present.last() == 1
+  expect listen(heard).present.last() == 1
 
-  told = tally(heard, ignoring_the_bow)
-  expect told.whale_count == 1 and told.present.last() == 0
+  outcome = listen(heard, ignoring_the_bow)
+  expect outcome.whales.size == 1 and outcome.present.last() == 0
 }

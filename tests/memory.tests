@@ -7,7 +7,7 @@ import /clicktrains { Separator }
 import /core/click { Click }
 import /core/samples { usual }
 import /core/settings { Sector, Settings }
-import ./sea { Noise, Whale, sounds }
+import ./sea { Clicker, Noise, sounds }
 
 // No click is kept for longer than this, with the default settings.
 const lap_us = 30_000_000
@@ -33,7 +33,7 @@ fn expect_no_growth(lap: [Click], settings: Settings = usual) -> List<Size> {
   sizes + (last.silent + last.clicking).map(train => train.click_count)
 }
 
-fn lap_of(whales: [Whale], noises: [Noise]) -> List<Click> {
+fn lap_of(whales: [Clicker], noises: [Noise]) -> List<Click> {
   sounds(each(0..4), whales, noises)
     .map(sound => sound.click)
     .filter(click => click.time_us < lap_us)
@@ -52,10 +52,10 @@ test "memory doesn't grow while one whale clicks on and on" {
 
 test "memory doesn't grow while whales come and go, among creaks and strays" {
   whales = [
-    Whale { bearing: 40.0, interval: 0.5 },
-    Whale { bearing: 80.0, interval: 0.7, until: 12.0 },
-    Whale { bearing: 110.0, interval: 1.0, from: 10.0, until: 25.0 },
-    Whale { bearing: 140.0, interval: 0.1, from: 20.0, until: 24.0 },
+    Clicker { bearing: 40.0, interval: 0.5 },
+    Clicker { bearing: 80.0, interval: 0.7, until: 12.0 },
+    Clicker { bearing: 110.0, interval: 1.0, from: 10.0, until: 25.0 },
+    Clicker { bearing: 140.0, interval: 0.1, from: 20.0, until: 24.0 },
   ]
 
   expect expect_no_growth(lap_of(whales, [Noise { per_second: 2.0 }])).size > 2 * lap_count
@@ -79,6 +79,6 @@ test "memory doesn't grow while there's only noise" {
 
 test "memory doesn't grow while some or all of the clicks are ignored" {
   sector = Sector { lower_degrees: 0.0, upper_degrees: each(30.0, 180.0) }
-  lap = lap_of([Whale { bearing: 12.0, interval: 1.0 }], [Noise { per_second: 2.0 }])
+  lap = lap_of([Clicker { bearing: 12.0, interval: 1.0 }], [Noise { per_second: 2.0 }])
   expect expect_no_growth(lap, Settings { ..usual, ignored_sector: sector }).is_empty()
 }

@@ -7,7 +7,7 @@ import /core/samples { usual }
 import /core/settings { Sector, Settings }
 import ./helpers { joined, reports_on }
 import ./model { Model, is_ignored, trails }
-import ./sea { Noise, Whale, sounds }
+import ./sea { Clicker, Noise, sounds }
 
 // There are few values of each kind, so that runs collide, and gaps often fall right on a limit.
 table Gap       | us: Int {
@@ -211,7 +211,7 @@ test "the rules hold when some of the runs are ignored" (runs: Runs, ignored: Ig
 }
 
 test "the rules hold in a busy sea" (seed: Int) {
-  whales = [0.26, 0.6, 1.1].map(interval => Whale {
+  whales = [0.26, 0.6, 1.1].map(interval => Clicker {
     bearing: 60.0,
     interval,
     until: 25.0,

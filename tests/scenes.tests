@@ -2,13 +2,13 @@
 
 import /core/samples { usual }
 import /core/settings { Settings }
-import ./sea { Noise, Whale, listen, sounds, stretched }
+import ./sea { Clicker, Noise, listen, sounds, stretched }
 
 const seed_count = 4
-const lone = Whale { bearing: 60.0, interval: 1.0 }
+const lone = Clicker { bearing: 60.0, interval: 1.0 }
 
 // Expects one train for each whale, with at least this agreement.
-fn expect_separated(least: F64, whales: [Whale], noises: [Noise] = []) {
+fn expect_separated(least: F64, whales: [Clicker], noises: [Noise] = []) {
   outcome = listen(sounds(each(0..seed_count), whales, noises))
   expect outcome.trains.size == whales.size
   for whale in 0..whales.size { expect outcome.agreement(whale) >= least }
@@ -19,22 +19,22 @@ fn expect_no_train(noises: [Noise]) {
 }
 
 test "a whale and its echoes make one train" {
-  outcome = listen(sounds(each(0..seed_count), [Whale { ..lone, echo_chance: 1.0 }]))
+  outcome = listen(sounds(each(0..seed_count), [Clicker { ..lone, echo_chance: 1.0 }]))
   expect outcome.trains.size == 1 and outcome.agreement(0) >= 0.97
   expect outcome.echoes_found() >= 0.97
 }
 
 test "a slow, a fast or an often missed whale makes one train, in light noise" {
   whale = each(
-    Whale { ..lone, interval: 2.2 },
-    Whale { ..lone, interval: 0.3 },
-    Whale { ..lone, miss_chance: 0.3 },
+    Clicker { ..lone, interval: 2.2 },
+    Clicker { ..lone, interval: 0.3 },
+    Clicker { ..lone, miss_chance: 0.3 },
   )
   expect_separated(0.9, [whale], [Noise { per_second: 1.0 }])
 }
 
 // This one's rhythm, strength and direction vary by all that the default settings allow for.
-const unsteady = Whale {
+const unsteady = Clicker {
   ..lone,
   jitter: 0.05,
   wander: 0.0,
@@ -45,14 +45,14 @@ const unsteady = Whale {
 
 test "a whale that's as unsteady as the settings say makes one train for ten minutes" {
   jitter = each(0.05, 0.1)
-  whale = Whale { ..unsteady, jitter, interval: each(0.5, 1.0, 2.0) }
+  whale = Clicker { ..unsteady, jitter, interval: each(0.5, 1.0, 2.0) }
   settings = Settings { ..usual, rhythm_jitter: jitter }
   outcome = listen(sounds(each(0..seed_count), [whale]), settings)
   expect outcome.trains.size == 1 and outcome.agreement(0) >= 0.95
 }
 
 test "four such whales are counted as four" {
-  whales = List.filled_by(4, n => Whale {
+  whales = List.filled_by(4, n => Clicker {
     ..unsteady,
     bearing: 40.0 + 25.0 * F64(n),
     interval: 0.6 + 0.3 * F64(n),
@@ -65,8 +65,8 @@ test "four such whales are counted as four" {
 // Returns in how many of twenty dives a lone whale is counted as one, with the default settings.
 fn counted_once(jitter: F64) -> Size {
   List
-    .filled_by(20, seed => listen(sounds(seed, [Whale { ..unsteady, jitter }])))
-    .count(outcome => outcome.most_at_once() == 1)
+    .filled_by(20, seed => listen(sounds(seed, [Clicker { ..unsteady, jitter }])))
+    .count(outcome => outcome.most_trains_at_once() == 1)
 }
 
 test "a rhythm can be somewhat less steady than the settings say" {
@@ -75,19 +75,19 @@ test "a rhythm can be somewhat less steady than the settings say" {
 }
 
 test "whales that differ only in rhythm are separated" {
-  expect_separated(0.8, [lone, Whale { ..lone, interval: 0.7 }])
+  expect_separated(0.8, [lone, Clicker { ..lone, interval: 0.7 }])
 }
 
 test "whales on one bearing aren't taken for a creak" {
-  expect_separated(0.6, [0.31, 0.43].map(interval => Whale { ..lone, interval }))
+  expect_separated(0.6, [0.31, 0.43].map(interval => Clicker { ..lone, interval }))
 
   // Three that are so alike may swap trains, so only their count is sure.
-  three = [0.5, 0.7, 0.9].map(interval => Whale { ..lone, interval })
+  three = [0.5, 0.7, 0.9].map(interval => Clicker { ..lone, interval })
   expect listen(sounds(each(0..seed_count), three)).trains.size == 3
 }
 
 test "whales that differ only in strength are separated" {
-  outcome = listen(sounds(each(0..seed_count), [lone, Whale { ..lone, strength: 118.0 }]))
+  outcome = listen(sounds(each(0..seed_count), [lone, Clicker { ..lone, strength: 118.0 }]))
   expect outcome.trains.size == 2 and outcome.agreement(0) >= 0.9
 
   // While the weaker whale clicks just behind the stronger, it can't be told from an echo, and it's
@@ -97,18 +97,18 @@ test "whales that differ only in strength are separated" {
 }
 
 test "whales that differ only in direction are separated" {
-  expect_separated(0.95, [lone, Whale { ..lone, bearing: 68.0 }])
+  expect_separated(0.95, [lone, Clicker { ..lone, bearing: 68.0 }])
 }
 
 test "whales whose bearings cross keep their own trains" {
   expect_separated(0.85, [
-    Whale { ..lone, turn_per_second: 0.5 },
-    Whale { bearing: 90.0, interval: 1.2, turn_per_second: -0.5 },
+    Clicker { ..lone, turn_per_second: 0.5 },
+    Clicker { bearing: 90.0, interval: 1.2, turn_per_second: -0.5 },
   ])
 }
 
 test "six whales in noise are counted as six" {
-  whales = List.filled_by(6, n => Whale {
+  whales = List.filled_by(6, n => Clicker {
     bearing: 30.0 + 22.0 * F64(n),
     interval: 0.5 + 0.25 * F64(n),
     strength: 120.0 + 3.0 * F64(n),
@@ -119,7 +119,7 @@ test "six whales in noise are counted as six" {
 }
 
 test "a train's bearing follows its whale through a turn" {
-  outcome = listen(sounds(each(0..seed_count), [Whale { ..lone, turn_per_second: 1.0 }]))
+  outcome = listen(sounds(each(0..seed_count), [Clicker { ..lone, turn_per_second: 1.0 }]))
   expect outcome.agreement(0) >= 0.97
   for label in outcome.labels {
     if label.verdict is :in_train(_, bearing) {
@@ -130,9 +130,9 @@ test "a train's bearing follows its whale through a turn" {
 
 test "each train falls silent when its whale does" {
   whales = [
-    Whale { ..lone, until: 20.0 },
-    Whale { bearing: 120.0, interval: 0.8, from: 10.0, until: 35.0 },
-    Whale { bearing: 90.0, interval: 1.3 },
+    Clicker { ..lone, until: 20.0 },
+    Clicker { bearing: 120.0, interval: 0.8, from: 10.0, until: 35.0 },
+    Clicker { bearing: 90.0, interval: 1.3 },
   ]
   outcome = listen(sounds(each(0..seed_count), whales))
   expect outcome.trains.size == 3
@@ -143,7 +143,7 @@ test "each train falls silent when its whale does" {
 }
 
 // Returns in how many of some scenes a train falls silent at the first whale's last click.
-fn timely_silences(scene_count: Size, whales: [Whale], noises: [Noise] = []) -> Size {
+fn timely_silences(scene_count: Size, whales: [Clicker], noises: [Noise] = []) -> Size {
   List.filled_by(scene_count, seed => listen(sounds(seed, whales, noises))).count(outcome => {
     last = outcome.sounds.last_where(sound => sound.cause == :whale(0))
     outcome.trains.any(train => train.last_click_us == last?.click.time_us)
@@ -151,8 +151,8 @@ fn timely_silences(scene_count: Size, whales: [Whale], noises: [Noise] = []) -> 
 }
 
 test "a whale's last click is in its train, even after three missed ones" {
-  fading = Whale { ..lone, miss_chance: 0.0, skipped: [10, 11, 12, 14, 15, 16, 17], until: 16.0 }
-  others = List.filled_by(4, n => Whale {
+  fading = Clicker { ..lone, miss_chance: 0.0, skipped: [10, 11, 12, 14, 15, 16, 17], until: 16.0 }
+  others = List.filled_by(4, n => Clicker {
     bearing: 80.0 + 15.0 * F64(n),
     interval: 0.6 + 0.2 * F64(n),
     until: 25.0,
@@ -164,16 +164,16 @@ test "a whale's last click is in its train, even after three missed ones" {
 
 test "a train seldom lives on stray clicks after its whale has stopped" {
   noise = Noise { per_second: 10.0, until: 25.0 }
-  expect timely_silences(60, [Whale { ..lone, until: 15.0 }], [noise]) >= 48
+  expect timely_silences(60, [Clicker { ..lone, until: 15.0 }], [noise]) >= 48
 }
 
 test "a creak isn't split into many trains" {
-  creak = Whale { ..lone, interval: each(0.02, 0.05, 0.1, 0.18), until: 12.0 }
+  creak = Clicker { ..lone, interval: each(0.02, 0.05, 0.1, 0.18), until: 12.0 }
   expect listen(sounds(each(0..seed_count), [creak])).trains.is_empty()
 }
 
 test "a whale that speeds up into a creak is seldom counted twice" {
-  whale = Whale { ..lone, interval: 0.6, halving_time: 2.0, until: 45.0 }
+  whale = Clicker { ..lone, interval: 0.6, halving_time: 2.0, until: 45.0 }
   counts = List.filled_by(40, seed => listen(sounds(seed, [whale])).trains.size)
   expect counts.count(count => count == 1) >= 38
 }
@@ -191,7 +191,7 @@ test "noise from a band of bearings makes no train" {
 }
 
 test "a whale is found in a band of noise" {
-  whale = Whale { ..lone, bearing: 90.0, strength: 125.0 }
+  whale = Clicker { ..lone, bearing: 90.0, strength: 125.0 }
   expect listen(sounds(each(0..seed_count), [whale], [reef])).share_in_trains(0) >= 0.9
 }
 
@@ -202,27 +202,27 @@ test "a whale is found on a noisy bearing" {
 test "a slow, faint whale is found behind two others" {
   expect_separated(0.7, [
     lone,
-    Whale { ..lone, interval: 0.7, strength: 124.0 },
-    Whale { ..lone, interval: 1.4, strength: 118.0 },
+    Clicker { ..lone, interval: 0.7, strength: 124.0 },
+    Clicker { ..lone, interval: 1.4, strength: 118.0 },
   ])
 }
 
 test "a whale that suddenly changes its pace is still one train" {
-  whale = Whale { ..lone, later_interval: each(0.5, 0.7, 1.4) }
+  whale = Clicker { ..lone, later_interval: each(0.5, 0.7, 1.4) }
   expect_separated(0.9, [whale], [Noise { per_second: 1.0 }])
 }
 
 test "a faint whale's train ends with it, and doesn't go on with another's echoes" {
-  faint = Whale { ..lone, interval: 0.9, strength: 124.0, until: 25.0 }
-  outcome = listen(sounds(each(0..seed_count), [faint, Whale { ..lone, echo_chance: 1.0 }]))
+  faint = Clicker { ..lone, interval: 0.9, strength: 124.0, until: 25.0 }
+  outcome = listen(sounds(each(0..seed_count), [faint, Clicker { ..lone, echo_chance: 1.0 }]))
   expect outcome.trains.size == 2
   expect outcome.trains[0].last_click_us < 27_000_000
     and outcome.trains[1].last_click_us > 57_000_000
 }
 
 test "a train seldom lives on a like whale's clicks after its own has stopped" {
-  faint = Whale { ..lone, interval: 0.9, strength: 124.0, until: 25.0 }
-  other = Whale { ..lone, from: 3.0, echo_chance: 1.0 }
+  faint = Clicker { ..lone, interval: 0.9, strength: 124.0, until: 25.0 }
+  other = Clicker { ..lone, from: 3.0, echo_chance: 1.0 }
   overruns = List
     .filled_by(200, seed => listen(sounds(seed, [faint, other])))
     .count(outcome => outcome.trains.all(train => train.last_click_us > 35_000_000))
@@ -230,11 +230,15 @@ test "a train seldom lives on a like whale's clicks after its own has stopped" {
 }
 
 test "a whale is found among thirty stray clicks a second" {
-  expect_separated(0.85, [Whale { ..lone, until: 30.0 }], [Noise { per_second: 30.0, until: 30.0 }])
+  expect_separated(
+    0.85,
+    [Clicker { ..lone, until: 30.0 }],
+    [Noise { per_second: 30.0, until: 30.0 }],
+  )
 }
 
 test "a wider array or a slower sound gives the same verdicts, if the settings say so" {
-  whales = [lone, Whale { bearing: 64.0, interval: 0.7, turn_per_second: -0.2 }]
+  whales = [lone, Clicker { bearing: 64.0, interval: 0.7, turn_per_second: -0.2 }]
   heard = sounds(each(0..seed_count), whales, [Noise { per_second: 2.0 }])
   (spacing_m, sound_speed_m_per_s) = each((12.0, 1500.0), (3.0, 375.0))
   settings = Settings {
@@ -249,7 +253,10 @@ test "a wider array or a slower sound gives the same verdicts, if the settings s
 }
 
 test "the default limit on an echo's shift gives the same verdicts as setting it" {
-  whales = [Whale { ..lone, echo_shift: 150.0 }, Whale { ..lone, interval: 0.7, strength: 124.0 }]
+  whales = [
+    Clicker { ..lone, echo_shift: 150.0 },
+    Clicker { ..lone, interval: 0.7, strength: 124.0 },
+  ]
   (spacing_m, limit_us) = each((1.5, 200.0), (3.0, 200.0), (30.0, 2000.0))
   at_3_meters = sounds(each(0..seed_count), whales, [Noise { per_second: 5.0, bearing: 62.0 }])
   heard = stretched(at_3_meters, spacing_m / 3.0)
@@ -259,23 +266,23 @@ test "the default limit on an echo's shift gives the same verdicts as setting it
 }
 
 test "a whale and its echoes make one train, when the limits on an echo are wide" {
-  whale = Whale { ..lone, interval: 0.5, echo_chance: 1.0, echo_delay: 0.01, until: 300.0 }
+  whale = Clicker { ..lone, interval: 0.5, echo_chance: 1.0, echo_delay: 0.01, until: 300.0 }
   settings = Settings { ..usual, max_echo_delay_us: 130_000, max_echo_shift_us: 1000.0 }
   expect listen(sounds(each(0..seed_count), [whale]), settings).trains.size == 1
 }
 
 // Plays a scene on hydrophones 30 meters apart, with a detector that's good to 5 microseconds.
-fn trains_on_a_wide_array(seed: Int, whale: Whale) -> Size {
-  heard = sounds(seed, [Whale { ..whale, difference_jitter: 0.4 }])
+fn trains_on_a_wide_array(seed: Int, whale: Clicker) -> Size {
+  heard = sounds(seed, [Clicker { ..whale, difference_jitter: 0.4 }])
   settings = Settings { spacing_m: 30.0, difference_jitter_us: 5.0 }
   listen(stretched(heard, 10.0), settings).trains.size
 }
 
 test "a lone whale is found on a wide array" {
-  expect trains_on_a_wide_array(each(0..30), Whale { bearing: 90.0, interval: 0.8 }) == 1
+  expect trains_on_a_wide_array(each(0..30), Clicker { bearing: 90.0, interval: 0.8 }) == 1
 }
 
 test "a creak makes no train on a wide array, while its bearing turns" {
-  creak = Whale { bearing: 80.0, interval: 0.12, turn_per_second: 0.5, until: 12.0 }
+  creak = Clicker { bearing: 80.0, interval: 0.12, turn_per_second: 0.5, until: 12.0 }
   expect trains_on_a_wide_array(each(0..seed_count), creak) == 0
 }

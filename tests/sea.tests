@@ -1,14 +1,15 @@
 // A simulated sea, where it's known what made each click. It's heard on hydrophones 3 meters apart.
 
 import random
+import /clicktrains { Separator }
 import /core/click { Click }
-import /core/report { Label, Train }
+import /core/report { Label, Report, Train, Whale }
 import /core/samples { usual }
 import /core/settings { Settings }
-import ./helpers { report_on }
+import ./helpers { joined, second }
 
-// Times are in seconds here.
-pub data Whale {
+// Anything that clicks in rhythm, such as a whale, a creak or a sounder. Times are in seconds here.
+pub data Clicker {
   bearing: F64,
   interval: F64,
   // If this is given, the whale changes to it suddenly, at 30 seconds.
@@ -53,14 +54,14 @@ pub type Cause = whale(Size) | echo | noise
 
 pub data Sound { cause: Cause, click: Click, bearing: F64 }
 
-pub fn sounds(seed: Int, whales: [Whale], noises: [Noise] = []) -> List<Sound> {
+pub fn sounds(seed: Int, whales: [Clicker], noises: [Noise] = []) -> List<Sound> {
   var rng = random.new(seed), all = List<Sound>()
   for index, whale in whales { all.append(whale.sounds(index, edit rng)) }
   for noise in noises { all.append(noise.sounds(edit rng)) }
   all.sorted_by(each => each.click.time_us)
 }
 
-fn Whale.sounds(self, index: Size, edit rng: random.Rng) -> List<Sound> {
+fn Clicker.sounds(self, index: Size, edit rng: random.Rng) -> List<Sound> {
   var all = List<Sound>(), time = @from + @interval * rng.float(), pace = 1.0, missed = 0
   var beat = 0
   while time < @until {
@@ -93,7 +94,7 @@ fn Whale.sounds(self, index: Size, edit rng: random.Rng) -> List<Sound> {
 
 const creak_interval = 0.03
 
-fn Whale.interval_at(self, time: F64) -> F64 {
+fn Clicker.interval_at(self, time: F64) -> F64 {
   if time < 30.0 { return @interval }
   halving_time = @halving_time else return @later_interval else @interval
   max(@interval * 0.5.pow((time - 30.0) / halving_time), creak_interval)
@@ -136,11 +137,32 @@ pub fn stretched(heard: [Sound], factor: F64) -> List<Sound> {
 }
 
 // What the library made of a scene, beside the truth.
-pub data Outcome { sounds: List<Sound>, labels: List<Label>, trains: List<Train> }
+pub data Outcome {
+  sounds: List<Sound>,
+  labels: List<Label>,
+  trains: List<Train>,
+  // Every whale that was reported, whether it went or stayed.
+  whales: List<Whale>,
+  // The crew's count, which is how many whales were present, after each second that had a click.
+  present: List<Size>,
+}
 
+// Plays a scene to the library as a crew would, a second at a time.
 pub fn listen(sounds: [Sound], settings: Settings = usual) -> Outcome {
-  report = report_on(sounds.map(each => each.click), settings)
-  Outcome { sounds, labels: report.labels, trains: report.silent + report.clicking }
+  var separator = Separator.new(settings), reports = List<Report>()
+  for batch in sounds.chunks_by(each => each.click.time_us / second) {
+    reports.push(separator.push(batch.map(each => each.click)))
+  }
+
+  present: List<Size> = reports.map(report => report.present.size)
+  all = joined(reports + [separator.finish()])
+  Outcome {
+    sounds,
+    labels: all.labels,
+    trains: all.silent + all.clicking,
+    whales: all.gone + all.present,
+    present,
+  }
 }
 
 // For the train that has most of a whale's clicks, returns the clicks that the two have in common,
@@ -165,8 +187,8 @@ pub fn Outcome.share_in_trains(self, whale: Size) -> F64 {
   F64(own.count(label => label.verdict is :in_train(_, _))) / F64(own.size)
 }
 
-// The number of whales that the crew would count.
-pub fn Outcome.most_at_once(self) -> Size {
+// The most trains that were going at one time.
+pub fn Outcome.most_trains_at_once(self) -> Size {
   counts = @trains.map(
     train => @trains.count(
       other => other.first_click_us <= train.first_click_us <= other.last_click_us

@@ -7,7 +7,7 @@ import /core/samples { usual }
 import /core/settings { Bearing, Sector, Settings }
 import ./helpers { report_on, run, second, sizes_of }
 import ./model { is_ignored, trails }
-import ./sea { Noise, Whale, sounds }
+import ./sea { Clicker, Noise, sounds }
 
 fn ignoring(lower_degrees: Bearing, upper_degrees: Bearing) -> Settings {
   Settings { ..usual, ignored_sector: Sector { lower_degrees, upper_degrees } }
@@ -223,10 +223,10 @@ test "the other clicks are sorted as though the ignored ones had never been hear
 ) {
   // Around the sector's edge are a whale that crosses it, a creak just inside and a whale outside.
   whales = [
-    Whale { bearing: 66.0, interval: 0.7, turn_per_second: -0.4, until: 30.0, miss_chance: 0.2 },
-    Whale { bearing: 59.0, interval: 0.12, from: 5.0, until: 15.0 },
-    Whale { bearing: 61.0, interval: 0.5, from: 8.0, until: 25.0 },
-    Whale { bearing: 20.0, interval: 1.0, until: 40.0 },
+    Clicker { bearing: 66.0, interval: 0.7, turn_per_second: -0.4, until: 30.0, miss_chance: 0.2 },
+    Clicker { bearing: 59.0, interval: 0.12, from: 5.0, until: 15.0 },
+    Clicker { bearing: 61.0, interval: 0.5, from: 8.0, until: 25.0 },
+    Clicker { bearing: 20.0, interval: 1.0, until: 40.0 },
   ]
 
   clicks = sounds(seed, whales, [Noise { per_second: 3.0, until: 40.0 }]).map(sound => sound.click)
