@@ -3,8 +3,8 @@
 
 import random
 import /core/samples { usual }
-import /core/settings { Sector, Settings }
-import ./sea { Clicker, Noise, between, listen, sounds, stretched }
+import /core/settings { Settings }
+import ./sea { Clicker, between, listen, sounds, stretched }
 
 data Dive {
   whales: List<Clicker>,
@@ -203,26 +203,4 @@ test "a whale is counted and a creak isn't, whatever the spacing, the detector a
   })
 
   expect wrong == []
-}
-
-test "noise seldom adds a whale, whatever its bearings, its strengths and the ignored sector" {
-  set_time_limit(120s)
-  wrong = List.filled_by(60, seed => seed).filter(seed => {
-    var rng = random.new(seed)
-    bearing = between(edit rng, 0.0, 180.0)
-    noise = Noise {
-      per_second: 10.0.pow(between(edit rng, -0.5, 0.7)),
-      bearing,
-      reach: 90.0 * rng.float().powi(3),
-      strength_jitter: between(edit rng, 0.0, 6.0),
-      until: 300.0,
-    }
-
-    sector = Sector { lower_degrees: 0.0, upper_degrees: bearing }
-    settings = Settings { ..usual, ignored_sector: if seed % 3 == 0 { sector } else { none } }
-
-    not listen(sounds(seed, [], [noise]), settings).trains.is_empty()
-  })
-
-  expect wrong.size <= 3
 }

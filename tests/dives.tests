@@ -2,10 +2,9 @@
 
 import random
 import /core/samples { usual }
-import /core/settings { MissCount, Sector, Settings }
+import /core/settings { Sector, Settings }
+import ./scenes { dive_seconds }
 import ./sea { Clicker, Noise, Sound, between, listen, sounds }
-
-const dive_seconds = 600
 
 // One whale, which clicks for 30 to 90 seconds at a time, and pauses for 5 to 30.
 fn spells(bearing: F64, edit rng: random.Rng) -> List<Clicker> {
@@ -75,20 +74,6 @@ test "a lone whale is found, and found again after a creak, at any pace and howe
   outcome = listen(heard)
   expect outcome.whales.size == 1 and outcome.present.last() == 1
   expect outcome.share_in_trains(0) >= 0.7 and outcome.share_in_trains(1) >= 0.7
-}
-
-test "a whale that stops among strays is reported gone, with any max_missed that's allowed" {
-  max_missed = MissCount.of(each(0..=100)) else return
-  settings = Settings {
-    ..usual,
-    max_missed,
-    settle_delay_us: max((max_missed + 2) * 2_500_000, 15_000_000),
-  }
-
-  whale = Clicker { bearing: 60.0, interval: 1.0 }
-  noise = Noise { per_second: 1.0, until: F64(dive_seconds) }
-  outcome = listen(sounds(each(0..8), [whale], [noise]), settings)
-  expect outcome.whales.size == 1 and outcome.present.last() == 0
 }
 
 const ignoring_the_bow = Settings {

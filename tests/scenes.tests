@@ -4,18 +4,14 @@ import /core/samples { usual }
 import /core/settings { Settings }
 import ./sea { Clicker, Noise, listen, sounds, stretched }
 
-const seed_count = 4
-const lone = Clicker { bearing: 60.0, interval: 1.0 }
+pub const seed_count = 4
+pub const lone = Clicker { bearing: 60.0, interval: 1.0 }
 
 // Expects one train for each whale, with at least this agreement.
-fn expect_separated(least: F64, whales: [Clicker], noises: [Noise] = []) {
+pub fn expect_separated(least: F64, whales: [Clicker], noises: [Noise] = []) {
   outcome = listen(sounds(each(0..seed_count), whales, noises))
   expect outcome.trains.size == whales.size
   for whale in 0..whales.size { expect outcome.agreement(whale) >= least }
-}
-
-fn expect_no_train(noises: [Noise]) {
-  expect listen(sounds(each(0..seed_count), [], noises)).trains.is_empty()
 }
 
 test "a whale and its echoes make one train" {
@@ -143,7 +139,7 @@ test "each train falls silent when its whale does" {
 }
 
 // Returns in how many of some scenes a train falls silent at the first whale's last click.
-fn timely_silences(scene_count: Size, whales: [Clicker], noises: [Noise] = []) -> Size {
+pub fn timely_silences(scene_count: Size, whales: [Clicker], noises: [Noise] = []) -> Size {
   List.filled_by(scene_count, seed => listen(sounds(seed, whales, noises))).count(outcome => {
     last = outcome.sounds.last_where(sound => sound.cause == :whale(0))
     outcome.trains.any(train => train.last_click_us == last?.click.time_us)
@@ -162,11 +158,6 @@ test "a whale's last click is in its train, even after three missed ones" {
   expect timely_silences(20, [fading] + others) >= 15
 }
 
-test "a train seldom lives on stray clicks after its whale has stopped" {
-  noise = Noise { per_second: 10.0, until: 25.0 }
-  expect timely_silences(60, [Clicker { ..lone, until: 15.0 }], [noise]) >= 48
-}
-
 test "a creak isn't split into many trains" {
   creak = Clicker { ..lone, interval: each(0.02, 0.05, 0.1, 0.18), until: 12.0 }
   expect listen(sounds(each(0..seed_count), [creak])).trains.is_empty()
@@ -176,27 +167,6 @@ test "a whale that speeds up into a creak is seldom counted twice" {
   whale = Clicker { ..lone, interval: 0.6, halving_time: 2.0, until: 45.0 }
   counts = List.filled_by(40, seed => listen(sounds(seed, [whale])).trains.size)
   expect counts.count(count => count == 1) >= 38
-}
-
-test "scattered noise makes no train" { expect_no_train([Noise { per_second: each(1.0, 10.0) }]) }
-
-test "noise from one bearing makes no train" {
-  expect_no_train([Noise { per_second: each(1.0, 3.0, 10.0), bearing: 20.0 }])
-}
-
-const reef = Noise { per_second: 1.0, bearing: 90.0, reach: 10.0, strength_jitter: 3.0 }
-
-test "noise from a band of bearings makes no train" {
-  expect_no_train([Noise { ..reef, per_second: each(1.0, 3.0), until: 600.0 }])
-}
-
-test "a whale is found in a band of noise" {
-  whale = Clicker { ..lone, bearing: 90.0, strength: 125.0 }
-  expect listen(sounds(each(0..seed_count), [whale], [reef])).share_in_trains(0) >= 0.9
-}
-
-test "a whale is found on a noisy bearing" {
-  expect_separated(0.85, [lone], [Noise { per_second: 2.0, bearing: lone.bearing }])
 }
 
 test "a slow, faint whale is found behind two others" {
@@ -227,14 +197,6 @@ test "a train seldom lives on a like whale's clicks after its own has stopped" {
     .filled_by(200, seed => listen(sounds(seed, [faint, other])))
     .count(outcome => outcome.trains.all(train => train.last_click_us > 35_000_000))
   expect overruns <= 5
-}
-
-test "a whale is found among thirty stray clicks a second" {
-  expect_separated(
-    0.85,
-    [Clicker { ..lone, until: 30.0 }],
-    [Noise { per_second: 30.0, until: 30.0 }],
-  )
 }
 
 test "a wider array or a slower sound gives the same verdicts, if the settings say so" {
@@ -286,3 +248,5 @@ test "a creak makes no train on a wide array, while its bearing turns" {
   creak = Clicker { bearing: 80.0, interval: 0.12, turn_per_second: 0.5, until: 12.0 }
   expect trains_on_a_wide_array(each(0..seed_count), creak) == 0
 }
+
+pub const dive_seconds = 600
