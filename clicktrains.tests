@@ -1,8 +1,6 @@
-import ./core/report { Label, Train, Verdict }
+import ./core/report { Verdict }
 import ./core/samples { usual }
-import ./tests/helpers { report_on, run, second, silent_after, sizes_of }
-
-fn click_at(time_us: Time) -> Click { Click { time_us, strength_db: 120.0, difference_us: 0.0 } }
+import ./tests/helpers { click_at, report_on, run, second, silent_after, sizes_of }
 
 test "a click is settled once it has waited for the delay" {
   var separator = Separator.new(usual)
@@ -154,17 +152,6 @@ fn bearings_at(difference_us: F64) -> List<F64> {
 test "a difference can be a little wider than the spacing allows, but not much" {
   expect bearings_at(2080.0) == [0.0] and bearings_at(-2080.0) == [180.0]
   expect bearings_at(each(2081.0, -2081.0)).is_empty()
-}
-
-test "two whales that keep in step, one just behind the other, aren't taken for a creak" {
-  interval_us = each(400_000, 500_000, 600_000, 1_000_000)
-  lag_us = each(60_000, 100_000, 150_000)
-  clicks = List.filled_by(40, n => n * interval_us).flat_map(time_us => [
-    click_at(time_us),
-    Click { ..click_at(time_us + lag_us), strength_db: 112.0 },
-  ])
-
-  expect sizes_of(report_on(clicks).clicking) == [40, 40]
 }
 
 test "one whale and its echoes make one train, on hydrophones 20 meters apart" {

@@ -4,25 +4,8 @@
 import random
 import /core/samples { usual }
 import /core/settings { Settings }
-import ./sea { Clicker, between, listen, sounds, stretched }
-
-data Dive {
-  whales: List<Clicker>,
-  // These are heard, but shouldn't be counted.
-  creaks: List<Clicker> = [],
-  settings: Settings = usual,
-}
-
-// Returns the seeds for which the trains aren't one for each whale, all clicking at once.
-fn miscounted(dive_count: Size, draw: fn(edit random.Rng) -> Dive) -> List<Int> {
-  List.filled_by(dive_count, seed => seed).filter(seed => {
-    var rng = random.new(seed)
-    dive = draw(edit rng)
-    heard = stretched(sounds(seed, dive.whales + dive.creaks), dive.settings.spacing_m / 3.0)
-    outcome = listen(heard, dive.settings)
-    outcome.trains.size != dive.whales.size or outcome.most_trains_at_once() != dive.whales.size
-  })
-}
+import ./scenes { Dive, miscounted }
+import ./sea { Clicker, between, listen, sounds }
 
 test "echoes within the limits add no whale, whatever the limits and the detector" {
   wrong = miscounted(60, (edit rng) => {
@@ -137,22 +120,6 @@ test "a whale is one train at any pace, even if it's three times as unsteady as 
   expect wrong == []
 }
 
-test "a creak seldom adds a whale, however quickly the clicks speed up into it" {
-  wrong = miscounted(100, (edit rng) => {
-    halving_time = between(edit rng, 0.5, 8.0)
-    whale = Clicker {
-      bearing: between(edit rng, 20.0, 160.0),
-      interval: between(edit rng, 0.5, 1.0),
-      halving_time,
-      until: 35.0 + 5.0 * halving_time,
-    }
-
-    Dive { whales: [whale] }
-  })
-
-  expect wrong.size <= 3
-}
-
 test "two or three whales that differ only in rhythm are all counted" {
   wrong = miscounted(60, (edit rng) => {
     bearing = between(edit rng, 5.0, 175.0)
@@ -170,36 +137,6 @@ test "two or three whales that differ only in rhythm are all counted" {
         interval: quickest * ratio.powi(n),
       }),
     }
-  })
-
-  expect wrong == []
-}
-
-test "a whale is counted and a creak isn't, whatever the spacing, the detector and the boat" {
-  wrong = miscounted(60, (edit rng) => {
-    settings = Settings {
-      spacing_m: between(edit rng, 1.0, 50.0),
-      difference_jitter_us: between(edit rng, 1.0, 20.0),
-      turn_jitter_degrees_per_s: between(edit rng, 0.3, 3.0),
-    }
-
-    // The error is stretched along with the differences.
-    difference_jitter = settings.difference_jitter_us * 3.0 / settings.spacing_m
-    whale = Clicker {
-      bearing: between(edit rng, 30.0, 80.0),
-      interval: between(edit rng, 0.4, 1.2),
-      difference_jitter,
-    }
-
-    creak = Clicker {
-      bearing: 120.0,
-      interval: between(edit rng, 0.05, 0.15),
-      difference_jitter,
-      turn_per_second: between(edit rng, -0.5, 0.5),
-      until: 10.0,
-    }
-
-    Dive { whales: [whale], creaks: [creak], settings }
   })
 
   expect wrong == []

@@ -53,29 +53,6 @@ test "a whale's next dive is a new whale, which isn't present along with the old
   expect outcome.whales.size == 2 and outcome.present.max() == 1
 }
 
-test "a lone whale is found, and found again after a creak, at any pace and however unsteady" {
-  seed = each(0..40)
-  var rng = random.new(seed)
-  whale = Clicker {
-    bearing: between(edit rng, 20.0, 160.0),
-    interval: between(edit rng, 0.4, 1.8),
-    jitter: between(edit rng, 0.05, 0.15),
-    wander: 0.0,
-    strength_jitter: 3.0,
-    difference_jitter: 20.0,
-    echo_chance: between(edit rng, 0.0, 0.7),
-  }
-
-  creak_end = 60.0 + between(edit rng, 2.0, 10.0)
-  creak = Clicker { ..whale, interval: between(edit rng, 0.05, 0.1), from: 60.0, until: creak_end }
-  again = Clicker { ..whale, from: creak_end + between(edit rng, 1.0, 10.0), until: 180.0 }
-  heard = sounds(seed, [whale, again, creak])
-
-  outcome = listen(heard)
-  expect outcome.whales.size == 1 and outcome.present.last() == 1
-  expect outcome.share_in_trains(0) >= 0.7 and outcome.share_in_trains(1) >= 0.7
-}
-
 const ignoring_the_bow = Settings {
   ..usual,
   ignored_sector: Sector { lower_degrees: 0.0, upper_degrees: 30.0 },

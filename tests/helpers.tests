@@ -1,7 +1,7 @@
 // Exact clicks, and the calls that most tests make on them.
 
 import /clicktrains { Separator }
-import /core/click { Click }
+import /core/click { Click, Time }
 import /core/report { Report, Train }
 import /core/samples { usual }
 import /core/settings { Settings }
@@ -47,3 +47,7 @@ pub fn joined(reports: [Report]) -> Report {
 }
 
 pub fn sizes_of(trains: [Train]) -> List<Size> { trains.map(train => train.click_count) }
+
+pub fn click_at(time_us: Time) -> Click {
+  Click { time_us, strength_db: 120.0, difference_us: 0.0 }
+}

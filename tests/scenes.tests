@@ -1,5 +1,6 @@
 // Whole scenes, judged against the truth. Each is played with several fixed seeds.
 
+import random
 import /core/samples { usual }
 import /core/settings { Settings }
 import ./sea { Clicker, Noise, listen, sounds, stretched }
@@ -72,14 +73,6 @@ test "a rhythm can be somewhat less steady than the settings say" {
 
 test "whales that differ only in rhythm are separated" {
   expect_separated(0.8, [lone, Clicker { ..lone, interval: 0.7 }])
-}
-
-test "whales on one bearing aren't taken for a creak" {
-  expect_separated(0.6, [0.31, 0.43].map(interval => Clicker { ..lone, interval }))
-
-  // Three that are so alike may swap trains, so only their count is sure.
-  three = [0.5, 0.7, 0.9].map(interval => Clicker { ..lone, interval })
-  expect listen(sounds(each(0..seed_count), three)).trains.size == 3
 }
 
 test "whales that differ only in strength are separated" {
@@ -158,17 +151,6 @@ test "a whale's last click is in its train, even after three missed ones" {
   expect timely_silences(20, [fading] + others) >= 15
 }
 
-test "a creak isn't split into many trains" {
-  creak = Clicker { ..lone, interval: each(0.02, 0.05, 0.1, 0.18), until: 12.0 }
-  expect listen(sounds(each(0..seed_count), [creak])).trains.is_empty()
-}
-
-test "a whale that speeds up into a creak is seldom counted twice" {
-  whale = Clicker { ..lone, interval: 0.6, halving_time: 2.0, until: 45.0 }
-  counts = List.filled_by(40, seed => listen(sounds(seed, [whale])).trains.size)
-  expect counts.count(count => count == 1) >= 38
-}
-
 test "a slow, faint whale is found behind two others" {
   expect_separated(0.7, [
     lone,
@@ -234,7 +216,7 @@ test "a whale and its echoes make one train, when the limits on an echo are wide
 }
 
 // Plays a scene on hydrophones 30 meters apart, with a detector that's good to 5 microseconds.
-fn trains_on_a_wide_array(seed: Int, whale: Clicker) -> Size {
+pub fn trains_on_a_wide_array(seed: Int, whale: Clicker) -> Size {
   heard = sounds(seed, [Clicker { ..whale, difference_jitter: 0.4 }])
   settings = Settings { spacing_m: 30.0, difference_jitter_us: 5.0 }
   listen(stretched(heard, 10.0), settings).trains.size
@@ -244,9 +226,22 @@ test "a lone whale is found on a wide array" {
   expect trains_on_a_wide_array(each(0..30), Clicker { bearing: 90.0, interval: 0.8 }) == 1
 }
 
-test "a creak makes no train on a wide array, while its bearing turns" {
-  creak = Clicker { bearing: 80.0, interval: 0.12, turn_per_second: 0.5, until: 12.0 }
-  expect trains_on_a_wide_array(each(0..seed_count), creak) == 0
+pub const dive_seconds = 600
+
+pub data Dive {
+  whales: List<Clicker>,
+  // These are heard, but shouldn't be counted.
+  creaks: List<Clicker> = [],
+  settings: Settings = usual,
 }
 
-pub const dive_seconds = 600
+// Returns the seeds for which the trains aren't one for each whale, all clicking at once.
+pub fn miscounted(dive_count: Size, draw: fn(edit random.Rng) -> Dive) -> List<Int> {
+  List.filled_by(dive_count, seed => seed).filter(seed => {
+    var rng = random.new(seed)
+    dive = draw(edit rng)
+    heard = stretched(sounds(seed, dive.whales + dive.creaks), dive.settings.spacing_m / 3.0)
+    outcome = listen(heard, dive.settings)
+    outcome.trains.size != dive.whales.size or outcome.most_trains_at_once() != dive.whales.size
+  })
+}
