@@ -1,4 +1,3 @@
-import ./core/report { Verdict }
 import ./core/samples { usual }
 import ./tests/helpers { click_at, report_on, run, second, silent_after, sizes_of }
 
@@ -152,62 +151,6 @@ fn bearings_at(difference_us: F64) -> List<F64> {
 test "a difference can be a little wider than the spacing allows, but not much" {
   expect bearings_at(2080.0) == [0.0] and bearings_at(-2080.0) == [180.0]
   expect bearings_at(each(2081.0, -2081.0)).is_empty()
-}
-
-test "one whale and its echoes make one train, on hydrophones 20 meters apart" {
-  clicks = List.filled_by(30, n => n * 1_000_000).flat_map(time_us => [
-    Click { time_us, strength_db: 130.0, difference_us: 6000.0 },
-    Click { time_us: time_us + 15_000, strength_db: 124.0, difference_us: 5500.0 },
-  ])
-
-  report = report_on(clicks, Settings { spacing_m: 20.0 })
-  expect sizes_of(report.clicking) == [30]
-  for label in report.labels {
-    if label.number % 2 == 1 { expect label.verdict == :echo(label.number - 1) }
-  }
-}
-
-// Returns the verdict on a weaker click that comes just after one with a difference of 0.
-fn verdict_when_shifted(settings: Settings, difference_us: F64) -> Verdict {
-  click = Click { time_us: 0, strength_db: 130.0, difference_us: 0.0 }
-  weaker = Click { time_us: 15_000, strength_db: 124.0, difference_us }
-  report_on([click, weaker], settings).labels[1].verdict
-}
-
-test verdict_when_shifted {
-  Settings { spacing_m: 30.0 }, 2000.0                          => :echo(0)
-  Settings { spacing_m: 30.0 }, 2001.0                          => :unassigned
-  Settings { spacing_m: 3.0 }, 200.0                            => :echo(0)
-  Settings { spacing_m: 3.0 }, 201.0                            => :unassigned
-  Settings { spacing_m: 0.5 }, 200.0                            => :echo(0)
-  Settings { spacing_m: 0.5 }, 201.0                            => :unassigned
-  Settings { spacing_m: 30.0, max_echo_shift_us: 200.0 }, 200.0 => :echo(0)
-  Settings { spacing_m: 30.0, max_echo_shift_us: 200.0 }, 201.0 => :unassigned
-  Settings { spacing_m: 3.0, max_echo_shift_us: 50.0 }, 51.0    => :unassigned
-  Settings { spacing_m: 1_000_000.0 }, 1_000_000.0              => :echo(0)
-}
-
-// Any wider, and no arrival difference is outside the limit.
-type Spacing = F64 where 0.000_001 <= it <= 14_000.0
-type Shift = F64 where 0.000_001 <= it <= 900_000.0
-
-fn expect_shift_limit(settings: Settings, limit_us: F64) {
-  side = each(-1.0, 1.0)
-  expect verdict_when_shifted(settings, side * 0.999_999 * limit_us) == :echo(0)
-  expect verdict_when_shifted(settings, side * 1.000_001 * limit_us) == :unassigned
-}
-
-test "an echo may shift by 200 microseconds for each 3 meters, and by 200 at least" (
-  spacing_m: Spacing,
-) {
-  expect_shift_limit(Settings { spacing_m }, 200.0 * max(spacing_m / 3.0, 1.0))
-}
-
-test "a limit on the shift that the crew sets holds at any spacing" (
-  spacing_m: Spacing,
-  limit_us: Shift,
-) {
-  expect_shift_limit(Settings { spacing_m, max_echo_shift_us: limit_us }, limit_us)
 }
 
 test "a whale whose intervals go between 0.7 and 0.9 seconds is one whale" {

@@ -51,3 +51,9 @@ pub fn sizes_of(trains: [Train]) -> List<Size> { trains.map(train => train.click
 pub fn click_at(time_us: Time) -> Click {
   Click { time_us, strength_db: 120.0, difference_us: 0.0 }
 }
+
+// Returns the whale of each train.
+pub fn whales_of(clicks: [Click], settings: Settings = usual) -> List<Size> {
+  report = report_on(clicks, settings)
+  (report.silent + report.clicking).sorted_by(train => train.id).map(train => train.whale)
+}

@@ -15,12 +15,6 @@ pub fn expect_separated(least: F64, whales: [Clicker], noises: [Noise] = []) {
   for whale in 0..whales.size { expect outcome.agreement(whale) >= least }
 }
 
-test "a whale and its echoes make one train" {
-  outcome = listen(sounds(each(0..seed_count), [Clicker { ..lone, echo_chance: 1.0 }]))
-  expect outcome.trains.size == 1 and outcome.agreement(0) >= 0.97
-  expect outcome.echoes_found() >= 0.97
-}
-
 test "a slow, a fast or an often missed whale makes one train, in light noise" {
   whale = each(
     Clicker { ..lone, interval: 2.2 },
@@ -164,14 +158,6 @@ test "a whale that suddenly changes its pace is still one train" {
   expect_separated(0.9, [whale], [Noise { per_second: 1.0 }])
 }
 
-test "a faint whale's train ends with it, and doesn't go on with another's echoes" {
-  faint = Clicker { ..lone, interval: 0.9, strength: 124.0, until: 25.0 }
-  outcome = listen(sounds(each(0..seed_count), [faint, Clicker { ..lone, echo_chance: 1.0 }]))
-  expect outcome.trains.size == 2
-  expect outcome.trains[0].last_click_us < 27_000_000
-    and outcome.trains[1].last_click_us > 57_000_000
-}
-
 test "a train seldom lives on a like whale's clicks after its own has stopped" {
   faint = Clicker { ..lone, interval: 0.9, strength: 124.0, until: 25.0 }
   other = Clicker { ..lone, from: 3.0, echo_chance: 1.0 }
@@ -194,25 +180,6 @@ test "a wider array or a slower sound gives the same verdicts, if the settings s
 
   expect listen(stretched(heard, 4.0), settings).labels.map(label => label.verdict)
     == listen(heard).labels.map(label => label.verdict)
-}
-
-test "the default limit on an echo's shift gives the same verdicts as setting it" {
-  whales = [
-    Clicker { ..lone, echo_shift: 150.0 },
-    Clicker { ..lone, interval: 0.7, strength: 124.0 },
-  ]
-  (spacing_m, limit_us) = each((1.5, 200.0), (3.0, 200.0), (30.0, 2000.0))
-  at_3_meters = sounds(each(0..seed_count), whales, [Noise { per_second: 5.0, bearing: 62.0 }])
-  heard = stretched(at_3_meters, spacing_m / 3.0)
-  settings = Settings { spacing_m, difference_jitter_us: 20.0 * spacing_m / 3.0 }
-  expect listen(heard, settings).labels
-    == listen(heard, Settings { ..settings, max_echo_shift_us: limit_us }).labels
-}
-
-test "a whale and its echoes make one train, when the limits on an echo are wide" {
-  whale = Clicker { ..lone, interval: 0.5, echo_chance: 1.0, echo_delay: 0.01, until: 300.0 }
-  settings = Settings { ..usual, max_echo_delay_us: 130_000, max_echo_shift_us: 1000.0 }
-  expect listen(sounds(each(0..seed_count), [whale]), settings).trains.size == 1
 }
 
 // Plays a scene on hydrophones 30 meters apart, with a detector that's good to 5 microseconds.

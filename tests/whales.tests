@@ -1,19 +1,12 @@
 // Joining trains into whales, and seeing those go, on exact clicks.
 
-import random
 import /clicktrains { Separator }
 import /core/click { Click }
 import /core/report { Report, Whale }
 import /core/samples { usual }
 import /core/settings { Settings }
-import ./helpers { report_on, reports_on, run, second }
+import ./helpers { report_on, reports_on, run, second, whales_of }
 import ./model { Model }
-
-// Returns the whale of each train.
-fn whales_of(clicks: [Click], settings: Settings = usual) -> List<Size> {
-  report = report_on(clicks, settings)
-  (report.silent + report.clicking).sorted_by(train => train.id).map(train => train.whale)
-}
 
 fn taking_turns() -> List<Click> {
   run(0, 1000.0) + run(15 * second, -1000.0) + run(30 * second, 1000.0) + run(45 * second, -1000.0)
@@ -232,28 +225,4 @@ test "the limits on a pause change no verdict" (runs: Runs, limits: Limits) {
   (early, late) = reports_on(clicks_of(runs), limits.settings())
   (usual_early, usual_late) = reports_on(clicks_of(runs))
   expect early.labels == usual_early.labels and late.labels == usual_late.labels
-}
-
-test "echoes add no whale to one that pauses briefly and changes its pace" {
-  set_time_limit(120s)
-  wrong = List.filled_by(500, seed => seed).filter(seed => {
-    var rng = random.new(seed)
-    (earlier_us, later_us) = (rng.between(400_000, 1_000_000), rng.between(400_000, 1_000_000))
-    restart_us = 9 * earlier_us + rng.between(earlier_us, 4 * earlier_us)
-    times = List.filled_by(10, n => n * earlier_us)
-      + List.filled_by(rng.between(8, 14), n => restart_us + n * later_us)
-    clicks = times.map(time_us => Click { time_us, strength_db: 130.0, difference_us: 1000.0 })
-
-    var echoes = List<Click>()
-    echo_chance = rng.float()
-    for click in clicks {
-      if not rng.chance(echo_chance) { continue }
-      time_us = click.time_us + rng.between(1, 40_000)
-      echoes.push(Click { ..click, time_us, strength_db: 130.0 - 6.0 * rng.float() })
-    }
-
-    Set.of(whales_of(clicks + echoes)).size != Set.of(whales_of(clicks)).size
-  })
-
-  expect wrong == []
 }
