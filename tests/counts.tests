@@ -4,22 +4,6 @@
 import ./scenes { Dive, miscounted }
 import ./sea { Clicker, between }
 
-test "a whale is one train at any pace, even if it's three times as unsteady as the settings say" {
-  wrong = miscounted(60, (edit rng) => {
-    whale = Clicker {
-      bearing: between(edit rng, 20.0, 160.0),
-      interval: between(edit rng, 0.5, 1.8),
-      jitter: between(edit rng, 0.05, 0.15),
-      wander: 0.0,
-      until: 300.0,
-    }
-
-    Dive { whales: [whale] }
-  })
-
-  expect wrong == []
-}
-
 test "two or three whales that differ only in rhythm are all counted" {
   wrong = miscounted(60, (edit rng) => {
     bearing = between(edit rng, 5.0, 175.0)

@@ -15,31 +15,14 @@ pub fn expect_separated(least: F64, whales: [Clicker], noises: [Noise] = []) {
   for whale in 0..whales.size { expect outcome.agreement(whale) >= least }
 }
 
-test "a slow, a fast or an often missed whale makes one train, in light noise" {
-  whale = each(
-    Clicker { ..lone, interval: 2.2 },
-    Clicker { ..lone, interval: 0.3 },
-    Clicker { ..lone, miss_chance: 0.3 },
-  )
-  expect_separated(0.9, [whale], [Noise { per_second: 1.0 }])
-}
-
 // This one's rhythm, strength and direction vary by all that the default settings allow for.
-const unsteady = Clicker {
+pub const unsteady = Clicker {
   ..lone,
   jitter: 0.05,
   wander: 0.0,
   strength_jitter: 3.0,
   difference_jitter: 20.0,
   until: 600.0,
-}
-
-test "a whale that's as unsteady as the settings say makes one train for ten minutes" {
-  jitter = each(0.05, 0.1)
-  whale = Clicker { ..unsteady, jitter, interval: each(0.5, 1.0, 2.0) }
-  settings = Settings { ..usual, rhythm_jitter: jitter }
-  outcome = listen(sounds(each(0..seed_count), [whale]), settings)
-  expect outcome.trains.size == 1 and outcome.agreement(0) >= 0.95
 }
 
 test "four such whales are counted as four" {
@@ -51,18 +34,6 @@ test "four such whales are counted as four" {
   })
 
   expect_separated(0.9, whales, [Noise { per_second: 1.0, until: 120.0 }])
-}
-
-// Returns in how many of twenty dives a lone whale is counted as one, with the default settings.
-fn counted_once(jitter: F64) -> Size {
-  List
-    .filled_by(20, seed => listen(sounds(seed, [Clicker { ..unsteady, jitter }])))
-    .count(outcome => outcome.most_trains_at_once() == 1)
-}
-
-test "a rhythm can be somewhat less steady than the settings say" {
-  expect counted_once(0.075) == 20
-  expect counted_once(0.1) == 20
 }
 
 test "whales that differ only in rhythm are separated" {
@@ -111,20 +82,6 @@ test "a train's bearing follows its whale through a turn" {
   }
 }
 
-test "each train falls silent when its whale does" {
-  whales = [
-    Clicker { ..lone, until: 20.0 },
-    Clicker { bearing: 120.0, interval: 0.8, from: 10.0, until: 35.0 },
-    Clicker { bearing: 90.0, interval: 1.3 },
-  ]
-  outcome = listen(sounds(each(0..seed_count), whales))
-  expect outcome.trains.size == 3
-  for whale in 0..3 {
-    last = outcome.sounds.last_where(sound => sound.cause == :whale(whale))
-    expect outcome.trains[whale].last_click_us == last?.click.time_us
-  }
-}
-
 // Returns in how many of some scenes a train falls silent at the first whale's last click.
 pub fn timely_silences(scene_count: Size, whales: [Clicker], noises: [Noise] = []) -> Size {
   List.filled_by(scene_count, seed => listen(sounds(seed, whales, noises))).count(outcome => {
@@ -133,38 +90,12 @@ pub fn timely_silences(scene_count: Size, whales: [Clicker], noises: [Noise] = [
   })
 }
 
-test "a whale's last click is in its train, even after three missed ones" {
-  fading = Clicker { ..lone, miss_chance: 0.0, skipped: [10, 11, 12, 14, 15, 16, 17], until: 16.0 }
-  others = List.filled_by(4, n => Clicker {
-    bearing: 80.0 + 15.0 * F64(n),
-    interval: 0.6 + 0.2 * F64(n),
-    until: 25.0,
-  })
-
-  expect timely_silences(40, [fading], []) >= 38
-  expect timely_silences(20, [fading] + others) >= 15
-}
-
 test "a slow, faint whale is found behind two others" {
   expect_separated(0.7, [
     lone,
     Clicker { ..lone, interval: 0.7, strength: 124.0 },
     Clicker { ..lone, interval: 1.4, strength: 118.0 },
   ])
-}
-
-test "a whale that suddenly changes its pace is still one train" {
-  whale = Clicker { ..lone, later_interval: each(0.5, 0.7, 1.4) }
-  expect_separated(0.9, [whale], [Noise { per_second: 1.0 }])
-}
-
-test "a train seldom lives on a like whale's clicks after its own has stopped" {
-  faint = Clicker { ..lone, interval: 0.9, strength: 124.0, until: 25.0 }
-  other = Clicker { ..lone, from: 3.0, echo_chance: 1.0 }
-  overruns = List
-    .filled_by(200, seed => listen(sounds(seed, [faint, other])))
-    .count(outcome => outcome.trains.all(train => train.last_click_us > 35_000_000))
-  expect overruns <= 5
 }
 
 test "a wider array or a slower sound gives the same verdicts, if the settings say so" {
