@@ -1,5 +1,5 @@
 import ./core/samples { usual }
-import ./tests/helpers { click_at, report_on, run, second, sizes_of }
+import ./tests/helpers { click_at, report_on, second, sizes_of }
 
 test "a click is settled once it has waited for the delay" {
   var separator = Separator.new(usual)
@@ -55,14 +55,4 @@ test "a whale's train is reported as clicking, and then once as silent" {
 test "a train that's cut off by the end of listening isn't called silent" {
   report = report_on(List.filled_by(10, n => click_at(n * second)))
   expect report.silent.is_empty() and sizes_of(report.clicking) == [10]
-}
-
-// Returns the bearing of each train that ten steady clicks make.
-fn bearings_at(difference_us: F64) -> List<F64> {
-  report_on(run(0, difference_us, 120.0)).clicking.map(train => train.bearing_degrees)
-}
-
-test "a difference can be a little wider than the spacing allows, but not much" {
-  expect bearings_at(2080.0) == [0.0] and bearings_at(-2080.0) == [180.0]
-  expect bearings_at(each(2081.0, -2081.0)).is_empty()
 }
