@@ -1,5 +1,8 @@
 //! The figures that the crew has asked for, each from 100 drawn runs of ten minutes. They're slow,
 //! so they're only run by slow/figures.sh.
+mod common;
+
+use common::usual;
 use stet_clicktrains::{Click, Report, Sector, Separator, Settings, Verdict};
 
 const RUN_SECONDS: f64 = 600.0;
@@ -23,10 +26,6 @@ impl Rng {
 
 fn click(seconds: f64, strength_db: f64, difference_us: f64) -> Click {
     Click { time_us: (seconds * 1e6) as i64, strength_db, difference_us }
-}
-
-fn usual() -> Settings {
-    Settings::with_defaults(3.0)
 }
 
 /// Returns the last report, with every label and every whale that has gone.

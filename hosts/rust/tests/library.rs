@@ -1,10 +1,13 @@
 //! Calls the library as a crew's own program would.
+mod common;
+
+use common::usual;
 use stet_clicktrains::{
     stet, BadSettings, Click, OutOfOrder, Sector, Separator, Settings, Verdict,
 };
 
 fn separator() -> Separator {
-    Separator::new(&Settings::with_defaults(3.0)).unwrap()
+    Separator::new(&usual()).unwrap()
 }
 
 fn click_at(time_us: i64) -> Click {
@@ -34,7 +37,7 @@ fn a_bad_number_is_refused_and_the_separator_carries_on() {
 
 #[test]
 fn settings_that_contradict_each_other_are_refused() {
-    let hasty = Settings { settle_delay_us: 1_000_000, ..Settings::with_defaults(3.0) };
+    let hasty = Settings { settle_delay_us: 1_000_000, ..usual() };
     let Err(stet::Error::Failed(problem)) = Separator::new(&hasty) else {
         panic!("it was accepted")
     };
@@ -52,7 +55,7 @@ fn the_limit_on_an_echos_shift_follows_the_spacing_unless_it_is_set() {
         separator.finish().unwrap().labels.remove(1).verdict
     };
 
-    let respaced = Settings { spacing_m: 30.0, ..Settings::with_defaults(3.0) };
+    let respaced = Settings { spacing_m: 30.0, ..usual() };
     for wide in [Settings::with_defaults(30.0), respaced] {
         assert_eq!(verdict(&wide, 2000.0), Verdict::Echo(0));
         assert_eq!(verdict(&wide, 2001.0), Verdict::Unassigned);
@@ -87,11 +90,7 @@ fn no_more_is_kept_after_ten_hours_than_after_one() {
 #[test]
 fn a_longest_pause_or_a_widest_swing_that_is_out_of_range_is_refused() {
     let new = |max_pause_us, max_swing_degrees| {
-        Separator::new(&Settings {
-            max_pause_us,
-            max_swing_degrees,
-            ..Settings::with_defaults(3.0)
-        })
+        Separator::new(&Settings { max_pause_us, max_swing_degrees, ..usual() })
     };
     for pause_us in [-1, 0, 3_600_000_001] {
         assert!(matches!(new(pause_us, 15.0), Err(stet::Error::Call(_))));
@@ -105,11 +104,7 @@ fn a_longest_pause_or_a_widest_swing_that_is_out_of_range_is_refused() {
 #[test]
 fn more_than_five_misses_are_refused() {
     let new = |max_missed| {
-        Separator::new(&Settings {
-            max_missed,
-            settle_delay_us: 30_000_000,
-            ..Settings::with_defaults(3.0)
-        })
+        Separator::new(&Settings { max_missed, settle_delay_us: 30_000_000, ..usual() })
     };
     for max_missed in [6, 100] {
         assert!(matches!(new(max_missed), Err(stet::Error::Call(_))));
@@ -122,7 +117,7 @@ fn a_sector_that_is_backward_or_out_of_range_is_refused() {
     let new = |lower_degrees, upper_degrees| {
         Separator::new(&Settings {
             ignored_sector: Some(Sector { lower_degrees, upper_degrees }),
-            ..Settings::with_defaults(3.0)
+            ..usual()
         })
     };
     assert!(matches!(new(20.0, 10.0), Err(stet::Error::Failed(BadSettings::BackwardSector))));
@@ -131,5 +126,5 @@ fn a_sector_that_is_backward_or_out_of_range_is_refused() {
         assert!(matches!(new(0.0, bad), Err(stet::Error::Call(_))));
     }
     assert!(new(0.0, 0.0).is_ok() && new(0.0, 180.0).is_ok() && new(180.0, 180.0).is_ok());
-    assert!(Settings::with_defaults(3.0).ignored_sector.is_none());
+    assert!(usual().ignored_sector.is_none());
 }
