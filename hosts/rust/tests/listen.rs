@@ -49,6 +49,18 @@ fn the_sample_dive_has_three_whales() {
 }
 
 #[test]
+fn the_readme_shows_what_the_sample_dive_prints() {
+    for args in [&["3", "--whales"][..], &["3", "--whales", "--ignore", "120", "140"]] {
+        let output = listen(args, include_str!("../dive.csv")).unwrap();
+        let indented: String = output.lines().map(|line| format!("    {line}\n")).collect();
+        assert!(
+            include_str!("../../../README.md").contains(&format!("\n\n{indented}\n")),
+            "{output}"
+        );
+    }
+}
+
+#[test]
 fn the_sample_dive_can_be_saved_from_a_spreadsheet() {
     let dive = include_str!("../dive.csv");
     let (header, rows) = dive.split_once('\n').unwrap();
