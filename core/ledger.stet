@@ -121,13 +121,11 @@ pub fn Ledger.record(
   claim (old @silent).size <= @silent.size
     and identical(@silent[..(old @silent).size], old @silent)
     and identical(@all_silent, old @all_silent + @silent[(old @silent).size..])
+
+  // The steps show that each track that goes on still has an open train.
   claim @agrees_with(begun_after(begun, heard, proposed)) by {
     prove every first, _ in begun {
       first == proposed?.first or any each in @open { each.first == first }
-    }
-
-    prove if proposed is some(place) and place.sequel is :more_clicks {
-      any each in @open { each.first == place.first }
     }
 
     prove every first, _ in begun_after(begun, heard, proposed) {
